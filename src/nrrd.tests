@@ -1,0 +1,67 @@
+const plain = "NRRD0004\ntype: uint16\ndimension: 3\nsizes: 4 5 6\nspacings: 0.5 0.5 2\n"
+  + "endian: little\nencoding: raw\n\n"
+
+fn parse_changed(from: Str, to: Str) -> Scan { parse_header(plain.replace(from, to)) }
+
+test "a plain header" {
+  scan = parse_header(plain + "voxels\n\n")
+  expect scan == Scan {
+    size: [4, 5, 6],
+    spacing: vec3(0.5, 0.5, 2.0),
+    format: :uint16,
+    start: u32(plain.size),
+  }
+
+  expect scan.file_size() == plain.size + 4 * 5 * 6 * 2
+}
+
+test "a header in 3D Slicer's style, with Windows line endings" {
+  header = """
+    NRRD0004
+    # Complete NRRD file format specification at:
+    type: short
+    dimension: 3
+    space: left-posterior-superior
+    sizes: 512 512 90
+    space directions: (0,-3,4) (0, 4, 3) (-2,0,0)
+    kinds: domain domain domain
+    endian: big
+    encoding: raw
+    space origin: (10,20,30)
+    specimen:=left tusk
+    """
+  scan = parse_header((header + "\n\n").replace("\n", "\r\n"))
+  expect scan.format == :int16 and scan.is_big_endian
+  expect scan.size == [512, 512, 90] and scan.spacing == vec3(5.0, 5.0, 2.0)
+}
+
+test "spacings are converted to millimeters" {
+  expect parse_changed("raw", "raw\nunits: \"cm\" \"cm\" \"cm\"").spacing == vec3(5.0, 5.0, 20.0)
+  expect parse_changed("raw", "raw\nspace units: \"um\" \"um\" \"um\"").spacing.z == 0.002
+}
+
+test "a header that would be misread is refused" {
+  expect parse_header("P5\n") fails :not_nrrd
+  expect parse_header(plain[..plain.size - 1]) fails :unfinished
+  expect parse_changed("type:", "type") fails :bad_line
+  expect parse_changed("raw", "raw\nsizes: 1 1 1") fails :bad_line
+  expect parse_changed("dimension: 3", "dimension: 2") fails :bad_sizes
+  expect parse_changed("4 5 6", each("4 5", "4 0 6", "4 5 6 7", "4 5 1048577")) fails :bad_sizes
+  expect parse_changed("uint16", "float") fails :bad_type
+  expect parse_changed("endian: little\n", "") fails :bad_endian
+  expect parse_changed("raw", "gzip") fails :not_raw
+}
+
+test "voxels that are somewhere else are refused" {
+  expect parse_changed("raw", each("raw\ndata file: a.raw", "raw\nbyte skip: -1")) fails :detached
+}
+
+test "no distance is guessed" {
+  spacings = "spacings: 0.5 0.5 2"
+  expect parse_changed(
+    spacings,
+    each("# none", "spacings: 1 0 1", "spacings: nan 1 1"),
+  ) fails :bad_spacing
+  expect parse_changed(spacings, "space directions: (1,0,0) (0,1,0) (0,0.2,1)") fails :sheared
+  expect parse_changed("raw", "raw\nunits: \"px\" \"px\" \"px\"") fails :bad_units
+}

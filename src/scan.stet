@@ -1,0 +1,55 @@
+// Says what a scan file holds, and where in the file each voxel is.
+import vectors { Vec3 }
+
+// A position in the scan has to fit in fixed point, with room to spare for a cut that leaves it.
+pub const max_extent = 1 << 20
+
+// The number of voxels along one axis.
+pub type Extent = Int where 1 <= it <= max_extent
+
+// A voxel's density less the lowest that its format can store, so that one type serves them all.
+pub type Level = u16
+
+pub table Format | bytes: Size | lowest: Int | highest_level: Level {
+  uint8          | 1           | 0           | 255
+  int16          | 2           | -32768      | 65535
+  uint16         | 2           | 0           | 65535
+}
+
+// The voxels begin at the offset `start`, with x changing fastest and z slowest. `spacing` is the
+// distance in millimeters from one voxel to the next along each axis.
+pub data Scan {
+  size: [Extent; 3],
+  spacing: Vec3<F64>,
+  format: Format,
+  is_big_endian: Bool = false,
+  start: u32 = 0,
+}
+
+pub fn Scan.row_bytes(self) -> Size { @size[0] * @format.bytes }
+
+pub fn Scan.offset_of(self, x: Int, y: Int, z: Int) -> Int {
+  Int(@start) + ((z * @size[1] + y) * @size[0] + x) * @format.bytes
+}
+
+pub fn Scan.file_size(self) -> Int { @offset_of(0, 0, @size[2]) }
+
+// Converts as many voxels as `levels` has room for, from the start of `stored`.
+pub inline fn Scan.decode(self, stored: [u8], edit levels: [Level]) {
+  require stored.size >= levels.size * @format.bytes
+
+  if @format is :uint8 {
+    for i in 0..levels.size { levels[i] = stored[i] }
+    return
+  }
+
+  // Flipping the top bit of a signed number adds 32,768 to it.
+  flip: u16 = if @format is :int16 { 0x8000 } else { 0 }
+  if @is_big_endian {
+    for i in 0..levels.size { levels[i] = stored.load_be16(2 * i) ^ flip }
+  } else {
+    for i in 0..levels.size { levels[i] = stored.load_le16(2 * i) ^ flip }
+  }
+}
+
+pub fn Format.density(self, level: Level) -> Int { @lowest + Int(level) }

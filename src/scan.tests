@@ -1,0 +1,16 @@
+import vectors { vec3 }
+
+fn densities(format: Format, is_big_endian: Bool, stored: [u8]) -> List<Int> {
+  scan = Scan { size: [2, 1, 1], spacing: vec3(1.0, 1.0, 1.0), format, is_big_endian }
+  var levels = [u16(0); 2]
+  scan.decode(stored, edit levels)
+  levels.map(level => format.density(level))
+}
+
+test densities {
+  :uint8, false, [7, 255]           => [7, 255]
+  :uint16, false, [1, 2, 255, 255]  => [513, 65535]
+  :uint16, true, [1, 2, 128, 0]     => [258, 32768]
+  :int16, false, [255, 255, 0, 128] => [-1, -32768]
+  :int16, true, [127, 255, 252, 24] => [32767, -1000]
+}
