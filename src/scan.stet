@@ -6,6 +6,7 @@ pub const max_extent = 1 << 20
 
 // The number of voxels along one axis.
 pub type Extent = Int where 1 <= it <= max_extent
+type Coordinate = Int where 0 <= it <= max_extent
 
 // A voxel's density less the lowest that its format can store, so that one type serves them all.
 pub type Level = u16
@@ -28,7 +29,7 @@ pub data Scan {
 
 pub fn Scan.row_bytes(self) -> Size { @size[0] * @format.bytes }
 
-pub fn Scan.offset_of(self, x: Int, y: Int, z: Int) -> Int {
+pub fn Scan.offset_of(self, x: Coordinate, y: Coordinate, z: Coordinate) -> Int {
   Int(@start) + ((z * @size[1] + y) * @size[0] + x) * @format.bytes
 }
 
