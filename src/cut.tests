@@ -1,0 +1,117 @@
+import vectors { Vec3, vec3 }
+import ./fixtures { interpolate_noise, noise_at, noise_scan, read_noise }
+import ./scan { Extent }
+import ./track
+
+fn cut_noise(scan: Scan, layout: Plan, view: View) -> Cut {
+  make(scan, layout, view, (at, edit buffer) => read_noise(scan.size, at, edit buffer))
+}
+
+fn plan_for(scan: Scan, voxels: [Vec3<F64>], pitch: F64, radius: F64, roll: F64 = 0.0) -> Plan {
+  Plan.new(track.trace(voxels.map(voxel => voxel.times(scan.spacing)), pitch, roll), pitch, radius)
+}
+
+fn stored(size: [Extent; 3], x: Int, y: Int, z: Int) -> Sample {
+  is_inside = 0 <= x < size[0] and 0 <= y < size[1] and 0 <= z < size[2]
+  if is_inside { :found(noise_at(size, x, y, z)) } else { :missing }
+}
+
+fn Cut.at(self, x: Int, y: Int) -> Sample { @samples[y * @width + x] }
+
+test "a cut along the grid is a slice of the scan, with missing all round it" {
+  size: [Extent; 3] = [290, 20, 3]
+  pitch = each(1.0, 0.1, 0.037)
+  scan = Scan { ..noise_scan(size), spacing: vec3(pitch, pitch, pitch) }
+  layout = plan_for(scan, [vec3(145.0, 9.0, -1.0), vec3(145.0, 9.0, 4.0)], pitch, 150.0 * pitch)
+
+  section = cut_noise(scan, layout, :section(3))
+  expect section.width == 301 and section.height == 301
+  expect section.samples
+    == List.filled_by(301 * 301, i => stored(size, i % 301 - 5, i / 301 - 141, 2))
+
+  lengthwise = cut_noise(scan, layout, :lengthwise)
+  expect lengthwise.width == 6 and lengthwise.height == 301
+  expect lengthwise.samples
+    == List.filled_by(6 * 301, i => stored(size, 145, i / 6 - 141, i % 6 - 1))
+}
+
+test "it's exact along each axis, either way, at each quarter turn" {
+  size: [Extent; 3] = [5, 6, 7]
+  axis = each(vec3(1.0, 0.0, 0.0), vec3(0.0, 1.0, 0.0), vec3(0.0, 0.0, 1.0))
+  middle = vec3(2.0, 3.0, 3.0)
+  away = axis.scale(each(4.0, -4.0))
+  layout =
+    plan_for(noise_scan(size), [middle - away, middle + away], 1.0, 4.0, 90.0 * F64(each(0..4)))
+
+  // The nine sections have each of the scan's voxels once, and nothing else.
+  var levels = List<u16>()
+  for station in 0..9 {
+    for sample in cut_noise(noise_scan(size), layout, :section(station)).samples {
+      if sample is :found(level) { levels.push(level) }
+    }
+  }
+
+  voxels = List.filled_by(5 * 6 * 7, i => noise_at(size, i % 5, i / 5 % 6, i / 30))
+  expect levels.sorted() == voxels.sorted()
+}
+
+test "where slices are far apart, the pixels that land on them are exact" {
+  size: [Extent; 3] = [4, 4, 31]
+  scan = Scan { ..noise_scan(size), spacing: vec3(0.3, 0.3, 0.7) }
+  layout = plan_for(scan, [vec3(3.0, 0.0, 15.0), vec3(3.0, 3.0, 15.0)], 0.3, 10.5)
+  lengthwise = cut_noise(scan, layout, :lengthwise)
+  for y in 0..4 {
+    for k in 0..=10 { expect lengthwise.at(y, 7 * k) == stored(size, 3, y, 3 * k) }
+  }
+}
+
+test "a curved cut agrees with plain interpolation, and its sections with its columns" {
+  size: [Extent; 3] = [80, 40, 30]
+  scan = Scan { ..noise_scan(size), spacing: vec3(0.5, 0.6, 0.9) }
+  points = [
+    vec3(-3.0, 4.1, 2.2),
+    vec3(30.0, 25.0, 9.0),
+    vec3(60.0, 28.0, 22.0),
+    vec3(85.0, 9.0, 27.0),
+  ]
+  layout = plan_for(scan, points, 0.45, 7.0, 25.0)
+  lengthwise = cut_noise(scan, layout, :lengthwise)
+  for index in 0..layout.stations.size by 9 {
+    station = layout.stations[index]
+    for i, sample in cut_noise(scan, layout, :section(index)).samples {
+      (x, y) = (i % 31, i / 31)
+      offset = station.right.scale(F64(x - 15)) + station.down.scale(F64(y - 15))
+      expected = interpolate_noise(size, (station.center + offset.scale(0.45)).over(scan.spacing))
+      for each_sample in if x == 15 {
+        [sample, lengthwise.at(index, y)]
+      } else {
+        [sample, sample]
+      } {
+        // Each coordinate is rounded to 1/32,768 of a voxel, which moves a level by at most 1.
+        if expected is some(exact) {
+          expect each_sample is :found(level) and (F64(level) - exact).abs() <= 3.5
+        } else {
+          expect each_sample == :missing
+        }
+      }
+    }
+  }
+}
+
+test "a wide slanted picture reads each brick only a few times" {
+  size: [Extent; 3] = [2, 1200, 1200]
+  scan = noise_scan(size)
+  layout = plan_for(scan, [vec3(0.0, 600.0, 600.0), vec3(1.0, 600.0, 600.0)], 1.0, 600.0, 45.0)
+  var reads = Map<Int, Int>()
+  rows = List.filled_by(48, i => layout.row(:section(0), 580 + i))
+  _ = sample_band(scan, layout, rows, (at, edit _buffer) => reads.increment(at))
+
+  // A layer is in two bricks at most, and each of those is in two strips at most.
+  expect reads.size > 1000 and reads.all((_, count) => count <= 4)
+}
+
+test "a cut that doesn't fit fixed point is refused" {
+  scan = noise_scan([2, 2, 2])
+  layout = plan_for(scan, [vec3(1e9, 0.0, 0.0), vec3(1e9, 0.0, 1.0)], 1.0, 1.0)
+  expect cut_noise(scan, layout, :lengthwise) fails plan.Problem.too_far
+}

@@ -1,0 +1,75 @@
+// Works out where in space each pixel of each picture is.
+//
+// Think of the straightened tusk as a stack of square cross-sections, one for each station. The
+// lengthwise picture is the middle column of each of them, side by side.
+import vectors { Vec3 }
+import ./track { Station }
+
+// A picture is held in memory, so these stop a slip in an option from taking all of it.
+const max_reach = 8191
+const max_pixels = 1 << 28
+
+// How many pixels a picture has on each side of the path.
+pub type Reach = Int where 0 <= it <= max_reach
+
+pub table Problem | message: Str {
+  too_large       | "a picture would be too large, so raise --pixel or lower --radius"
+  too_far         | "the cut goes too far outside the scan, or its pixels are too far apart"
+}
+
+// `pitch` is a pixel's size in millimeters, which is also the distance between stations.
+pub data Plan { stations: List<Station>, pitch: F64, reach: Reach } where stations.size > 0
+
+// A section holds the index of its station.
+pub type View = lengthwise | section(Size)
+
+// A line of pixels across the path at one station, in millimeters.
+pub data Row { station: Size, start: Vec3<F64>, step: Vec3<F64> }
+
+pub fn Plan.new(take stations: List<Station>, pitch: F64, radius: F64) -> Plan {
+  // A radius of 0.3 with a pitch of 0.1 is three pixels, though the floats come to a little less.
+  reach = (radius / pitch + 1e-6).floor().to_int(0, max_reach) else fail Problem.too_large
+  if stations.size * (2 * reach + 1) > max_pixels { fail Problem.too_large }
+  Plan { stations, pitch, reach }
+}
+
+pub fn Plan.row_size(self) -> Size { 2 * @reach + 1 }
+
+pub fn Plan.row_count(self, view: View) -> Size {
+  match view {
+    :lengthwise => @stations.size
+    :section(_) => @row_size()
+  }
+}
+
+// The lengthwise picture's rows run down through each station, so they become its columns.
+pub fn Plan.row(self, view: View, index: Size) -> Row {
+  match view {
+    :lengthwise => {
+      step = @stations[index].down.scale(@pitch)
+      Row { station: index, start: @stations[index].center - step.scale(F64(@reach)), step }
+    }
+    :section(station) => {
+      at = @stations[station]
+      middle = at.center + at.down.scale(F64(index - @reach) * @pitch)
+      step = at.right.scale(@pitch)
+      Row { station, start: middle - step.scale(F64(@reach)), step }
+    }
+  }
+}
+
+pub fn Plan.distance_to(self, station: Int) -> F64 { F64(station) * @pitch }
+
+pub fn Plan.length(self) -> F64 { @distance_to(@stations.size - 1) }
+
+// Returns the station that's nearest to each multiple of `interval` millimeters.
+pub fn Plan.section_stations(self, interval: F64) -> List<Size> {
+  // Sections can't be closer together than stations are.
+  stride = max(interval / @pitch, 1.0)
+  var stations: List<Size> = [0]
+  while (F64(stations.size) * stride).round().to_int(0, @stations.size - 1) is some(station) {
+    stations.push(station)
+  }
+
+  stations
+}
