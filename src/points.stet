@@ -1,0 +1,17 @@
+// Reads the traced points: x, y and z in voxels, one point on each line.
+import vectors { Vec3 }
+import ./nrrd
+
+pub data BadLine { number: Int }
+
+// Blank lines are skipped, and so is whatever follows a #.
+pub fn parse(text: Str) -> List<Vec3<F64>> {
+  var points = List<Vec3<F64>>()
+  for index, line in text.trim_prefix("\u{feff}").lines() {
+    (numbers, _) = line.cut('#')
+    if numbers.is_blank() { continue }
+    points.push(nrrd.parse_vector(numbers) else fail BadLine { number: index + 1 })
+  }
+
+  points
+}
