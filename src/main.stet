@@ -5,12 +5,14 @@ import file_trees
 import io
 import system
 import vectors { Vec3 }
-import ./cut
+import ./canvas { Canvas }
+import ./cut { Cut }
 import ./densities
 import ./nrrd
 import ./plan { Plan, View }
 import ./points
-import ./scan { Scan }
+import ./scan { Format, Scan }
+import ./shading { Density, Shades, Window }
 import ./track
 
 // Straightens a scanned tusk along a traced path.
@@ -19,13 +21,15 @@ type Command =
 
 type Length = F64 where it > 0.0 and it.is_finite(), "has to be above zero"
 type Angle = F64 where it.is_finite(), "has to be a number"
+type DensityRange = (Density, Density) where it.0 < it.1, "BLACK has to be below WHITE"
 
 data Options {
-  out: cli.File,      // the folder to make
-  radius: Length,     // how far the pictures reach on each side of the path
-  every: Length,      // the distance between cross-sections
-  pixel: Length?,     // a pixel's size (default: the scan's finest spacing)
-  roll: Angle = 0.0,  // turn the pictures clockwise about the path
+  out: cli.File,          // the folder to make
+  radius: Length,         // how far the pictures reach on each side of the path
+  every: Length,          // the distance between cross-sections
+  pixel: Length?,         // a pixel's size (default: the scan's finest spacing)
+  roll: Angle = 0.0,      // turn the pictures clockwise about the path
+  window: DensityRange?,  // the densities to draw as black and as white
 }
 
 Command is cli.Cli
@@ -70,27 +74,46 @@ fn cut_pictures(scan_path: Path, points_path: Path, options: Options) {
   path = read_points(points_path).map(voxel => voxel.times(scan.spacing))
   pitch = options.pixel else min(scan.spacing.x, min(scan.spacing.y, scan.spacing.z))
   plan = Plan.new(track.trace(path, pitch, options.roll), pitch, options.radius)
+  sections = plan.section_stations(options.every)
 
   save_folder(options.out.path(), (edit folder) => {
-    for (name, view) in list_views(plan.section_stations(options.every)) {
-      picture = cut.make(scan, plan, view, (at, edit buffer) => {
-        if file.read_at(at, edit buffer) < buffer.size { fail file.error(:changed) }
-      })
+    lengthwise = cut_from_file(file, scan, plan, :lengthwise)
 
-      folder.add_file("{name}.nrrd", fill: add => densities.write(picture, scan.format, pitch, add))
+    // All the pictures have the same window, so that they can be compared.
+    window = options.chosen_window() else Window.fitting(lengthwise, scan.format)
+    style = Style { plan, format: scan.format, shades: Shades.new(window, scan.format) }
+    save_picture(edit folder, "lengthwise", lengthwise, style)
+
+    // The numbers all have the same width, so that the files sort in order.
+    digits = max("{sections.size}".size, 2)
+    for i, station in sections {
+      section = cut_from_file(file, scan, plan, :section(station))
+      save_picture(edit folder, "section-{(i + 1).zero_pad(digits)}", section, style)
     }
   })
 }
 
-// Names each picture. The sections' numbers all have the same width, so that they sort in order.
-fn list_views(sections: [Size]) -> List<(Text, View)> {
-  digits = max("{sections.size}".size, 2)
-  var views: List<(Text, View)> = [("lengthwise", :lengthwise)]
-  for i, station in sections {
-    views.push(("section-{(i + 1).zero_pad(digits)}", :section(station)))
-  }
+fn Options.chosen_window(self) -> Window? {
+  @window.map(((black, white)) => Window { black, white })
+}
 
-  views
+fn cut_from_file(file: io.File, scan: Scan, plan: Plan, view: View) -> Cut {
+  cut.make(scan, plan, view, (at, edit buffer) => {
+    if file.read_at(at, edit buffer) < buffer.size { fail file.error(:changed) }
+  })
+}
+
+// What all the pictures of one run have in common.
+data Style { plan: read Plan, format: Format, shades: Shades }
+
+fn save_picture(edit folder: file_trees.TreeWriter, name: Str, picture: Cut, style: Style) {
+  var canvas = Canvas.new(picture.width, picture.height, shading.missing_color)
+  style.shades.paint(picture, edit canvas, 0, 0)
+  folder.add_file("{name}.png", fill: add => canvas.write_png(add))
+  folder.add_file(
+    "{name}.nrrd",
+    fill: add => densities.write(picture, style.format, style.plan.pitch, add),
+  )
 }
 
 fn read_header(file: io.File) -> Scan {

@@ -54,6 +54,15 @@ test "--roll and --pixel" with scenarios {
   })
 }
 
+test "--window" with scenarios {
+  with_tool(() => {
+    expect run_command("{usual} --window 0 -1").exit_code == 2
+    expect run_command("{usual} --window -110 145").exit_code == 0
+    picture = read_file_bytes("out/section-01.png") else panic("it was saved")
+    expect picture.contains([9, 9, 9, 10, 10, 10, 11, 11, 11])
+  })
+}
+
 fn refusal(message: Str) -> CommandResult {
   CommandResult { exit_code: 1, stderr: "tusk: {message}\n" }
 }

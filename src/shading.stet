@@ -1,0 +1,68 @@
+// Chooses the color of each sample.
+import ./canvas { Canvas, Color }
+import ./cut { Cut }
+import ./sampler { Sample }
+import ./scan { Format }
+
+// No density is ever drawn in a color, so this can't be taken for one.
+pub const missing_color: Color = [38, 70, 120]
+
+// The densities that any format can store.
+pub type Density = Int where -32768 <= it <= 65535
+
+// The densities that are drawn as black and as white.
+pub data Window { black: Density, white: Density } where black < white
+
+// An 8-bit scan is drawn as it's stored. For another, the window is the range of densities in
+// `cut`, if there's more than one.
+pub fn Window.fitting(cut: Cut, format: Format) -> Window {
+  var lowest = format.highest_level, highest = u16(0)
+  for sample in cut.samples {
+    if sample is :found(level) {
+      (lowest, highest) = (min(lowest, level), max(highest, level))
+    }
+  }
+
+  if format is :uint8 or lowest >= highest { (lowest, highest) = (0, format.highest_level) }
+  Window { black: format.density(lowest), white: format.density(highest) }
+}
+
+pub fn Window.gray(self, density: Density) -> u8 {
+  claim if density <= @black { result == 0 }
+  claim if density >= @white { result == 255 }
+  claim if @black == 0 and @white == 255 and 0 <= density <= 255 { result == density }
+
+  range = @white - @black
+  u8(((density.clamp(@black, @white) - @black) * 255 + range / 2) / range)
+}
+
+// A window can't make up a layer by drawing the denser of two samples darker.
+pub proof fn denser_is_never_darker(window: Window, lighter: Density, denser: Density) {
+  require lighter <= denser
+  claim window.gray(lighter) <= window.gray(denser)
+}
+
+// The gray for each level.
+pub type Shades { grays: List<u8> }
+
+pub fn Shades.new(window: Window, format: Format) -> Shades {
+  levels = Int(format.highest_level) + 1
+  Shades { grays: List.filled_by(levels, level => window.gray(format.density(u16(level)))) }
+}
+
+inline fn Shades.color(self, sample: Sample) -> Color {
+  // A missing sample can always be told from a density.
+  claim (sample is :missing) == (result == missing_color)
+
+  match sample {
+    :missing => missing_color
+    :found(level) => [@grays[level]; 3]
+  }
+}
+
+pub fn Shades.paint(self, cut: Cut, edit canvas: Canvas, left: Int, top: Int) {
+  for y in 0..cut.height {
+    row = cut.samples[y * cut.width..(y + 1) * cut.width]
+    canvas.paint_run(left, top + y, row.size, x => @color(row[x]))
+  }
+}
