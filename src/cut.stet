@@ -1,6 +1,7 @@
 // Samples a whole picture, on all cores.
 import cores
 import ./bricks { Bricks }
+import ./overlap { Suspects }
 import ./plan { Plan, Row, View }
 import ./sampler { Sample }
 import ./scan { Scan }
@@ -49,7 +50,19 @@ fn sample_band<E>(
     }
   }
 
+  mark_repeats(plan, rows, edit samples)
   samples
+}
+
+fn mark_repeats(plan: Plan, rows: [Row], edit samples: [Sample]) {
+  var start = 0
+  for at_station in rows.chunks_by(row => row.station) {
+    suspects = Suspects.new(plan, at_station[0].station)
+    for row in at_station {
+      suspects.mark_row(plan, row, index => samples[start + index].mark_repeated())
+      start += plan.row_size()
+    }
+  }
 }
 
 fn line_in_voxels(scan: Scan, row: Row) -> Line {

@@ -76,8 +76,8 @@ test "a curved cut agrees with plain interpolation, and its sections with its co
   ]
   layout = plan_for(scan, points, 0.45, 7.0, 25.0)
   lengthwise = cut_noise(scan, layout, :lengthwise)
-  for index in 0..layout.stations.size by 9 {
-    station = layout.stations[index]
+  for index in 0..layout.station_count() by 9 {
+    station = layout.track.station(index)
     for i, sample in cut_noise(scan, layout, :section(index)).samples {
       (x, y) = (i % 31, i / 31)
       offset = station.right.scale(F64(x - 15)) + station.down.scale(F64(y - 15))
@@ -114,4 +114,30 @@ test "a cut that doesn't fit fixed point is refused" {
   scan = noise_scan([2, 2, 2])
   layout = plan_for(scan, [vec3(1e9, 0.0, 0.0), vec3(1e9, 0.0, 1.0)], 1.0, 1.0)
   expect cut_noise(scan, layout, :lengthwise) fails plan.Problem.too_far
+}
+
+test "past the center of a tight bend, what's inside the scan is marked as repeated" {
+  // The bend has a radius of 7.5, and its center is 2.5 voxels from the scan's edge at y = 20.
+  scan = noise_scan([60, 21, 9])
+  points = List.filled_by(17, i => {
+    angle = F64(5 * i - 40).to_radians()
+    vec3(30.0 + 7.5 * angle.sin(), 17.5 - 7.5 * angle.cos(), 4.0)
+  })
+
+  layout = plan_for(scan, points, 0.2, 12.0, 0.0)
+  middle = layout.station_count() / 2
+  section = cut_noise(scan, layout, :section(middle))
+  lengthwise = cut_noise(scan, layout, :lengthwise)
+  expect layout.track.station(middle).down.dot(vec3(0.0, 1.0, 0.0)).abs() > 0.99
+  for (offset, expected) in [
+    (-9.0, "found"),
+    (7.0, "found"),
+    (8.0, "repeated"),
+    (11.0, "missing"),
+  ] {
+    y = 60 + ((5.0 * offset).to_int() else panic("it's small"))
+    for sample in [section.at(60, y), section.at(50, y), lengthwise.at(middle, y)] {
+      expect "{sample}".contains(expected)
+    }
+  }
 }

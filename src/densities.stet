@@ -15,7 +15,7 @@ pub fn write<E>(cut: Cut, format: Format, pitch: F64, add: fn([u8]) fails E) {
     for i, sample in samples {
       bits = match sample {
         :missing => missing_bits
-        :found(level) => F32(format.density(level)).bits()
+        :found(level) | :repeated(level) => F32(format.density(level)).bits()
       }
 
       bytes.store_le32(4 * i, bits)

@@ -3,7 +3,7 @@
 // Think of the straightened tusk as a stack of square cross-sections, one for each station. The
 // lengthwise picture is the middle column of each of them, side by side.
 import vectors { Vec3 }
-import ./track { Station }
+import ./track { Track }
 
 // A picture is held in memory, so these stop a slip in an option from taking all of it.
 const max_reach = 8191
@@ -18,7 +18,7 @@ pub table Problem | message: Str {
 }
 
 // `pitch` is a pixel's size in millimeters, which is also the distance between stations.
-pub data Plan { stations: List<Station>, pitch: F64, reach: Reach } where stations.size > 0
+pub data Plan { track: Track, pitch: F64, reach: Reach } where track.stations.size > 0
 
 // A section holds the index of its station.
 pub type View = lengthwise | section(Size)
@@ -26,18 +26,20 @@ pub type View = lengthwise | section(Size)
 // A line of pixels across the path at one station, in millimeters.
 pub data Row { station: Size, start: Vec3<F64>, step: Vec3<F64> }
 
-pub fn Plan.new(take stations: List<Station>, pitch: F64, radius: F64) -> Plan {
+pub fn Plan.new(take track: Track, pitch: F64, radius: F64) -> Plan {
   // A radius of 0.3 with a pitch of 0.1 is three pixels, though the floats come to a little less.
   reach = (radius / pitch + 1e-6).floor().to_int(0, max_reach) else fail Problem.too_large
-  if stations.size * (2 * reach + 1) > max_pixels { fail Problem.too_large }
-  Plan { stations, pitch, reach }
+  if track.stations.size * (2 * reach + 1) > max_pixels { fail Problem.too_large }
+  Plan { track, pitch, reach }
 }
+
+pub fn Plan.station_count(self) -> Size { @track.stations.size }
 
 pub fn Plan.row_size(self) -> Size { 2 * @reach + 1 }
 
 pub fn Plan.row_count(self, view: View) -> Size {
   match view {
-    :lengthwise => @stations.size
+    :lengthwise => @station_count()
     :section(_) => @row_size()
   }
 }
@@ -46,11 +48,12 @@ pub fn Plan.row_count(self, view: View) -> Size {
 pub fn Plan.row(self, view: View, index: Size) -> Row {
   match view {
     :lengthwise => {
-      step = @stations[index].down.scale(@pitch)
-      Row { station: index, start: @stations[index].center - step.scale(F64(@reach)), step }
+      at = @track.station(index)
+      step = at.down.scale(@pitch)
+      Row { station: index, start: at.center - step.scale(F64(@reach)), step }
     }
     :section(station) => {
-      at = @stations[station]
+      at = @track.station(station)
       middle = at.center + at.down.scale(F64(index - @reach) * @pitch)
       step = at.right.scale(@pitch)
       Row { station, start: middle - step.scale(F64(@reach)), step }
@@ -60,14 +63,14 @@ pub fn Plan.row(self, view: View, index: Size) -> Row {
 
 pub fn Plan.distance_to(self, station: Int) -> F64 { F64(station) * @pitch }
 
-pub fn Plan.length(self) -> F64 { @distance_to(@stations.size - 1) }
+pub fn Plan.length(self) -> F64 { @distance_to(@station_count() - 1) }
 
 // Returns the station that's nearest to each multiple of `interval` millimeters.
 pub fn Plan.section_stations(self, interval: F64) -> List<Size> {
   // Sections can't be closer together than stations are.
   stride = max(interval / @pitch, 1.0)
   var stations: List<Size> = [0]
-  while (F64(stations.size) * stride).round().to_int(0, @stations.size - 1) is some(station) {
+  while (F64(stations.size) * stride).round().to_int(0, @station_count() - 1) is some(station) {
     stations.push(station)
   }
 

@@ -3,7 +3,23 @@ import ./bricks { Bricks, Corner, brick_size, layer_size, row_size, x_bits, y_bi
 import ./scan { Level }
 import ./stepping { Count, Line, Span, blend, fraction_bits, weight_of }
 
-pub type Sample = missing | found(Level)
+// A sample is `repeated` if a bend shows the same material somewhere else too.
+pub type Sample = missing | found(Level) | repeated(Level)
+
+pub fn Sample.level(self) -> Level? {
+  match self {
+    :missing => none
+    :found(level) | :repeated(level) => level
+  }
+}
+
+pub fn Sample.mark_repeated(edit self) {
+  // Hatching changes no density, and puts no material where there's none.
+  claim @level() == (old self).level()
+  claim not (self is :found(_))
+
+  if self is :found(level) { self = :repeated(level) }
+}
 
 // Sets the samples of `line` that are in `span`. `read` is as for `Bricks.with_brick`.
 pub fn sample_line<E>(

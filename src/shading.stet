@@ -4,8 +4,12 @@ import ./cut { Cut }
 import ./sampler { Sample }
 import ./scan { Format }
 
-// No density is ever drawn in a color, so this can't be taken for one.
+// No density is ever drawn in a color, so these can't be taken for one.
 pub const missing_color: Color = [38, 70, 120]
+const hatch_color: Color = [255, 140, 0]
+
+// The pixels from one line of hatching to the next.
+const hatch_period = 8
 
 // The densities that any format can store.
 pub type Density = Int where -32768 <= it <= 65535
@@ -18,7 +22,7 @@ pub data Window { black: Density, white: Density } where black < white
 pub fn Window.fitting(cut: Cut, format: Format) -> Window {
   var lowest = format.highest_level, highest = u16(0)
   for sample in cut.samples {
-    if sample is :found(level) {
+    if sample.level() is some(level) {
       (lowest, highest) = (min(lowest, level), max(highest, level))
     }
   }
@@ -50,19 +54,27 @@ pub fn Shades.new(window: Window, format: Format) -> Shades {
   Shades { grays: List.filled_by(levels, level => window.gray(format.density(u16(level)))) }
 }
 
-inline fn Shades.color(self, sample: Sample) -> Color {
-  // A missing sample can always be told from a density.
+inline fn Shades.color(self, sample: Sample, x: Int, y: Int) -> Color {
+  // Missing, repeated and ordinary samples can always be told apart.
   claim (sample is :missing) == (result == missing_color)
+  claim (sample is :found(_)) == (result[0] == result[1] and result[1] == result[2])
 
   match sample {
     :missing => missing_color
     :found(level) => [@grays[level]; 3]
+    :repeated(level) => {
+      if (x + y) % hatch_period < 2 { return hatch_color }
+
+      // With a tint between the lines, even an area that's too small for a line shows.
+      dimmed = u8(Int(@grays[level]) * 3 / 4)
+      [dimmed + 64, dimmed + 36, dimmed]
+    }
   }
 }
 
 pub fn Shades.paint(self, cut: Cut, edit canvas: Canvas, left: Int, top: Int) {
   for y in 0..cut.height {
     row = cut.samples[y * cut.width..(y + 1) * cut.width]
-    canvas.paint_run(left, top + y, row.size, x => @color(row[x]))
+    canvas.paint_run(left, top + y, row.size, x => @color(row[x], x, y))
   }
 }

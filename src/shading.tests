@@ -20,3 +20,14 @@ test "samples are painted in place, through the window" {
     == [[1, 2, 3], [0, 0, 0], [128, 128, 128], [255, 255, 255], missing_color, [1, 2, 3]]
   expect canvas.color_at(2, 0) == [1, 2, 3]
 }
+
+test "repeated material has diagonal lines, and still shows between them" {
+  var canvas = Canvas.new(10, 2, [0, 0, 0])
+  cut = Cut { width: 10, height: 2, samples: List.filled(20, Sample.repeated(100)) }
+  Shades.new(Window { black: 0, white: 255 }, :uint8).paint(cut, edit canvas, 0, 0)
+  for y, lines in ["##......##", "#......##."] {
+    for x, mark in lines.bytes {
+      expect canvas.color_at(x, y) == if mark == '#' { hatch_color } else { [139, 111, 75] }
+    }
+  }
+}

@@ -4,6 +4,11 @@ fn is_near(a: Vec3<F64>, b: Vec3<F64>, tolerance: F64 = 1e-9) -> Bool {
   (a - b).length() < tolerance
 }
 
+fn stations_along(points: [Vec3<F64>], pitch: F64, roll: F64) -> List<Frame> {
+  track = trace(points, pitch, roll)
+  track.stations.map(index => track.frames[index])
+}
+
 const x_axis = vec3(1.0, 0.0, 0.0)
 const y_axis = vec3(0.0, 1.0, 0.0)
 const z_axis = vec3(0.0, 0.0, 1.0)
@@ -16,7 +21,7 @@ test "a path along the grid has a station at each end, and a frame along the gri
   )
 
   // The points are unevenly spaced, and one is repeated.
-  stations = trace([0.0, 0.3, 0.3, 2.9].map(at => forward.scale(at)), 0.1, 0.0)
+  stations = stations_along([0.0, 0.3, 0.3, 2.9].map(at => forward.scale(at)), 0.1, 0.0)
   expect stations.size == 30
   for i, station in stations {
     expect is_near(station.center, forward.scale(0.1 * F64(i)))
@@ -25,18 +30,18 @@ test "a path along the grid has a station at each end, and a frame along the gri
 }
 
 test "a roll of 90 degrees turns right to where down was" {
-  station = trace([Vec3.zero(), z_axis], 1.0, each(90.0, -270.0))[1]
+  station = stations_along([Vec3.zero(), z_axis], 1.0, each(90.0, -270.0))[1]
   expect is_near(station.right, y_axis) and is_near(station.down, x_axis.scale(-1.0))
 }
 
 // Two turns of a helix that has a radius of 40, and rises by 30 for each radian.
-fn helix() -> List<Station> {
+fn helix() -> List<Frame> {
   points = List.filled_by(129, i => {
     angle = F64(i) * tau / 64.0
     vec3(40.0 * angle.cos(), 40.0 * angle.sin(), 30.0 * angle)
   })
 
-  trace(points, 1.0, 0.0)
+  stations_along(points, 1.0, 0.0)
 }
 
 test "distances along a helix are true" {
@@ -63,7 +68,7 @@ test "the frame doesn't twist along a helix" {
 
 test "the frame doesn't flip where a flat path bends the other way" {
   points = [(0.0, 0.0), (20.0, 10.0), (40.0, 0.0), (60.0, -10.0), (80.0, 0.0)]
-  for station in trace(points.map(((x, z)) => vec3(x, 5.0, z)), 0.5, 0.0) {
+  for station in stations_along(points.map(((x, z)) => vec3(x, 5.0, z)), 0.5, 0.0) {
     expect is_near(station.down, y_axis)
   }
 }
@@ -74,7 +79,7 @@ test "any path is refused, or has square frames that are a pitch apart at most" 
   corners: FewPoints,
 ) {
   points = corners.map(c => vec3(F64(c[0]), F64(c[1]), F64(c[2])))
-  stations = trace(points, 2.0, 30.0) catch :too_few_points | :turns_back { return }
+  stations = stations_along(points, 2.0, 30.0) catch :too_few_points | :turns_back { return }
   for i, station in stations {
     expect is_near(station.right.cross(station.down), station.forward)
     expect station.right.length().is_near(1.0, 1e-9)
@@ -85,12 +90,20 @@ test "any path is refused, or has square frames that are a pitch apart at most" 
 }
 
 test "paths that have no frame" {
-  expect trace([], 1.0, 0.0) fails :too_few_points
-  expect trace([x_axis, x_axis], 1.0, 0.0) fails :too_few_points
-  expect trace(
+  expect stations_along([], 1.0, 0.0) fails :too_few_points
+  expect stations_along([x_axis, x_axis], 1.0, 0.0) fails :too_few_points
+  expect stations_along(
     [Vec3.zero(), x_axis.scale(9.0), x_axis.scale(each(0.0, 4.0))],
     1.0,
     0.0,
   ) fails :turns_back
-  expect trace([x_axis, y_axis.scale(1e300)], 1.0, 0.0) fails :too_long
+  expect stations_along([x_axis, y_axis.scale(1e300)], 1.0, 0.0) fails :too_long
+}
+
+test "a kink that's smaller than a pixel gets frames between its stations" {
+  track = trace([Vec3.zero(), vec3(10.0, 1.0, 0.0), vec3(0.0, 2.0, 0.0)], 1.0, 0.0)
+  expect track.frames.size > track.stations.size + 30
+  for i in 1..track.frames.size {
+    expect track.frames[i - 1].forward.dot(track.frames[i].forward) > (8.0).to_radians().cos()
+  }
 }
