@@ -33,3 +33,7 @@ pub inline fn Canvas.paint_run(edit self, x: Int, y: Int, count: Size, color_of:
 }
 
 pub fn Canvas.write_png<E>(self, add: fn([u8]) fails E) { png.write(@width, @height, @rows, add) }
+
+pub fn Canvas.fill(edit self, left: Int, top: Int, width: Size, height: Size, color: Color) {
+  for y in top..top + height { @paint_run(left, y, width, _ => color) }
+}
