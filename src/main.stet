@@ -5,13 +5,13 @@ import file_trees
 import io
 import system
 import vectors { Vec3 }
-import ./canvas { Canvas }
 import ./cut { Cut }
 import ./densities
+import ./figure { Figure }
 import ./nrrd
 import ./plan { Plan, View }
 import ./points
-import ./scan { Format, Scan }
+import ./scan { Format, Length, Scan }
 import ./shading { Density, Shades, Window }
 import ./track
 
@@ -19,14 +19,13 @@ import ./track
 type Command =
   | cut(scan: cli.File, points: cli.File, Options)  // cut pictures into a new folder
 
-type Length = F64 where it > 0.0 and it.is_finite(), "has to be above zero"
 type Angle = F64 where it.is_finite(), "has to be a number"
 type DensityRange = (Density, Density) where it.0 < it.1, "BLACK has to be below WHITE"
 
 data Options {
   out: cli.File,          // the folder to make
   radius: Length,         // how far the pictures reach on each side of the path
-  every: Length,          // the distance between cross-sections
+  every: Length?,         // the distance between cross-sections (default: a round one)
   pixel: Length?,         // a pixel's size (default: the scan's finest spacing)
   roll: Angle = 0.0,      // turn the pictures clockwise about the path
   window: DensityRange?,  // the densities to draw as black and as white
@@ -74,23 +73,38 @@ fn cut_pictures(scan_path: Path, points_path: Path, options: Options) {
   path = read_points(points_path).map(voxel => voxel.times(scan.spacing))
   pitch = options.pixel else min(scan.spacing.x, min(scan.spacing.y, scan.spacing.z))
   plan = Plan.new(track.trace(path, pitch, options.roll), pitch, options.radius)
-  sections = plan.section_stations(options.every)
+  sections = plan.section_stations(options.every else plan.usual_interval())
 
   save_folder(options.out.path(), (edit folder) => {
-    lengthwise = cut_from_file(file, scan, plan, :lengthwise)
+    whole = cut_from_file(file, scan, plan, :lengthwise)
 
     // All the pictures have the same window, so that they can be compared.
-    window = options.chosen_window() else Window.fitting(lengthwise, scan.format)
-    style = Style { plan, format: scan.format, shades: Shades.new(window, scan.format) }
-    save_picture(edit folder, "lengthwise", lengthwise, style)
+    window = options.chosen_window() else Window.fitting(whole, scan.format)
+    shades = Shades.new(window, scan.format)
+    drawn = figure.lengthwise(whole, plan, shades, sections)
+    save_picture(edit folder, "lengthwise", drawn, whole, scan.format, pitch)
 
     // The numbers all have the same width, so that the files sort in order.
     digits = max("{sections.size}".size, 2)
     for i, station in sections {
       section = cut_from_file(file, scan, plan, :section(station))
-      save_picture(edit folder, "section-{(i + 1).zero_pad(digits)}", section, style)
+      name = "section-{(i + 1).zero_pad(digits)}"
+      labeled = figure.section(section, plan, shades, i + 1, station)
+      save_picture(edit folder, name, labeled, section, scan.format, pitch)
     }
   })
+}
+
+fn save_picture(
+  edit folder: file_trees.TreeWriter,
+  name: Str,
+  drawn: Figure,
+  picture: Cut,
+  format: Format,
+  pitch: F64,
+) {
+  folder.add_file("{name}.png", fill: add => drawn.canvas.write_png(add))
+  folder.add_file("{name}.nrrd", fill: add => densities.write(picture, format, pitch, add))
 }
 
 fn Options.chosen_window(self) -> Window? {
@@ -101,19 +115,6 @@ fn cut_from_file(file: io.File, scan: Scan, plan: Plan, view: View) -> Cut {
   cut.make(scan, plan, view, (at, edit buffer) => {
     if file.read_at(at, edit buffer) < buffer.size { fail file.error(:changed) }
   })
-}
-
-// What all the pictures of one run have in common.
-data Style { plan: read Plan, format: Format, shades: Shades }
-
-fn save_picture(edit folder: file_trees.TreeWriter, name: Str, picture: Cut, style: Style) {
-  var canvas = Canvas.new(picture.width, picture.height, shading.missing_color)
-  style.shades.paint(picture, edit canvas, 0, 0)
-  folder.add_file("{name}.png", fill: add => canvas.write_png(add))
-  folder.add_file(
-    "{name}.nrrd",
-    fill: add => densities.write(picture, style.format, style.plan.pitch, add),
-  )
 }
 
 fn read_header(file: io.File) -> Scan {

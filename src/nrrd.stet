@@ -1,7 +1,7 @@
 // Reads the header of an NRRD file: some lines of `field: value`, a blank line, and then the
 // voxels.
 import vectors { Vec3, vec3 }
-import ./scan { Extent, Format, Scan }
+import ./scan { Extent, Format, Length, Scan }
 
 // The caller passes at most this much of a file to `parse_header`.
 pub const max_header_bytes = 1 << 20
@@ -15,7 +15,7 @@ pub table Problem | message: Str {
   bad_endian      | "a 16-bit scan needs `endian: little` or `endian: big`"
   not_raw         | "the encoding has to be raw, so save the scan without compression"
   detached        | "the voxels have to come straight after the header, in the same file"
-  bad_spacing     | "expected `spacings` or `space directions`, with three sizes above zero"
+  bad_spacing     | "expected `spacings` or `space directions`, with three lengths from 1e-9 to 1e9 mm"
   sheared         | "the scan's axes aren't at right angles"
   bad_units       | "the units have to be um, mm, cm or m, and the same for all three axes"
 }
@@ -96,8 +96,10 @@ fn parse_spacing(fields: Fields) -> Vec3<F64> {
   }
 
   spacing = in_units.scale(millimeters_per_unit(fields))
-  is_positive = spacing.x > 0.0 and spacing.y > 0.0 and spacing.z > 0.0
-  if not (is_positive and spacing.is_finite()) { fail Problem.bad_spacing }
+  for axis in 0..3 {
+    if Length.of(spacing.component(axis)) is none { fail Problem.bad_spacing }
+  }
+
   spacing
 }
 

@@ -60,7 +60,7 @@ test "no distance is guessed" {
   spacings = "spacings: 0.5 0.5 2"
   expect parse_changed(
     spacings,
-    each("# none", "spacings: 1 0 1", "spacings: nan 1 1"),
+    each("# none", "spacings: 1 0 1", "spacings: 1 1 1e300", "spacings: nan 1 1"),
   ) fails :bad_spacing
   expect parse_changed(spacings, "space directions: (1,0,0) (0,1,0) (0,0.2,1)") fails :sheared
   expect parse_changed("raw", "raw\nunits: \"px\" \"px\" \"px\"") fails :bad_units

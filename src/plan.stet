@@ -3,6 +3,7 @@
 // Think of the straightened tusk as a stack of square cross-sections, one for each station. The
 // lengthwise picture is the middle column of each of them, side by side.
 import vectors { Vec3 }
+import ./ticks
 import ./track { Track }
 
 // A picture is held in memory, so these stop a slip in an option from taking all of it.
@@ -63,7 +64,10 @@ pub fn Plan.row(self, view: View, index: Size) -> Row {
 
 pub fn Plan.distance_to(self, station: Int) -> F64 { F64(station) * @pitch }
 
-pub fn Plan.length(self) -> F64 { @distance_to(@station_count() - 1) }
+// A round distance that gives about a dozen sections at most.
+pub fn Plan.usual_interval(self) -> F64 {
+  ticks.Round.at_least(@distance_to(@station_count()) / 12.0).times(1)
+}
 
 // Returns the station that's nearest to each multiple of `interval` millimeters.
 pub fn Plan.section_stations(self, interval: F64) -> List<Size> {

@@ -17,6 +17,8 @@ test "sections are at the nearest stations, and don't drift" {
   expect plan.section_stations(1e-300) == [0, 1, 2, 3, 4, 5, 6, 7, 8, 9, 10]
 }
 
+expect straight(230.0, 1.0, 1.0).usual_interval() == 20.0
+
 test "pictures that are too large are refused" {
   expect straight(1.0, 1.0, 8191.0).row_size() == 16383
   expect straight(1.0, 1.0, 8192.0) fails Problem.too_large

@@ -1,0 +1,134 @@
+// Draws a cut with a title, rulers and a key. They're all in the margins, so they hide no sample.
+import ./canvas { Canvas, Color }
+import ./cut { Cut }
+import ./font
+import ./plan { Plan }
+import ./sampler { Sample }
+import ./shading { Shades }
+import ./ticks { Tick }
+
+const paper: Color = [24, 24, 28]
+const ink: Color = [225, 225, 215]
+const marker_ink: Color = [110, 210, 150]
+
+// These sizes are in the font's dots.
+const padding = 6
+const long_tick = 6
+const short_tick = 3
+const label_gap = 56
+const swatch = 11
+const key_width = 160
+const top_margin = 3 * padding + 2 * font.height + long_tick
+const bottom_margin = 3 * padding + long_tick + font.height + swatch
+
+// `left` and `top` are where the cut begins, and `scale` is the size of a dot, in pixels.
+pub data Figure { canvas: Canvas, left: Size, top: Size, scale: Size }
+
+// `sections` has the station of each cross-section, which is marked above the picture.
+pub fn lengthwise(cut: Cut, plan: Plan, shades: Shades, sections: [Size]) -> Figure {
+  var figure = Figure.new(cut, plan, shades, "lengthwise", 0)
+  figure.mark_sections(sections)
+  figure
+}
+
+pub fn section(cut: Cut, plan: Plan, shades: Shades, number: Int, station: Size) -> Figure {
+  distance = ticks.distance_text(plan.distance_to(station), plan.pitch)
+  Figure.new(cut, plan, shades, "section {number} at {distance} mm", plan.reach)
+}
+
+// The ruler below the cut counts from `zero_column`, and the one beside it from the path.
+fn Figure.new(cut: Cut, plan: Plan, shades: Shades, title: Str, zero_column: Size) -> Figure {
+  scale = 1 + cut.height / 500
+  beside = ticks.along(cut.height, plan.reach, plan.pitch, label_gap * scale)
+  below = ticks.along(cut.width, zero_column, plan.pitch, label_gap * scale)
+
+  // There's room on each side for the widest label, and on the left for the unit too.
+  var label_width = font.width_of("mm", scale)
+  for tick in beside + below {
+    if tick.has_label {
+      label_width = max(label_width, font.width_of(label(tick), scale))
+    }
+  }
+
+  left = label_width + (2 * padding + long_tick) * scale
+  inner_width = max(cut.width, max(font.width_of(title, scale), key_width * scale))
+  width = left + inner_width + label_width / 2 + 2 * padding * scale
+  height = cut.height + (top_margin + bottom_margin) * scale
+
+  var figure = Figure {
+    canvas: Canvas.new(width, height, paper),
+    left,
+    top: top_margin * scale,
+    scale,
+  }
+
+  shades.paint(cut, edit figure.canvas, left, figure.top)
+  figure.write(title, left, padding * scale)
+  figure.draw_ruler_beside(beside)
+  figure.draw_ruler_below(below, figure.top + cut.height)
+  figure.draw_key(shades)
+  figure
+}
+
+fn label(tick: Tick) -> Text { "{tick.millimeters}" }
+
+fn Figure.write(edit self, text: Str, left: Int, top: Int, color: Color = ink) {
+  font.draw(edit @canvas, text, left, top, @scale, color)
+}
+
+fn Figure.tick_length(self, tick: Tick) -> Size {
+  @scale * if tick.has_label { long_tick } else { short_tick }
+}
+
+fn Figure.draw_ruler_beside(edit self, marks: [Tick]) {
+  labels_end = @left - (long_tick + padding / 2) * @scale
+  for tick in marks {
+    y = @top + tick.pixel
+    @canvas.fill(@left - @tick_length(tick), y, @tick_length(tick), 1, ink)
+    if tick.has_label {
+      text = label(tick)
+      @write(text, labels_end - font.width_of(text, @scale), y - font.height * @scale / 2)
+    }
+  }
+
+  @write("mm", labels_end - font.width_of("mm", @scale), @top - (font.height + padding) * @scale)
+}
+
+fn Figure.draw_ruler_below(edit self, marks: [Tick], top: Int) {
+  for tick in marks {
+    x = @left + tick.pixel
+    @canvas.fill(x, top, 1, @tick_length(tick), ink)
+    if tick.has_label {
+      text = label(tick)
+      @write(text, x - font.width_of(text, @scale) / 2, top + (long_tick + padding / 2) * @scale)
+    }
+  }
+}
+
+fn Figure.draw_key(edit self, shades: Shades) {
+  side = swatch * @scale
+  top = @canvas.height - padding * @scale - side
+  var left = @left
+  for (sample, meaning) in [(Sample.missing, "missing"), (Sample.repeated(0), "shown twice")] {
+    patch = Cut { width: side, height: side, samples: List.filled(side * side, sample) }
+    shades.paint(patch, edit @canvas, left, top)
+    left += side + padding * @scale
+    @write(meaning, left, top + (swatch - font.height) * @scale / 2)
+    left += font.width_of(meaning, @scale) + 2 * padding * @scale
+  }
+}
+
+// Each section gets a mark, and a number too unless that would run into the one before.
+fn Figure.mark_sections(edit self, stations: [Size]) {
+  var free_from = @left - padding * @scale
+  for i, station in stations {
+    x = @left + station
+    @canvas.fill(x, @top - long_tick * @scale, 1, long_tick * @scale, marker_ink)
+    number = "{i + 1}"
+    width = font.width_of(number, @scale)
+    if free_from <= x - width / 2 and x + width < @canvas.width {
+      @write(number, x - width / 2, @top - (long_tick + 2 + font.height) * @scale, marker_ink)
+      free_from = x + width / 2 + padding * @scale
+    }
+  }
+}
