@@ -9,6 +9,7 @@ import ./cut { Cut }
 import ./densities
 import ./figure { Figure }
 import ./nrrd
+import ./phantom
 import ./plan { Plan, View }
 import ./points
 import ./scan { Format, Length, Scan }
@@ -17,12 +18,13 @@ import ./track
 
 // Straightens a scanned tusk along a traced path.
 type Command =
-  | cut(scan: cli.File, points: cli.File, Options)  // cut pictures into a new folder
+  | cut(scan: cli.File, points: cli.File, CutOptions)  // cut pictures into a new folder
+  | sample(SampleOptions)  // make up a scan of a tusk, and its points, to try it on
 
 type Angle = F64 where it.is_finite(), "has to be a number"
 type DensityRange = (Density, Density) where it.0 < it.1, "BLACK has to be below WHITE"
 
-data Options {
+data CutOptions {
   out: cli.File,          // the folder to make
   radius: Length,         // how far the pictures reach on each side of the path
   every: Length?,         // the distance between cross-sections (default: a round one)
@@ -31,9 +33,15 @@ data Options {
   window: DensityRange?,  // the densities to draw as black and as white
 }
 
-Command is cli.Cli
+data SampleOptions {
+  out: cli.File,               // the folder to make
+  width: phantom.Width = 400,  // the scan's width
+}
 
-Options is cli.Cli {
+Command is cli.Cli
+SampleOptions is cli.Cli { out as "-o --out FOLDER", width as "--width VOXELS" }
+
+CutOptions is cli.Cli {
   out as "-o --out FOLDER",
   radius as "-r --radius MM",
   every as "--every MM",
@@ -64,10 +72,18 @@ fn main() -> u8 {
 fn run(command: Command) {
   match command {
     :cut(scan, points, options) => cut_pictures(scan.path(), points.path(), options)
+    :sample(options) => save_sample(options.out.path(), options.width)
   }
 }
 
-fn cut_pictures(scan_path: Path, points_path: Path, options: Options) {
+fn save_sample(out: Path, width: phantom.Width) {
+  save_folder(out, (edit folder) => {
+    folder.add_file("tusk.nrrd", fill: add => phantom.write_scan(width, add))
+    folder.add_file("core.txt", fill: add => add(phantom.core_points(width)))
+  })
+}
+
+fn cut_pictures(scan_path: Path, points_path: Path, options: CutOptions) {
   file = io.open(scan_path)
   scan = read_header(file)
   path = read_points(points_path).map(voxel => voxel.times(scan.spacing))
@@ -107,7 +123,7 @@ fn save_picture(
   folder.add_file("{name}.nrrd", fill: add => densities.write(picture, format, pitch, add))
 }
 
-fn Options.chosen_window(self) -> Window? {
+fn CutOptions.chosen_window(self) -> Window? {
   @window.map(((black, white)) => Window { black, white })
 }
 

@@ -63,6 +63,19 @@ test "--window" with scenarios {
   })
 }
 
+test "the sample's points follow its tusk, which comes out straight" with scenarios {
+  with_tool(() => {
+    expect run_command("sample -o demo --width 50") == CommandResult {}
+    expect run_command("cut demo/tusk.nrrd demo/core.txt -o out -r 8 --every 900").exit_code == 0
+
+    // The middle row of three is ivory, from past the pulp cavity until near the tip.
+    densities = saved_densities("out/lengthwise.nrrd").1.words().map(word => word.to_int())
+    columns = densities.size / 3
+    expect columns == 73
+    expect densities[columns + 18..2 * columns - 3].all(d => d is some(n) and n > 20000)
+  })
+}
+
 fn refusal(message: Str) -> CommandResult {
   CommandResult { exit_code: 1, stderr: "tusk: {message}\n" }
 }
