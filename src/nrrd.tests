@@ -65,3 +65,9 @@ test "no distance is guessed" {
   expect parse_changed(spacings, "space directions: (1,0,0) (0,1,0) (0,0.2,1)") fails :sheared
   expect parse_changed("raw", "raw\nunits: \"px\" \"px\" \"px\"") fails :bad_units
 }
+
+test "cubic voxels stay cubic under a rotation that's written to six places" {
+  rotated = "space directions: (0.866025,0.5,0) (-0.5,0.866025,0) (0,0,1)"
+  spacing = parse_changed("spacings: 0.5 0.5 2", rotated).spacing
+  expect spacing.x == spacing.z and spacing.y == spacing.z
+}
