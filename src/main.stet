@@ -14,6 +14,7 @@ import ./plan { Plan, View }
 import ./points
 import ./scan { Format, Length, Scan }
 import ./shading { Density, Shades, Window }
+import ./ticks
 import ./track
 
 // Straightens a scanned tusk along a traced path.
@@ -90,13 +91,13 @@ fn cut_pictures(scan_path: Path, points_path: Path, options: CutOptions) {
   pitch = options.pixel else min(scan.spacing.x, min(scan.spacing.y, scan.spacing.z))
   plan = Plan.new(track.trace(path, pitch, options.roll), pitch, options.radius)
   sections = plan.section_stations(options.every else plan.usual_interval())
+  whole = cut_from_file(file, scan, plan, :lengthwise)
+
+  // All the pictures have the same window, so that they can be compared.
+  window = options.chosen_window() else Window.fitting(whole, scan.format)
+  shades = Shades.new(window, scan.format)
 
   save_folder(options.out.path(), (edit folder) => {
-    whole = cut_from_file(file, scan, plan, :lengthwise)
-
-    // All the pictures have the same window, so that they can be compared.
-    window = options.chosen_window() else Window.fitting(whole, scan.format)
-    shades = Shades.new(window, scan.format)
     drawn = figure.lengthwise(whole, plan, shades, sections)
     save_picture(edit folder, "lengthwise", drawn, whole, scan.format, pitch)
 
@@ -109,6 +110,20 @@ fn cut_pictures(scan_path: Path, points_path: Path, options: CutOptions) {
       save_picture(edit folder, name, labeled, section, scan.format, pitch)
     }
   })
+
+  print_summary(whole, plan, sections.size, window)
+}
+
+fn print_summary(lengthwise: Cut, plan: Plan, section_count: Size, window: Window) {
+  length = ticks.distance_text(plan.distance_to(plan.station_count() - 1), plan.pitch)
+  missing = lengthwise.samples.count(sample => sample is :missing)
+  repeated = lengthwise.samples.count(sample => sample is :repeated(_))
+  sections = section_count.with_noun("cross-section", "cross-sections")
+  Console.print("{length} mm of path, with {sections}")
+  Console.print(
+    "lengthwise: {lengthwise.width} by {lengthwise.height} pixels, {missing} missing, {repeated} hatched"
+  )
+  Console.print("densities: {window.black} is black and {window.white} is white")
 }
 
 fn save_picture(

@@ -34,7 +34,12 @@ fn saved_densities(path: Str) -> (Text, Text) {
 
 test "a cut along the grid saves the stored densities, and NaN outside" with scenarios {
   with_tool(() => {
-    expect run_command(usual).exit_code == 0
+    summary = """
+      1 mm of path, with 2 cross-sections
+      lengthwise: 3 by 3 pixels, 3 missing, 0 hatched
+      densities: -100 is black and 110 is white
+      """
+    expect run_command(usual) == CommandResult { stdout: summary + "\n" }
     (header, lengthwise) = saved_densities("out/lengthwise.nrrd")
     expect header
       == "NRRD0004\ntype: float\ndimension: 2\nsizes: 3 3\nspacings: 0.5 0.5\n"
@@ -73,6 +78,22 @@ test "the sample's points follow its tusk, which comes out straight" with scenar
     columns = densities.size / 3
     expect columns == 73
     expect densities[columns + 18..2 * columns - 3].all(d => d is some(n) and n > 20000)
+  })
+}
+
+test "a tight bend is hatched in the saved pictures" with scenarios {
+  with_tool(() => {
+    write_file("bend", "0 0 1\n1.7 1 1\n0 2 1")
+    hatch: [u8; 3] = [255, 140, 0]
+    for (radius, is_hatched) in [("0.1", false), ("0.5", true)] {
+      summary = run_command("cut scan bend -o r{radius} -r {radius} --pixel 0.02").stdout
+      picture = read_file_bytes("r{radius}/lengthwise.png") else panic("it was saved")
+
+      // The key has 30 pixels of hatching.
+      hatched = List.filled_by(picture.size, at => picture[at..].starts_with(hatch)).count(b => b)
+      expect (hatched > 40) == is_hatched
+      expect summary.contains(" 0 hatched") == not is_hatched
+    }
   })
 }
 
