@@ -30,8 +30,13 @@ pub data Corner { x: Int, y: Int, z: Int }
 pub type Capacity = Int where 1 <= it <= 1 << 20
 
 pub type Bricks { pub readonly scan: Scan, loaded: lru.Lru<Corner, Brick>, stored: List<u8> }
+  // However many bricks are asked for, no more than the capacity are kept.
+  claim lru.is_within_limits(@loaded) and @loaded.entries.size <= @loaded.max_entries
+  claim every method { @loaded.max_entries == old @loaded.max_entries }
 
 pub fn Bricks.new(scan: Scan, capacity: Capacity) -> Bricks {
+  claim result.loaded.max_entries == capacity
+
   Bricks { scan, loaded: lru.Lru.new(capacity, capacity), stored: [] }
 }
 

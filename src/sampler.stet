@@ -31,12 +31,28 @@ pub fn sample_line<E>(
 ) {
   require span.end <= samples.size
 
+  // A sample is missing exactly when it's outside the scan.
+  claim if succeeds {
+    every i in span.first..span.end {
+      (samples[i] is :missing) == not line.is_inside(i, (old bricks).scan.size)
+    }
+  }
+
   inside = line.clip(span, bricks.scan.size)
   samples[span.first..inside.first].fill(:missing)
   samples[inside.end..span.end].fill(:missing)
 
   var next = inside.first
   while next < inside.end {
+    invariant inside.first <= next <= inside.end
+    invariant every i in span.first..span.end {
+      if i < inside.first or i >= inside.end {
+        samples[i] is :missing
+      } else {
+        i >= next or samples[i] is :found(_)
+      }
+    }
+
     corner = Corner {
       x: brick_start(line.x.at(next), x_bits),
       y: brick_start(line.y.at(next), y_bits),
@@ -64,6 +80,7 @@ inline fn step_through(
   edit samples: [Sample],
 ) -> Size {
   require brick.size == brick_size
+  claim result <= samples.size and every i in 0..result { samples[i] is :found(_) }
 
   var x = line.x.at(first) - (corner.x << fraction_bits)
   var y = line.y.at(first) - (corner.y << fraction_bits)
