@@ -14,3 +14,25 @@
 5. A tick's distance is the true distance along the path, or from the core, in millimeters.
 6. A scan of any size is cut with the same small number of bricks in memory.
 7. A run never harms a file, and never leaves a set of pictures that's partial or mixed with another.
+
+## Other rules that a user would notice
+- The scan reaches from the center of its first voxel to the center of its last. Positions are rounded
+  to 1/32,768 of a voxel, and between voxels a density is trilinear, rounded to a whole number.
+- The path is a smooth curve through every point. A repeated point is skipped, and a path that turns
+  straight back on itself is refused. Points may be outside the scan.
+- Distances count from the first point. The last column is the last whole pixel of the path, and the
+  radius is rounded down to whole pixels.
+- A section is cut at the lengthwise column that's nearest to its distance, and its title gives that
+  column's distance. Its middle column is that same column.
+- A section looks forward along the path. At the first point, down is the scan's y axis, or its z axis
+  if the path sets out mostly along y. `--roll` turns the cuts clockwise from there.
+- A pixel is hatched if a section anywhere else on the path would show its material too, whether or not
+  that section is saved, or if it's past the center of a bend. Missing pixels are never hatched, and the
+  .nrrd files don't record hatching.
+- The scan's origin and its orientation in the scanner are ignored, so a mirrored grid gives mirrored
+  sections. Lengths in `space directions` that agree to one part in 100,000 count as equal.
+- A scan is refused if it has no spacing, has sheared axes, or isn't exactly the size that its header
+  calls for. With no units, its spacing is in millimeters.
+- The limits are 1,048,576 voxels along a side of the scan, 1,048,576 pixels along the path, 8,191 pixels
+  of radius and 2^28 pixels in a picture. A pixel can span 4,096 voxels at most, and a cut has to stay
+  within about 2^28 voxels of the scan.
