@@ -30,7 +30,7 @@ data CutOptions {
   radius: Length,         // how far the pictures reach on each side of the path
   every: Length?,         // the distance between cross-sections (default: a round one)
   pixel: Length?,         // a pixel's size (default: the scan's finest spacing)
-  roll: Angle = 0.0,      // turn the pictures clockwise about the path
+  roll: Angle = 0.0,      // turn the cuts clockwise about the path
   window: DensityRange?,  // the densities to draw as black and as white
 }
 
