@@ -107,9 +107,28 @@ pub inline fn weight_of(position: Int) -> Weight {
   (position >> (fraction_bits - weight_bits)) & (full_weight - 1)
 }
 
+// Trilinear interpolation, rounded to the nearest whole number: each corner counts for the volume
+// of the part of the cell that's opposite it.
+pub spec fn trilinear(corners: [Int], x: Int, y: Int, z: Int) -> Int {
+  require corners.size == 8
+
+  (rest_x, rest_y, rest_z) = (full_weight - x, full_weight - y, full_weight - z)
+  sum = corners[0] * rest_x * rest_y * rest_z
+    + corners[1] * x * rest_y * rest_z
+    + corners[2] * rest_x * y * rest_z
+    + corners[3] * x * y * rest_z
+    + corners[4] * rest_x * rest_y * z
+    + corners[5] * x * rest_y * z
+    + corners[6] * rest_x * y * z
+    + corners[7] * x * y * z
+  volume = full_weight * full_weight * full_weight
+  (sum + volume / 2).floor_div(volume)
+}
+
 // Interpolates among the corners of a cell, which are in a scan's order, with x changing fastest.
 // Only the final result is rounded.
 pub inline fn blend(corners: [Level; 8], x: Weight, y: Weight, z: Weight) -> Level {
+  claim result == trilinear(corners, x, y, z)
   claim if x == 0 and y == 0 and z == 0 { result == corners[0] }
 
   near = mix(mix(corners[0], corners[1], x), mix(corners[2], corners[3], x), y)
