@@ -6,7 +6,7 @@ pub const max_extent = 1 << 20
 
 // The number of voxels along one axis.
 pub type Extent = Int where 1 <= it <= max_extent
-type Coordinate = Int where 0 <= it <= max_extent
+pub type Coordinate = Int where 0 <= it <= max_extent
 
 // In millimeters. The range takes in any real scan, and keeps arithmetic far from a float's limits.
 pub type Length = F64 where 1e-9 <= it <= 1e9, "has to be from 1e-9 to 1e9"

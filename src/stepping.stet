@@ -4,7 +4,7 @@
 // A position is in voxels, with 32 bits after the point, and voxel n is at exactly n. A step is one
 // integer addition, so a sample is in the same place however its line is divided up.
 import vectors { Vec3 }
-import ./scan { Extent, Level }
+import ./scan { Coordinate, Extent, Level }
 
 must not panic
 
@@ -48,6 +48,9 @@ pub fn Line.from_voxels(start: Vec3<F64>, step: Vec3<F64>) -> Line? {
 }
 
 fn Walk.from_voxels(start: F64, step: F64) -> Walk? {
+  // Only numbers that are beyond the limits are refused.
+  claim if start.abs() <= 268_435_455.0 and step.abs() <= 4096.0 { result is not none }
+
   // With half a grain added, dropping a position's low bits rounds it to the nearest grain. So a
   // sample that's meant for a voxel gets it exactly, despite the rounding of floats and steps.
   biased = start * F64(one_voxel) + F64(grain / 2)
@@ -142,6 +145,69 @@ inline fn mix(from: Int, to: Int, weight: Weight) -> Int {
   claim min(from, to) * full_weight <= result <= max(from, to) * full_weight
 
   from * full_weight + (to - from) * weight
+}
+
+// Whether floats put a sample within a millionth of a voxel of this one, along each axis.
+pub spec fn is_meant_for(
+  start: Vec3<F64>,
+  step: Vec3<F64>,
+  sample: Count,
+  voxel: [Coordinate; 3],
+) -> Bool {
+  (start.x + F64(sample) * step.x - F64(voxel[0])).abs() <= 1e-6
+    and (start.y + F64(sample) * step.y - F64(voxel[1])).abs() <= 1e-6
+    and (start.z + F64(sample) * step.z - F64(voxel[2])).abs() <= 1e-6
+}
+
+// Whether a sample is at this voxel, with no weight toward the next.
+pub spec fn Walk.is_on(self, sample: Int, voxel: Int) -> Bool {
+  0 <= @start + sample * @step - voxel * one_voxel < grain
+}
+
+// A sample that's meant for a voxel lands on it, however far along its line it is.
+pub proof fn lands_on_its_voxel(
+  start: Vec3<F64>,
+  step: Vec3<F64>,
+  sample: Count,
+  voxel: [Coordinate; 3],
+) {
+  require is_meant_for(start, step, sample, voxel)
+  claim if Line.from_voxels(start, step) is some(line) {
+    line.x.is_on(sample, voxel[0])
+      and line.y.is_on(sample, voxel[1])
+      and line.z.is_on(sample, voxel[2])
+  }
+
+  walk_lands(start.x, step.x, sample, voxel[0])
+  walk_lands(start.y, step.y, sample, voxel[1])
+  walk_lands(start.z, step.z, sample, voxel[2])
+}
+
+proof fn walk_lands(start: F64, step: F64, sample: Count, voxel: Coordinate) {
+  require (start + F64(sample) * step - F64(voxel)).abs() <= 1e-6
+  claim if Walk.from_voxels(start, step) is some(walk) { walk.is_on(sample, voxel) }
+
+  rounding_is_small(start, step)
+}
+
+// With its low bits dropped, every sample is less than a grain from where it's meant to be.
+pub proof fn no_sample_drifts(start: F64, step: F64, sample: Count) {
+  claim if Walk.from_voxels(start, step) is some(walk) {
+    0.0 < F64(walk.at(sample)) - (start + F64(sample) * step) * F64(one_voxel) < F64(grain)
+  }
+
+  rounding_is_small(start, step)
+}
+
+proof fn rounding_is_small(start: F64, step: F64) {
+  claim if Walk.from_voxels(start, step) is some(walk) {
+    start.abs() <= 3e8
+      and step.abs() <= 4097.0
+      and (F64(walk.step) - step * F64(one_voxel)).abs() <= 0.6
+      and (F64(walk.start) - start * F64(one_voxel) - F64(grain / 2)).abs() <= 2000.0
+  }
+
+  if Walk.from_voxels(start, step) is not none { prove start.abs() <= 3e8 and step.abs() <= 4097.0 }
 }
 
 // At a sample inside the scan, the voxel after the last one has no weight.
