@@ -32,10 +32,52 @@ pub type Capacity = Int where 1 <= it <= 1 << 20
 pub type Bricks { pub readonly scan: Scan, loaded: lru.Lru<Corner, Brick>, stored: List<u8> }
   // However many bricks are asked for, no more than the capacity are kept.
   claim lru.is_within_limits(@loaded) and @loaded.entries.size <= @loaded.max_entries
+  claim lru.is_well_formed(@loaded)
   claim every method { @loaded.max_entries == old @loaded.max_entries }
+  claim every method { identical(@scan, old @scan) }
+  // A loaded brick has the scan's own voxels, whichever brick's memory it took over.
+  claim every method {
+    every file: List<u8> {
+      if reads_agree_with(file) and (old self).agree_with(file) { @agree_with(file) }
+    }
+  }
+
+// Whether every read so far has given the bytes that `file` has at its offset.
+pub spec fn reads_agree_with(file: [u8]) -> Bool {
+  every fetch(at, buffer, _) returned _ { appears_at(file, buffer, at) }
+}
+
+// Whether the part of a brick that's inside the scan has the scan's voxels.
+pub spec fn has_voxels(brick: [Level], corner: Corner, scan: Scan, file: [u8]) -> Bool {
+  has_voxels_before(brick_size, brick, corner, scan, file)
+}
+
+// The same, for just the rows that begin before the index `end`.
+spec fn has_voxels_before(
+  end: Int,
+  brick: [Level],
+  corner: Corner,
+  scan: Scan,
+  file: [u8],
+) -> Bool {
+  every layer in 0..min(layers, scan.size[2] - corner.z) {
+    every row in 0..min(rows_per_layer, scan.size[1] - corner.y) {
+      at = layer * layer_size + row * row_size
+      at >= end or every column in 0..min(row_size, scan.size[0] - corner.x) {
+        brick.get(at + column) is some(level)
+          and level == scan.level_in(file, corner.x + column, corner.y + row, corner.z + layer)
+      }
+    }
+  }
+}
+
+pub spec fn Bricks.agree_with(self, file: [u8]) -> Bool {
+  every entry in @loaded.entries { has_voxels(entry.value, entry.key, @scan, file) }
+}
 
 pub fn Bricks.new(scan: Scan, capacity: Capacity) -> Bricks {
   claim result.loaded.max_entries == capacity
+  claim identical(result.scan, scan) and every file: List<u8> { result.agree_with(file) }
 
   Bricks { scan, loaded: lru.Lru.new(capacity, capacity), stored: [] }
 }
@@ -53,29 +95,73 @@ pub inline fn Bricks.with_brick<T: Plain, E>(
 }
 
 fn Bricks.load<E>(edit self, corner: Corner, read: fn(Int, edit [u8]) fails E) -> Int {
-  var brick = @spare_brick()
-  width = min(row_size, @scan.size[0] - corner.x)
-  rows = min(rows_per_layer, @scan.size[1] - corner.y)
-  stride = @scan.row_bytes()
-  rows_per_read = if stride <= max_bytes_to_read_through { rows } else { 1 }
-  read_size = (rows_per_read - 1) * stride + width * @scan.format.bytes
-  @stored.grow_to(read_size, 0)
-
-  for layer in 0..min(layers, @scan.size[2] - corner.z) {
-    for row in 0..rows {
-      row_in_read = row % rows_per_read
-      if row_in_read == 0 {
-        read(@scan.offset_of(corner.x, corner.y + row, corner.z + layer), edit @stored[..read_size])
-      }
-
-      at = layer * layer_size + row * row_size
-      @scan.decode(@stored[row_in_read * stride..], edit brick[at..at + width])
-    }
+  claim if succeeds {
+    0 <= result < @loaded.entries.size and @loaded.entries[result].key == corner
   }
 
+  var brick = @spare_brick()
+  read_brick(@scan, corner, read, edit @stored, edit brick)
   _ = @loaded.put(corner, brick, 1)
   @loaded.peek_index(corner) else panic("a brick that was just loaded is there")
 }
+
+// `stored` is scratch space, for the bytes as they're stored.
+fn read_brick<E>(
+  scan: Scan,
+  corner: Corner,
+  read: fn(Int, edit [u8]) fails E,
+  edit stored: List<u8>,
+  edit brick: [Level],
+) {
+  require brick.size == brick_size
+  claim every file: List<u8> {
+    if succeeds and reads_agree_with(file) { has_voxels(brick, corner, scan, file) }
+  }
+
+  width = min(row_size, scan.size[0] - corner.x)
+  rows = min(rows_per_layer, scan.size[1] - corner.y)
+  stride = scan.row_bytes()
+  rows_per_read = if stride <= max_bytes_to_read_through { rows } else { 1 }
+  read_size = (rows_per_read - 1) * stride + width * scan.format.bytes
+  stored.grow_to(read_size, 0)
+
+  for layer in 0..min(layers, scan.size[2] - corner.z) {
+    invariant every file: List<u8> {
+      if reads_agree_with(file) {
+        has_voxels_before(layer * layer_size, brick, corner, scan, file)
+      }
+    }
+
+    for row in 0..rows {
+      invariant stored.size >= read_size
+      invariant every file: List<u8> {
+        if reads_agree_with(file) {
+          has_voxels_before(layer * layer_size + row * row_size, brick, corner, scan, file)
+        }
+      }
+
+      // Rows that are read together are still there after the first of them.
+      invariant every file: List<u8> {
+        if reads_agree_with(file) and row > 0 and rows_per_read > 1 {
+          start = scan.offset_of(corner.x, corner.y, corner.z + layer)
+          appears_at(file, stored[..read_size], start)
+        }
+      }
+
+      row_in_read = row % rows_per_read
+      if row_in_read == 0 {
+        offset = scan.offset_of(corner.x, corner.y + row, corner.z + layer)
+        fetch(offset, edit stored[..read_size], read)
+      }
+
+      at = layer * layer_size + row * row_size
+      scan.decode(stored[row_in_read * stride..], edit brick[at..at + width])
+    }
+  }
+}
+
+// Every read goes through here, since a claim can't name the calls of a closure.
+fn fetch<E>(at: Int, edit buffer: [u8], read: fn(Int, edit [u8]) fails E) { read(at, edit buffer) }
 
 fn Bricks.spare_brick(edit self) -> Brick {
   if @loaded.size() < @loaded.max_entries { return List.filled(brick_size, u16(0)) }

@@ -38,9 +38,29 @@ pub fn Scan.offset_of(self, x: Coordinate, y: Coordinate, z: Coordinate) -> Int 
 
 pub fn Scan.file_size(self) -> Int { @offset_of(0, 0, @size[2]) }
 
+// The density that the bytes at the offset `at` stand for.
+pub spec fn Scan.density_at(self, bytes: [u8], at: Int) -> Int {
+  (first, second) = (Int(bytes.get(at) else 0), Int(bytes.get(at + 1) else 0))
+  word = if @is_big_endian { 256 * first + second } else { first + 256 * second }
+  match @format {
+    :uint8 => first
+    :uint16 => word
+    :int16 => if word < 32768 { word } else { word - 65536 }
+  }
+}
+
+// The level of the voxel at x, y, z, if the scan's file has these contents.
+pub spec fn Scan.level_in(self, file: [u8], x: Int, y: Int, z: Int) -> Int {
+  number = x + y * @size[0] + z * @size[0] * @size[1]
+  @density_at(file, @start + number * @format.bytes) - @format.lowest
+}
+
 // Converts as many voxels as `levels` has room for, from the start of `stored`.
 pub inline fn Scan.decode(self, stored: [u8], edit levels: [Level]) {
   require stored.size >= levels.size * @format.bytes
+  claim every i in 0..levels.size {
+    @format.density(levels[i]) == @density_at(stored, i * @format.bytes)
+  }
 
   if @format is :uint8 {
     for i in 0..levels.size { levels[i] = stored[i] }
