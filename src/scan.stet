@@ -50,9 +50,9 @@ pub spec fn Scan.density_at(self, bytes: [u8], at: Int) -> Int {
 }
 
 // The level of the voxel at x, y, z, if the scan's file has these contents.
-pub spec fn Scan.level_in(self, file: [u8], x: Int, y: Int, z: Int) -> Int {
+pub spec fn Scan.level_in(self, file: [u8], x: Int, y: Int, z: Int) -> Level {
   number = x + y * @size[0] + z * @size[0] * @size[1]
-  @density_at(file, @start + number * @format.bytes) - @format.lowest
+  u16(@density_at(file, @start + number * @format.bytes) - @format.lowest)
 }
 
 // Converts as many voxels as `levels` has room for, from the start of `stored`.

@@ -178,6 +178,7 @@ pub proof fn lands_on_its_voxel(
       and line.z.is_on(sample, voxel[2])
   }
 
+  // Each axis is rounded by itself.
   walk_lands(start.x, step.x, sample, voxel[0])
   walk_lands(start.y, step.y, sample, voxel[1])
   walk_lands(start.z, step.z, sample, voxel[2])
