@@ -33,6 +33,8 @@ pub type Bricks { pub readonly scan: Scan, loaded: lru.Lru<Corner, Brick>, store
   // However many bricks are asked for, no more than the capacity are kept.
   claim lru.is_within_limits(@loaded) and @loaded.entries.size <= @loaded.max_entries
   claim lru.is_well_formed(@loaded)
+  // The buffer for reading doesn't grow with the scan either.
+  claim @stored.size <= 200_000
   claim every method { @loaded.max_entries == old @loaded.max_entries }
   claim every method { identical(@scan, old @scan) }
   // A loaded brick has the scan's own voxels, whichever brick's memory it took over.
@@ -114,6 +116,7 @@ fn read_brick<E>(
   edit brick: [Level],
 ) {
   require brick.size == brick_size
+  claim stored.size <= max(old stored.size, 200_000)
   claim every file: List<u8> {
     if succeeds and reads_agree_with(file) { has_voxels(brick, corner, scan, file) }
   }

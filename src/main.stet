@@ -5,6 +5,7 @@ import file_trees
 import io
 import system
 import vectors { Vec3 }
+import ./bricks
 import ./cut { Cut }
 import ./densities
 import ./figure { Figure }
@@ -16,6 +17,20 @@ import ./scan { Format, Length, Scan }
 import ./shading { Density, Shades, Window }
 import ./ticks
 import ./track
+
+// A run changes files only by making a whole new folder, which replaces nothing.
+claim never uses files except [
+  files.read,
+  file_trees.save_tree_with,
+  file_trees.TreeWriter.add_file,
+]
+
+claim before file_trees.save_tree_with(_, options, _) {
+  not options.replace_target and options.durable and not file_trees.save_tree_with called
+}
+
+// However large the scan, a set of bricks has room for 64 at most.
+claim before bricks.Bricks.new(_, capacity) { capacity <= 64 }
 
 // Straightens a scanned tusk along a traced path.
 type Command =
@@ -143,9 +158,19 @@ fn CutOptions.chosen_window(self) -> Window? {
 }
 
 fn cut_from_file(file: io.File, scan: Scan, plan: Plan, view: View) -> Cut {
-  cut.make(scan, plan, view, (at, edit buffer) => {
-    if file.read_at(at, edit buffer) < buffer.size { fail file.error(:changed) }
-  })
+  cut.make(scan, plan, view, (at, edit buffer) => read_exactly(file, at, edit buffer))
+}
+
+fn read_exactly(file: io.File, at: Int, edit buffer: [u8]) {
+  // A buffer is never left with some of an earlier read's bytes, even if the file is cut short.
+  claim never uses files except [files.read]
+  claim every contents: List<u8> {
+    if succeeds and io.holds(file.name, contents) and buffer.size > 0 {
+      appears_at(contents, buffer, at)
+    }
+  }
+
+  if file.read_at(at, edit buffer) < buffer.size { fail file.error(:changed) }
 }
 
 fn read_header(file: io.File) -> Scan {

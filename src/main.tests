@@ -128,6 +128,27 @@ test "bad input is refused, with a reason" with scenarios {
   })
 }
 
+test "a scan that's cut short during a run isn't sampled"
+    with Fs, Disk, FileInfo, FileControl = system.FakeDisk.new() {
+  io.save("scan", small_scan())
+  file = io.open("scan")
+  scan = read_header(file)
+  layout = Plan.new(track.trace([Vec3.zero(), scan.spacing], 0.5, 0.0), 0.5, 1.0)
+  expect cut_from_file(file, scan, layout, :lengthwise) succeeds
+
+  io.open_to_write("scan").resize(file.size() - 1)
+  expect cut_from_file(file, scan, layout, :lengthwise) fails io.Error { reason: :changed, .. }
+}
+
+test "an empty folder is used" with scenarios {
+  with_tool(() => {
+    write_file("out/placeholder", "")
+    scenarios.remove_file("out/placeholder")
+    expect run_command(usual).exit_code == 0
+    expect read_file_bytes("out/section-02.png") is not none
+  })
+}
+
 test "nothing that's there is replaced" with scenarios {
   with_tool(() => {
     expect run_command(usual).exit_code == 0
@@ -142,8 +163,25 @@ test "nothing that's there is replaced" with scenarios {
   })
 }
 
+test "a folder that has other files, such as the scan, is left alone" with scenarios {
+  with_tool(() => {
+    write_file("specimen/scan", small_scan())
+    for command in ["cut specimen/scan core -o specimen -r 1", "sample -o specimen --width 16"] {
+      expect run_command(command) == refusal("specimen: it already exists")
+    }
+
+    expect read_file_bytes("specimen/scan") == small_scan()
+    expect read_file_bytes("specimen/lengthwise.png") is none
+    expect read_file_bytes("specimen/tusk.nrrd") is none
+  })
+}
+
 test "whatever fails, the folder is whole or isn't there" with scenarios {
   with_tool(() => check_all_or_nothing(usual))
+}
+
+test "whatever fails, the sample's folder is whole or isn't there" with scenarios {
+  with_tool(() => check_all_or_nothing("sample -o demo --width 16"))
 }
 
 test "two cuts into one folder don't mix their pictures" with scenarios {
