@@ -28,7 +28,8 @@
   if the path sets out mostly along y. `--roll` turns the cuts clockwise from there.
 - A pixel is hatched if a section anywhere else on the path would show its material too, whether or not
   that section is saved, or if it's past the center of a bend. Missing pixels are never hatched, and the
-  .nrrd files don't record hatching.
+  .nrrd files don't record hatching. The path is swept a pixel at a time, so material that another
+  section only grazes, by a fraction of a pixel, may be left plain.
 - The scan's origin and its orientation in the scanner are ignored, so a mirrored grid gives mirrored
   sections. Lengths in `space directions` that agree to one part in 100,000 count as equal.
 - A scan is refused if it has no spacing, has sheared axes, or isn't exactly the size that its header

@@ -141,3 +141,23 @@ test "past the center of a tight bend, what's inside the scan is marked as repea
     }
   }
 }
+
+test "each band of a tall picture has its own rows' marks" {
+  // The path is a loop that crosses itself, so the marks differ from row to row in both views.
+  scan = noise_scan([90, 90, 40])
+  flat = [(20.0, 30.0), (55.0, 30.0), (66.0, 45.0), (52.0, 56.0), (40.0, 40.0), (35.0, 15.0)]
+  points = List.filled_by(6, i => vec3(flat[i].0, flat[i].1, 17.0 + F64(i)))
+  layout = plan_for(scan, points, 0.25, 14.0, 30.0)
+  view = each(View.lengthwise, View.section(70))
+  picture = cut_noise(scan, layout, view)
+  expect picture.samples.any(s => s is :found(_)) and picture.samples.any(s => s is :repeated(_))
+  for r in 0..layout.row_count(view) {
+    row = layout.row(view, r)
+    var marks = List.filled(layout.row_size(), false)
+    Suspects.new(layout, row.station).mark_row(layout, row, index => marks[index] = true)
+    for i, is_marked in marks {
+      sample = if view is :lengthwise { picture.at(r, i) } else { picture.at(i, r) }
+      expect sample is :missing or (sample is :repeated(_)) == is_marked
+    }
+  }
+}

@@ -1,3 +1,4 @@
+import arrays
 import random
 import vectors { vec3 }
 import ./plan { View }
@@ -7,15 +8,19 @@ fn plan_for(points: [Vec3<F64>], radius: F64, roll: F64 = 0.0) -> Plan {
   Plan.new(track.trace(points, 1.0, roll), 1.0, radius)
 }
 
+fn marks_by(suspects: Suspects, layout: Plan, row: Row) -> List<Bool> {
+  var marks = List.filled(layout.row_size(), false)
+  suspects.mark_row(layout, row, index => marks[index] = true)
+  marks
+}
+
 data Pixel { station: Size, index: Int, point: Vec3<F64>, is_marked: Bool }
 
 fn pixels_of(layout: Plan, view: View) -> List<Pixel> {
   var pixels = List<Pixel>()
   for number in 0..layout.row_count(view) {
     row = layout.row(view, number)
-    var marks = List.filled(layout.row_size(), false)
-    Suspects.new(layout, row.station).mark_row(layout, row, index => marks[index] = true)
-    for index, is_marked in marks {
+    for index, is_marked in marks_by(Suspects.new(layout, row.station), layout, row) {
       point = row.start + row.step.scale(F64(index))
       pixels.push(Pixel { station: row.station, index, point, is_marked })
     }
@@ -95,6 +100,51 @@ test "the marks agree with a plain version" {
   expect wrong == 0
 }
 
+// Counts the times that the moving square goes right through a point: from half a pixel or more on
+// one side of it to as far on the other. Less than that can come and go between two frames.
+fn full_passes(fine: [Frame], point: Vec3<F64>, half: F64) -> Int {
+  var passes = 0, side = 0.0, was_covered = true
+  for i in 1..fine.size {
+    offset = point - fine[i].center
+    ahead = offset.dot(fine[i].forward)
+    if ahead * (point - fine[i - 1].center).dot(fine[i - 1].forward) <= 0.0 {
+      for frame in fine[i - 1..=i] {
+        across = [frame.right, frame.down].map(axis => (point - frame.center).dot(axis).abs())
+        if across.any(far => far > half) { was_covered = false }
+      }
+    }
+
+    if ahead.abs() >= 0.5 {
+      if ahead * side < 0.0 and was_covered { passes += 1 }
+      (side, was_covered) = (ahead, true)
+    }
+  }
+
+  passes
+}
+
+// Returns how many of a section's pixels are passed through more than once.
+fn expect_marks_on_tangle(seed: u64) -> Int {
+  var rng = random.new(seed)
+  points = List.filled_by(5, _ => vec3(rng.float(), rng.float(), 0.5 * rng.float()).scale(30.0))
+  finer = track.trace(points, 1.0 / 32.0, 20.0) catch :turns_back { return 0 }
+  layout = plan_for(points, 8.0, 20.0)
+  fine = finer.frames[..finer.stations[32 * (layout.station_count() - 1)] + 1]
+  pixels = pixels_of(layout, :section(rng.below(layout.station_count())))
+  repeated = pixels.filter(pixel => full_passes(fine, pixel.point, 8.25) > 1)
+  expect repeated.all(pixel => pixel.is_marked)
+  repeated.size
+}
+
+test "on a tangled path, whatever the square goes through twice is marked" (seed: u64) {
+  _ = expect_marks_on_tangle(seed)
+}
+
+test "and so it is at kinks that are far smaller than a pixel" {
+  seeds: List<u64> = [31, 21916, 25238, 30309, 36663, 5934153320353568834, 4643572319882706804]
+  expect seeds.sum(seed => expect_marks_on_tangle(seed)) > 300
+}
+
 // This doesn't use the rule. Two columns that are far apart along the path, with a pixel each in
 // the same place, would have someone count the layer there twice.
 test "wherever the lengthwise picture comes back to the same place, it's marked" {
@@ -114,6 +164,84 @@ test "wherever the lengthwise picture comes back to the same place, it's marked"
         expect a.is_marked and b.is_marked
         pairs += 1
       }
+    }
+  }
+
+  expect pairs > 0
+}
+
+// Two straight legs along x, which are `apart` from each other in y.
+fn hairpin(apart: F64) -> List<Vec3<F64>> {
+  leg = List.filled_by(16, i => F64(5 * i - 80))
+  leg.map(x => vec3(x, 0.0, 0.0))
+    + arc(apart / 2.0, 180)
+    + leg.reversed().map(x => vec3(x, apart, 0.0))
+}
+
+test "sections that overlap only at their corners are marked there" {
+  // Rolled by 45 degrees, the legs' squares are `shift` pixels apart along both of their sides.
+  (shift, corner_pixels) = each((12.3, 9), (14.3, 1), (14.7, 0))
+  apart = shift * (2.0).sqrt()
+  pitch = each(0.125, 1.0, 8.0)
+  points = hairpin(apart).map(point => point.scale(pitch))
+  layout = Plan.new(track.trace(points, pitch, 45.0 + 90.0 * F64(each(0..4))), pitch, 7.0 * pitch)
+  for (station, other_leg) in [(20, apart), (layout.station_count() - 20, 0.0)] {
+    pixels = pixels_of(layout, :section(station))
+    expect pixels.count(pixel => pixel.is_marked) == corner_pixels
+    for pixel in pixels {
+      from_other = (pixel.point.y / pitch - other_leg).abs() + (pixel.point.z / pitch).abs()
+      expect pixel.is_marked == (from_other < 7.5 * (2.0).sqrt())
+    }
+  }
+}
+
+type PitchPower = Int where -4 <= it <= 4
+
+test "on a tangled path, skipping slabs loses no mark" (seed: u64, power: PitchPower) {
+  var rng = random.new(seed)
+  pitch = (2.0).powi(power)
+  points = List.filled_by(6, _ => vec3(rng.float(), rng.float(), 0.3 * rng.float()))
+  traced = track.trace(
+    points.map(point => point.scale(60.0 * pitch)),
+    pitch,
+    360.0 * rng.float(),
+  ) catch :turns_back {
+    return
+  }
+
+  layout = Plan.new(traced, pitch, F64(rng.below(6)) * pitch)
+  for station in 0..layout.station_count() by 5 {
+    own = traced.stations[station]
+    slabs = List.filled_by(traced.frames.size - 1, slab => Size(slab))
+    all = Suspects { station, slabs: slabs.filter(slab => slab != own and slab + 1 != own) }
+    for index in [0, layout.reach, 2 * layout.reach] {
+      row = layout.row(:section(station), index)
+      expect marks_by(Suspects.new(layout, station), layout, row) == marks_by(all, layout, row)
+    }
+  }
+}
+
+// Nor does this use the rule. The path loops round and passes over itself, at a slant.
+test "wherever two sections have a pixel in the same place, it's marked" {
+  (rise, roll) = each((5.0, 0.0), (9.0, 30.0), (13.5, 45.0))
+  flat = [(0.0, 0.0), (40.0, 0.0), (58.0, 20.0), (40.0, 34.0), (22.0, 12.0), (2.0, -12.0)]
+  points = List.filled_by(6, i => vec3(flat[i].0, flat[i].1, rise * F64(i) / 4.0))
+  layout = plan_for(points, 7.0, roll)
+  var by_place = Map<[Int; 3], List<Pixel>>(), pairs = 0
+  for station in 1..layout.station_count() - 1 {
+    for i, pixel in pixels_of(layout, :section(station)) {
+      if not (0 < i / 15 < 14 and 0 < pixel.index < 14) { continue }
+      parts = [pixel.point.x, pixel.point.y, pixel.point.z]
+      place = arrays.map(parts, part => (2.0 * part).floor().to_int() else panic("it's small"))
+      edit there = by_place.get_or_insert(place, [])
+      for earlier in there {
+        if station > earlier.station + 12 {
+          expect earlier.is_marked and pixel.is_marked
+          pairs += 1
+        }
+      }
+
+      there.push(pixel)
     }
   }
 
