@@ -1,4 +1,5 @@
 import vectors { Vec3, vec3 }
+import ./reading { Phrase, phrases_in }
 import ./shading { Window }
 import ./track
 
@@ -51,4 +52,65 @@ test "at any size, the margins fit what's in them and hide no sample" {
       }
     }
   }
+}
+
+// What's written in a color, placed by the cut's own columns and rows.
+fn Figure.phrases(self, color: Color) -> List<Phrase> {
+  phrases_in(@canvas, color, @scale).map(p => Phrase { ..p, x: p.x - @left, y: p.y - @top })
+}
+
+// The numbers that label the long ticks, each with the column or row of its tick.
+fn Figure.labels_below(self, cut: Cut) -> List<(Text, Int)> {
+  long = @columns_in(@top + cut.height + long_tick * @scale - 1, ink)
+  numbers =
+    @phrases(ink).filter(p => p.y > cut.height + 6 * @scale and p.text.to_float() is not none)
+  expect numbers.map(number => number.x) == long
+  numbers.map(number => (number.text, number.x))
+}
+
+fn Figure.labels_beside(self, cut: Cut) -> List<(Text, Int)> {
+  rows = List.filled_by(cut.height, y => y)
+  long = rows.filter(y => @canvas.color_at(@left - long_tick * @scale, @top + y) == ink)
+  numbers = @phrases(ink).filter(p => p.x < 0 and p.text.to_float() is not none)
+  expect numbers.map(number => number.y) == long
+  numbers.map(number => (number.text, number.y))
+}
+
+test "the lengthwise picture's labels are in millimeters, and its sections are numbered" {
+  cut = white_cut(260, 261)
+  figure = lengthwise(cut, straight(260, 130, 0.004), plain_shades(), [0, 40, 41, 259])
+  expect figure.phrases(ink)[0].text == "lengthwise"
+  expect figure.labels_below(cut) == [("0", 0), ("0.5", 125), ("1", 250)]
+  expect figure.labels_beside(cut) == [("-0.5", 5), ("0", 130), ("0.5", 255)]
+  expect figure.phrases(marker_ink).map(number => (number.text, number.x))
+    == [("1", 0), ("2", 40), ("4", 259)]
+}
+
+test "a tall picture's larger lettering is still at the right pixels" {
+  cut = white_cut(210, 501)
+  figure = lengthwise(cut, straight(210, 250, 0.25), plain_shades(), [0, 99])
+  expect figure.scale == 2
+  expect figure.labels_below(cut) == [("0", 0), ("50", 200)]
+  expect figure.labels_beside(cut) == [("-50", 50), ("0", 250), ("50", 450)]
+  expect figure.columns_in(figure.top - 1, marker_ink) == [0, 99]
+}
+
+test "a section's title has its distance along the path, and its labels theirs from the core" {
+  (pitch, title, far) = each((0.4, "14.8", "50"), (0.0125, "0.4625", "1"), (2.0, "74", "200"))
+  reach = ((far.to_float() else 0.0) / pitch).round().to_int() else panic("it's small")
+  cut = white_cut(2 * reach + 1, 2 * reach + 1)
+  figure = section(cut, straight(40, reach, pitch), plain_shades(), 5, 37)
+  expect figure.phrases(ink)[0].text == "section 5 at {title} mm"
+  labels: List<(Text, Int)> = [("-{far}", 0), ("0", reach), (far, 2 * reach)]
+  expect figure.labels_below(cut) == labels and figure.labels_beside(cut) == labels
+}
+
+test "the key names each color" {
+  figure = section(white_cut(1, 1), straight(1, 0, 1.0), plain_shades(), 1, 0)
+  [.., missing, twice] = figure.phrases(ink) else panic("there's a key")
+  expect missing.text == "missing" and twice.text == "shown twice"
+  blue = figure.columns_in(figure.top + missing.y, shading.missing_color)
+  orange = figure.columns_in(figure.top + twice.y, [255, 140, 0])
+  expect blue.size > 0 and blue.all(x => x < missing.x)
+  expect orange.size > 0 and orange.all(x => missing.x < x < twice.x)
 }

@@ -1,0 +1,61 @@
+// Reads a picture back as a person would, with the words that are on it.
+import ./canvas { Canvas, Color }
+import ./font
+
+// A run of text, and the pixel at its middle.
+pub data Phrase { text: Text, x: Int, y: Int }
+
+// A bit for each dot of a character's cell, which has a blank column on its right.
+fn dots_at(picture: Canvas, left: Int, top: Int, scale: Size, color: Color) -> Int {
+  var dots = 0
+  for dot in 0..42 {
+    (x, y) = (left + dot % 6 * scale, top + dot / 6 * scale)
+    if x < picture.width and y < picture.height and picture.color_at(x, y) == color {
+      dots |= 1 << dot
+    }
+  }
+
+  dots
+}
+
+// Returns all the text of one color, from the top down. `scale` is the size of a dot.
+pub fn phrases_in(picture: Canvas, color: Color, scale: Size = 1) -> List<Phrase> {
+  alphabet = "+-.0123456789aceghilmnostw"
+  var sheet = Canvas.new(6 * alphabet.size, 7, [0, 0, 0])
+  font.draw(edit sheet, alphabet, 0, 0, 1, color)
+  letters = Map.of_pairs(
+    List.filled_by(alphabet.size, i => (dots_at(sheet, 6 * i, 0, 1, color), alphabet[i]))
+  )
+
+  var phrases = List<Phrase>()
+  for top in 0..picture.height {
+    var left = 0
+    while left < picture.width {
+      var text = "", end = left
+      loop {
+        dots = dots_at(picture, end, top, scale, color)
+        if letters.get(dots) is some(letter) {
+          text.push_char(Char(letter))
+        } else if dots == 0
+            and text != ""
+            and letters.has(dots_at(picture, end + 6 * scale, top, scale, color)) {
+          text.add(" ")
+        } else {
+          break
+        }
+
+        end += 6 * scale
+      }
+
+      // Large dots can be read from any of their rows, so only the first counts.
+      (x, y) = (left + (end - scale - left) / 2, top + 7 * scale / 2)
+      if text != "" and not phrases.any(above => above.x == x and y - above.y < scale) {
+        phrases.push(Phrase { text, x, y })
+      }
+
+      left = end + 1
+    }
+  }
+
+  phrases
+}
