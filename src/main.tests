@@ -3,6 +3,9 @@ import server/scenarios {
   CommandResult, check_all_or_nothing, check_concurrent, read_file, read_file_bytes, run_command,
   write_file,
 }
+import vectors { vec3 }
+import ./canvas { Canvas }
+import ./reading { decode_png, phrases_in }
 
 // The voxel at x, y, z has the density 100 z + 10 y + x - 111.
 fn small_scan() -> List<u8> {
@@ -48,6 +51,112 @@ test "a cut along the grid saves the stored densities, and NaN outside" with sce
     expect saved_densities("out/section-01.nrrd").1 == "-101 -100 -99 -91 -90 -89 NaN NaN NaN"
     expect saved_densities("out/section-02.nrrd").1 == "99 100 101 109 110 111 NaN NaN NaN"
     expect read_file_bytes("out/section-03.nrrd") is none
+  })
+}
+
+// A density that's linear in a voxel's coordinates, so interpolation gives it exactly.
+fn ramp(voxel: Vec3<F64>) -> F64 {
+  500.0 + 100.0 * voxel.x + 1100.0 * voxel.y + 3700.0 * voxel.z
+}
+
+fn ramp_scan(spacing: Vec3<F64>) -> List<u8> {
+  var file = concat([
+    "NRRD0004\ntype: uint16\ndimension: 3\nsizes: 9 9 9\nendian: little\nencoding: raw\n",
+    "spacings: {spacing.x} {spacing.y} {spacing.z}\n\n",
+  ])
+
+  for i in 0..9 * 9 * 9 {
+    density = ramp(vec3(F64(i % 9), F64(i / 9 % 9), F64(i / 81)))
+    file.put_le16(u16(density.to_int() else panic("it's small")))
+  }
+
+  file
+}
+
+// Checks a picture of the ramp, given the voxel that each of its pixels should be at.
+fn expect_ramp(name: Str, width: Int, height: Int, voxel_at: fn(F64, F64) -> Vec3<F64>) {
+  (header, densities) = saved_densities("out/{name}.nrrd")
+  expect header.contains("sizes: {width} {height}\nspacings: 0.25 0.25\n")
+  for i, word in densities.words().list() {
+    voxel = voxel_at(F64(i % width), F64(i / width))
+    if [voxel.x, voxel.y, voxel.z].all(part => -1e-9 <= part <= 8.0 + 1e-9) {
+      // Rounding the position moves a density by less than 0.1.
+      expect word.to_float() is some(density) and (density - ramp(voxel)).abs() < 0.6
+    } else {
+      expect word == "NaN"
+    }
+  }
+}
+
+test "where voxels aren't cubes, each pixel is at its true place in millimeters" with scenarios {
+  // Each axis has a turn at being the finest, which makes the pixels 0.25 mm.
+  spacing = each(vec3(0.25, 0.5, 1.5), vec3(1.5, 0.25, 0.5), vec3(0.5, 1.5, 0.25))
+  from = vec3(2.0, 1.0, 3.0)
+  move = each(vec3(6.0, 0.0, 0.0), vec3(0.0, 6.0, 0.0), vec3(0.0, 0.0, 5.0), vec3(5.0, 1.0, 4.0))
+  to = from + move
+
+  length = move.times(spacing).length()
+  forward = move.times(spacing).scale(1.0 / length)
+  axis = if move.y == 6.0 { vec3(0.0, 0.0, 1.0) } else { vec3(0.0, 1.0, 0.0) }
+  down = (axis - forward.scale(axis.dot(forward))).normalize() else panic("it's across the path")
+  right = down.cross(forward)
+  columns = 1 + ((4.0 * length).to_int() else panic("it's short"))
+  with_tool(() => {
+    write_file("ramp", ramp_scan(spacing))
+    write_file("core", "{from.x} {from.y} {from.z}\n{to.x} {to.y} {to.z}")
+    summary = run_command("cut ramp core -o out -r 2 --every 1").stdout
+    expect summary.starts_with("{F64(columns - 1) / 4.0} mm of path")
+    expect_ramp("lengthwise", columns, 17, (x, y) => {
+      from + (forward.scale(x) + down.scale(y - 8.0)).scale(0.25).over(spacing)
+    })
+
+    expect_ramp("section-02", 17, 17, (x, y) => {
+      from + (forward + (right.scale(x - 8.0) + down.scale(y - 8.0)).scale(0.25)).over(spacing)
+    })
+  })
+}
+
+fn saved_picture(name: Str) -> Canvas {
+  decode_png(read_file_bytes("out/{name}.png") else panic("it was saved"))
+}
+
+test "each section's title and its mark say where it was cut" with scenarios {
+  with_tool(() => {
+    write_file("ramp", ramp_scan(vec3(1.0, 1.0, 2.0)))
+    write_file("core", "4 4 0\n4 4 8")
+
+    // The columns that are nearest to 5.1, 10.2 and 15.3 mm are 20, 41 and 61.
+    expect run_command("cut ramp core -o out -r 0.1 --pixel 0.25 --every 5.1").exit_code == 0
+    for i, distance in [0.0, 5.0, 10.25, 15.25] {
+      name = "section-0{i + 1}"
+      title = phrases_in(saved_picture(name), [225, 225, 215])[0].text
+      expect title == "section {i + 1} at {distance} mm"
+      expect saved_densities("out/{name}.nrrd").1
+        == "{ramp(vec3(4.0, 4.0, distance / 2.0)).round()}"
+    }
+
+    marks = phrases_in(saved_picture("lengthwise"), [110, 210, 150])
+    zero = phrases_in(saved_picture("lengthwise"), [225, 225, 215])
+        .first_where(p => p.text == "0" and p.x >= marks[0].x)
+      else panic("the ruler has a zero")
+    expect marks.map(mark => "{mark.text} at {mark.x - zero.x}").join(", ")
+      == "1 at 0, 2 at 20, 3 at 41, 4 at 61"
+
+    // With no --every, they're a round distance apart.
+    expect run_command("cut ramp core -o usual -r 1").stdout
+      .starts_with("16 mm of path, with 9 cross-sections")
+  })
+}
+
+test "a density has the same gray in every picture" with scenarios {
+  with_tool(() => {
+    expect run_command(usual).exit_code == 0
+
+    // These are -91, -90 and -89, and then 99, 100 and 101, where -100 is black and 110 is white.
+    for (name, grays) in [("section-01", [11, 12, 13]), ("section-02", [242, 243, 244])] {
+      picture = read_file_bytes("out/{name}.png") else panic("it was saved")
+      expect picture.contains(grays.flat_map(gray => [u8(gray); 3]))
+    }
   })
 }
 

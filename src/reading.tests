@@ -2,6 +2,27 @@
 import ./canvas { Canvas, Color }
 import ./font
 
+// Takes a PNG file whose pixels aren't compressed. test/pictures.py checks the format itself.
+pub fn decode_png(file: [u8]) -> Canvas {
+  (width, height) = (Int(file.load_be32(16)), Int(file.load_be32(20)))
+  var rows = List<u8>(), at = 8
+  while at < file.size {
+    size = Int(file.load_be32(at))
+
+    // A block of pixels has a head of five bytes. The stream's own head and tail are shorter.
+    if file[at + 4..].starts_with("IDAT") and size > 5 { rows.extend(file[at + 13..at + 8 + size]) }
+    at += size + 12
+  }
+
+  var picture = Canvas.new(width, height, [0, 0, 0])
+  for y in 0..height {
+    row = rows[y * (1 + 3 * width) + 1..]
+    picture.paint_run(0, y, width, x => [row[3 * x], row[3 * x + 1], row[3 * x + 2]])
+  }
+
+  picture
+}
+
 // A run of text, and the pixel at its middle.
 pub data Phrase { text: Text, x: Int, y: Int }
 
