@@ -1,4 +1,5 @@
 import math { tau }
+import random
 
 fn is_near(a: Vec3<F64>, b: Vec3<F64>, tolerance: F64 = 1e-9) -> Bool {
   (a - b).length() < tolerance
@@ -73,6 +74,39 @@ test "the frame doesn't flip where a flat path bends the other way" {
   }
 }
 
+// Checks the stations against their own centers, and not against a formula for the curve.
+fn expect_true_and_untwisted(stations: [Frame], pitch: F64, within_pixels: F64) {
+  var length = 0.0, twist = 0.0
+  for i in 1..stations.size {
+    (from, to) = (stations[i - 1], stations[i])
+    (move, heading) = (to.center - from.center, from.forward + to.forward)
+
+    // This is the length of a circle's arc, from its chord and how far it turns.
+    length += move.length() * (1.0 + (1.0 - from.forward.dot(to.forward)) / 12.0)
+    twist += (from.down.dot(to.right) - from.right.dot(to.down)) / 2.0
+    expect (length / pitch - F64(i)).abs() < within_pixels
+    expect move.dot(heading) > 0.9999 * move.length() * heading.length()
+    expect twist.abs() < 0.001
+  }
+}
+
+test "along any winding path, distances are true and no twist builds up" (seed: u64) {
+  var rng = random.new(seed), point = Vec3<F64>.zero()
+  points = List.filled_by(2 + rng.below(7), _ => {
+    point = point + vec3(1.0 + rng.float(), 3.0 * rng.float() - 1.5, 3.0 * rng.float() - 1.5)
+    point
+  })
+
+  expect_true_and_untwisted(stations_along(points, 0.005, 360.0 * rng.float()), 0.005, 0.01)
+}
+
+test "and so they are where three points make a curve of a million pixels" {
+  stations =
+    stations_along([Vec3.zero(), vec3(300.0, 350.0, 50.0), vec3(800.0, 0.0, 0.0)], 0.0011, 0.0)
+  expect stations.size > 1_000_000
+  expect_true_and_untwisted(stations, 0.0011, 0.5)
+}
+
 type FewPoints = List<[i8; 3]> where it.size <= 6
 
 test "any path is refused, or has square frames that are a pitch apart at most" (
@@ -106,4 +140,9 @@ test "a kink that's smaller than a pixel gets frames between its stations" {
   for i in 1..track.frames.size {
     expect track.frames[i - 1].forward.dot(track.frames[i].forward) > (8.0).to_radians().cos()
   }
+}
+
+test "a bend that's past the last station has no frames, so it hatches nothing" {
+  track = trace([Vec3.zero(), vec3(10.0, 1.0, 0.0), vec3(0.0, 2.0, 0.0)], 50.0, 0.0)
+  expect track.frames.size == 1 and track.stations == [0]
 }
