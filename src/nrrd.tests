@@ -40,6 +40,36 @@ test "spacings are converted to millimeters" {
   expect parse_changed("raw", "raw\nspace units: \"um\" \"um\" \"um\"").spacing.z == 0.002
 }
 
+test "each unit has its own length" {
+  (unit, millimeters) = each(
+    ("um", 0.002),
+    ("µm", 0.002),
+    ("micron", 0.002),
+    ("microns", 0.002),
+    ("mm", 2.0),
+    ("cm", 20.0),
+    ("m", 2000.0),
+  )
+  expect parse_changed("raw", "raw\nunits: \"{unit}\" \"{unit}\" \"{unit}\"").spacing.z
+    == millimeters
+}
+
+test "a negative spacing is as long as a positive one" {
+  expect parse_changed("0.5 0.5 2", "-0.5 0.25 -2").spacing == vec3(0.5, 0.25, 2.0)
+}
+
+test "each of NRRD's names for a type gives that type" {
+  for (format, names) in [
+    (Format.uint8, "uchar,unsigned char,uint8,uint8_t"),
+    (Format.int16, "short,short int,signed short,signed short int,int16,int16_t"),
+    (Format.uint16, "ushort,unsigned short,unsigned short int,uint16,uint16_t"),
+  ] {
+    for name in names.split(',') { expect parse_changed("uint16", name).format == format }
+  }
+
+  expect parse_changed("uint16", each("int8", "signed char", "int", "uint32")) fails :bad_type
+}
+
 test "a header that would be misread is refused" {
   expect parse_header("P5\n") fails :not_nrrd
   expect parse_header(plain[..plain.size - 1]) fails :unfinished
@@ -53,7 +83,10 @@ test "a header that would be misread is refused" {
 }
 
 test "voxels that are somewhere else are refused" {
-  expect parse_changed("raw", each("raw\ndata file: a.raw", "raw\nbyte skip: -1")) fails :detached
+  expect parse_changed(
+    "raw",
+    "raw\n" + each("data file: a.raw", "byte skip: -1", "line skip: 1"),
+  ) fails :detached
 }
 
 test "no distance is guessed" {
@@ -64,6 +97,21 @@ test "no distance is guessed" {
   ) fails :bad_spacing
   expect parse_changed(spacings, "space directions: (1,0,0) (0,1,0) (0,0.2,1)") fails :sheared
   expect parse_changed("raw", "raw\nunits: \"px\" \"px\" \"px\"") fails :bad_units
+}
+
+test "a shear between any two axes is refused, and so is an axis with its own unit" {
+  sheared =
+    each("(1,0,0) (0.01,1,0) (0,0,1)", "(1,0,0) (0,1,0) (0,-0.01,1)", "(1,0,0.01) (0,1,0) (0,0,1)")
+  expect parse_changed("spacings: 0.5 0.5 2", "space directions: {sheared}") fails :sheared
+  expect parse_changed(
+    "raw",
+    "raw\nunits: " + each("cm mm mm", "mm cm mm", "mm mm cm"),
+  ) fails :bad_units
+}
+
+test "voxels that are nearly cubes keep their own lengths" {
+  directions = "space directions: (1,0,0) (0,1.00002,0) (0,0,0.99998)"
+  expect parse_changed("spacings: 0.5 0.5 2", directions).spacing == vec3(1.0, 1.00002, 0.99998)
 }
 
 test "cubic voxels stay cubic under a rotation that's written to six places" {

@@ -7,6 +7,11 @@ test "the window fits the densities, and ignores what's missing" {
   expect Window.fitting(cut, :uint8) == Window { black: 0, white: 255 }
 }
 
+test "the window takes in hatched densities too" {
+  expect Window.fitting(row_of([:repeated(9), :found(40)]), :uint16)
+    == Window { black: 9, white: 40 }
+}
+
 test "with no range to fit, the window is the format's" {
   cut = row_of([:missing, each(Sample.missing, Sample.found(7))])
   expect Window.fitting(cut, :int16) == Window { black: -32768, white: 32767 }
