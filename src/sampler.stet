@@ -268,5 +268,6 @@ proof fn one_axis(in_brick: Int, corner: Int, extent: Extent) {
   claim corner + (in_brick >> fraction_bits) == in_scan / one_voxel < extent
   claim if in_scan / one_voxel + 1 == extent { weight_of(in_brick) == 0 }
 
+  // The last claim is this lemma's, seen from inside a brick.
   stepping.nothing_past_the_edge_has_weight(in_scan, extent)
 }

@@ -179,9 +179,11 @@ pub proof fn lands_on_its_voxel(
   }
 
   // Each axis is rounded by itself.
-  walk_lands(start.x, step.x, sample, voxel[0])
-  walk_lands(start.y, step.y, sample, voxel[1])
-  walk_lands(start.z, step.z, sample, voxel[2])
+  if Line.from_voxels(start, step) is not none {
+    walk_lands(start.x, step.x, sample, voxel[0])
+    walk_lands(start.y, step.y, sample, voxel[1])
+    walk_lands(start.z, step.z, sample, voxel[2])
+  }
 }
 
 proof fn walk_lands(start: F64, step: F64, sample: Count, voxel: Coordinate) {
