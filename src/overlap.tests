@@ -1,4 +1,3 @@
-import arrays
 import random
 import vectors { vec3 }
 import ./plan { View }
@@ -227,12 +226,12 @@ test "wherever two sections have a pixel in the same place, it's marked" {
   flat = [(0.0, 0.0), (40.0, 0.0), (58.0, 20.0), (40.0, 34.0), (22.0, 12.0), (2.0, -12.0)]
   points = List.filled_by(6, i => vec3(flat[i].0, flat[i].1, rise * F64(i) / 4.0))
   layout = plan_for(points, 7.0, roll)
-  var by_place = Map<[Int; 3], List<Pixel>>(), pairs = 0
+  var by_place = Map<List<Int>, List<Pixel>>(), pairs = 0
   for station in 1..layout.station_count() - 1 {
     for i, pixel in pixels_of(layout, :section(station)) {
       if not (0 < i / 15 < 14 and 0 < pixel.index < 14) { continue }
       parts = [pixel.point.x, pixel.point.y, pixel.point.z]
-      place = arrays.map(parts, part => (2.0 * part).floor().to_int() else panic("it's small"))
+      place = parts.map(part => (2.0 * part).floor().to_int() else panic("it's small"))
       edit there = by_place.get_or_insert(place, [])
       for earlier in there {
         if station > earlier.station + 12 {
