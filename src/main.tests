@@ -116,6 +116,28 @@ test "where voxels aren't cubes, each pixel is at its true place in millimeters"
   })
 }
 
+// A scan that's one line of voxels along an axis. They're in turn as low and as high as can be, so
+// a pixel that's off its voxel by the least amount has another density.
+fn striped_scan(axis: Int, length: Size, lengths_field: Str) -> List<u8> {
+  sizes = List.filled_by(3, i => if i == axis { "{length}" } else { "1" }).join(" ")
+  var file = concat([
+    "NRRD0004\ntype: uint16\ndimension: 3\nsizes: {sizes}\nendian: little\nencoding: raw\n",
+    "{lengths_field}\n\n",
+  ])
+
+  for i in 0..length { file.put_le16(u16(i % 2 * 65535)) }
+  file
+}
+
+test "a cut along the grid is exact though the header's spacings were rounded" with scenarios {
+  with_tool(() => {
+    write_file("stripes", striped_scan(2, 100, "spacings: 0.0999999 0.0999999 0.1"))
+    write_file("core", "0 0 0\n0 0 99")
+    expect run_command("cut stripes core -o out -r 0.01 --every 99").exit_code == 0
+    expect saved_densities("out/lengthwise.nrrd").1 == "0 65535 ".repeat(50).trim()
+  })
+}
+
 fn saved_picture(name: Str) -> Canvas {
   decode_png(read_file_bytes("out/{name}.png") else panic("it was saved"))
 }
