@@ -138,6 +138,43 @@ test "a cut along the grid is exact though the header's spacings were rounded" w
   })
 }
 
+type Axis = Int where 0 <= it <= 2
+type Doublings = Int where 0 <= it <= 2
+
+test "however its lengths were rounded, a cut along the grid stays on the voxels" (
+  axis: Axis,
+  doublings: [Doublings; 3],
+  errors: [i8; 3],
+  pixel: Doublings?,
+  has_directions: Bool,
+) with scenarios {
+  // Each length is meant to be a whole number of tenths, and is off by up to 4 parts in a million.
+  // A pixel is a voxel of the path's axis, or a whole part of one, or a whole number of them.
+  tenths = List.filled_by(3, i => 1 << doublings[i])
+  pixel_tenths = pixel.map(times => 1 << times) else tenths.min() else panic("there are 3")
+  [x, y, z] = List.filled_by(3, i => F64(tenths[i]) / 10.0 * (1.0 + 3e-8 * F64(errors[i])))
+    else panic("there are 3")
+  lengths_field = if has_directions {
+    "space directions: ({x},0,0) (0,{y},0) (0,0,{z})"
+  } else {
+    "spacings: {x} {y} {z}"
+  }
+
+  option = if pixel is none { "" } else { "--pixel {F64(pixel_tenths) / 10.0}" }
+  with_tool(() => {
+    write_file("stripes", striped_scan(axis, 101, lengths_field))
+    write_file("core", "0 0 0\n" + ["100 0 0", "0 100 0", "0 0 100"][axis])
+    expect run_command("cut stripes core -o out -r 0.01 --every 999 {option}").exit_code == 0
+    columns = saved_densities("out/lengthwise.nrrd").1
+    expect columns.words().count() == 100 * tenths[axis] / pixel_tenths + 1
+    for i, density in columns.words().list() {
+      if i * pixel_tenths % tenths[axis] == 0 {
+        expect density == "{i * pixel_tenths / tenths[axis] % 2 * 65535}"
+      }
+    }
+  })
+}
+
 fn saved_picture(name: Str) -> Canvas {
   decode_png(read_file_bytes("out/{name}.png") else panic("it was saved"))
 }
