@@ -31,7 +31,9 @@
   .nrrd files don't record hatching. The path is swept a pixel at a time, so material that another
   section only grazes, by a fraction of a pixel, may be left plain.
 - The scan's origin and its orientation in the scanner are ignored, so a mirrored grid gives mirrored
-  sections. Lengths in `space directions` that agree to one part in 100,000 count as equal.
+  sections.
+- A spacing that's within one part in 100,000 of a whole number of pixels, or of a whole part of one,
+  counts as exactly that.
 - A scan is refused if it has no spacing, has sheared axes, or isn't exactly the size that its header
   calls for. With no units, its spacing is in millimeters.
 - The limits are 1,048,576 voxels along a side of the scan, 1,048,576 pixels along the path, 8,191 pixels

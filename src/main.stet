@@ -101,9 +101,10 @@ fn save_sample(out: Path, width: phantom.Width) {
 
 fn cut_pictures(scan_path: Path, points_path: Path, options: CutOptions) {
   file = io.open(scan_path)
-  scan = read_header(file)
+  as_written = read_header(file)
+  pitch = options.pixel else as_written.finest_spacing()
+  scan = as_written.fitted_to(pitch)
   path = read_points(points_path).map(voxel => voxel.times(scan.spacing))
-  pitch = options.pixel else min(scan.spacing.x, min(scan.spacing.y, scan.spacing.z))
   plan = Plan.new(track.trace(path, pitch, options.roll), pitch, options.radius)
   sections = plan.section_stations(options.every else plan.usual_interval())
   whole = cut_from_file(file, scan, plan, :lengthwise)

@@ -113,14 +113,7 @@ fn axis_lengths(directions: Str) -> Vec3<F64> {
     if a.dot(b).abs() > 0.001 * a.length() * b.length() { fail Problem.sheared }
   }
 
-  // Such a rotation also makes equal lengths differ slightly, and then pixels would drift off
-  // voxels.
-  var lengths = [x.length(), y.length(), z.length()]
-  for (earlier, later) in [(0, 1), (0, 2), (1, 2)] {
-    if (lengths[later] / lengths[earlier] - 1.0).abs() < 1e-5 { lengths[later] = lengths[earlier] }
-  }
-
-  vec3(lengths[0], lengths[1], lengths[2])
+  vec3(x.length(), y.length(), z.length())
 }
 
 fn parse_axis(text: Str) -> Vec3<F64> {

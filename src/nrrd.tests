@@ -111,11 +111,13 @@ test "a shear between any two axes is refused, and so is an axis with its own un
 
 test "voxels that are nearly cubes keep their own lengths" {
   directions = "space directions: (1,0,0) (0,1.00002,0) (0,0,0.99998)"
-  expect parse_changed("spacings: 0.5 0.5 2", directions).spacing == vec3(1.0, 1.00002, 0.99998)
+  scan = parse_changed("spacings: 0.5 0.5 2", directions)
+  expect scan.fitted_to(1.0).spacing == vec3(1.0, 1.00002, 0.99998)
 }
 
 test "cubic voxels stay cubic under a rotation that's written to six places" {
   rotated = "space directions: (0.866025,0.5,0) (-0.5,0.866025,0) (0,0,1)"
-  spacing = parse_changed("spacings: 0.5 0.5 2", rotated).spacing
+  scan = parse_changed("spacings: 0.5 0.5 2", rotated)
+  spacing = scan.fitted_to(scan.finest_spacing()).spacing
   expect spacing.x == spacing.z and spacing.y == spacing.z
 }

@@ -30,6 +30,25 @@ pub data Scan {
   start: u32 = 0,
 }
 
+// A header's lengths are rounded, which would make the pixels of a cut along the grid creep off its
+// voxels. So a spacing that's nearly a whole number of pixels, or a whole part of one, is made
+// exact.
+pub fn Scan.fitted_to(self, pitch: F64) -> Scan {
+  spacing = @spacing.map(length => {
+    exact = if length >= pitch {
+      pitch * (length / pitch).round()
+    } else {
+      pitch / (pitch / length).round()
+    }
+
+    if (exact / length - 1.0).abs() < 1e-5 { exact } else { length }
+  })
+
+  Scan { ..self, spacing }
+}
+
+pub fn Scan.finest_spacing(self) -> F64 { min(@spacing.x, min(@spacing.y, @spacing.z)) }
+
 pub fn Scan.row_bytes(self) -> Size { @size[0] * @format.bytes }
 
 pub fn Scan.offset_of(self, x: Coordinate, y: Coordinate, z: Coordinate) -> Int {

@@ -14,3 +14,14 @@ test densities {
   :int16, false, [255, 255, 0, 128] => [-1, -32768]
   :int16, true, [127, 255, 252, 24] => [32767, -1000]
 }
+
+test "fitting a scan to its pixels changes no distance by more than a part in 100,000" (
+  lengths: [u32; 3],
+  pixel: u32,
+) {
+  spacing = vec3(F64(lengths[0]), F64(lengths[1]), F64(lengths[2])).map(n => (n + 1.0) * 1e-5)
+  fitted = Scan { size: [1, 1, 1], spacing, format: :uint8 }.fitted_to((F64(pixel) + 1.0) * 1e-5)
+  for axis in 0..3 {
+    expect (fitted.spacing.component(axis) / spacing.component(axis) - 1.0).abs() < 1e-5
+  }
+}
