@@ -40,6 +40,11 @@ test "spacings are converted to millimeters" {
   expect parse_changed("raw", "raw\nspace units: \"um\" \"um\" \"um\"").spacing.z == 0.002
 }
 
+test "spacings in microns stay so, though the scanner's space is in millimeters" {
+  units = "units: \"um\" \"um\" \"um\"\nspace: LPS\nspace units: \"mm\" \"mm\" \"mm\""
+  expect parse_changed("raw", "raw\n{units}").spacing.z == 0.002
+}
+
 test "each unit has its own length" {
   (unit, millimeters) = each(
     ("um", 0.002),
