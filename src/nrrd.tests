@@ -45,6 +45,23 @@ test "spacings in microns stay so, though the scanner's space is in millimeters"
   expect parse_changed("raw", "raw\n{units}").spacing.z == 0.002
 }
 
+test "lengths are in the unit that goes with them, or else in the only one that's given" {
+  (lengths, own_field, other_field) = each(
+    ("spacings: 1 1 1", "units", "space units"),
+    ("space directions: (1,0,0) (0,1,0) (0,0,1)", "space units", "units"),
+  )
+
+  units: List<(Str, F64)?> = [none, ("um", 0.001), ("mm", 1.0), ("cm", 10.0)]
+  (own, other) = (units[each(0..4)], units[each(0..4)])
+  var lines: Text = lengths
+  for (field, unit) in [(own_field, own), (other_field, other)] {
+    if unit is some((name, _)) { lines.add("\n{field}: {name} {name} {name}") }
+  }
+
+  (_, expected) = own else other else ("mm", 1.0)
+  expect parse_changed("spacings: 0.5 0.5 2", lines).spacing == vec3(expected, expected, expected)
+}
+
 test "each unit has its own length" {
   (unit, millimeters) = each(
     ("um", 0.002),
