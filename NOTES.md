@@ -35,7 +35,8 @@
 - A spacing that's within one part in 100,000 of a whole number of pixels, or of a whole part of one,
   counts as exactly that.
 - A scan is refused if it has no spacing, has sheared axes, or isn't exactly the size that its header
-  calls for. With no units, its spacing is in millimeters.
+  calls for. `spacings` are in `units`, and `space directions` in `space units`. If the header has only
+  the other unit, that's used, and with neither they're in millimeters.
 - The limits are 1,048,576 voxels along a side of the scan, 1,048,576 pixels along the path, 8,191 pixels
   of radius and 2^28 pixels in a picture. A pixel can span 4,096 voxels at most, and a cut has to stay
   within about 2^28 voxels of the scan.

@@ -88,14 +88,17 @@ pub fn parse_vector(text: Str) -> Vec3<F64>? {
 }
 
 fn parse_spacing(fields: Fields) -> Vec3<F64> {
-  in_units = if fields.get("spacedirections") is some(directions) {
-    axis_lengths(directions)
+  // Each way to give the lengths has its own field for their unit. If only the other field is
+  // there, it's a better guide than millimeters.
+  (units, space_units) = (fields.get("units"), fields.get("spaceunits"))
+  spacing = if fields.get("spacedirections") is some(directions) {
+    axis_lengths(directions).scale(millimeters_per_unit(space_units else units))
   } else {
     spacings = fields.get("spacings") else fail Problem.bad_spacing
-    (parse_vector(spacings) else fail Problem.bad_spacing).abs()
+    lengths = (parse_vector(spacings) else fail Problem.bad_spacing).abs()
+    lengths.scale(millimeters_per_unit(units else space_units))
   }
 
-  spacing = in_units.scale(millimeters_per_unit(fields))
   for axis in 0..3 {
     if Length.of(spacing.component(axis)) is none { fail Problem.bad_spacing }
   }
@@ -121,8 +124,8 @@ fn parse_axis(text: Str) -> Vec3<F64> {
   parse_vector(numbers) else fail Problem.bad_spacing
 }
 
-fn millimeters_per_unit(fields: Fields) -> F64 {
-  quoted = fields.get("spaceunits") else fields.get("units") else return 1.0
+fn millimeters_per_unit(field: Str?) -> F64 {
+  quoted = field else return 1.0
   units = quoted.replace("\"", "")
   [x, y, z] = units.words().list() else fail Problem.bad_units
   if x != y or y != z { fail Problem.bad_units }
