@@ -177,6 +177,16 @@ fn hairpin(apart: F64) -> List<Vec3<F64>> {
     + leg.reversed().map(x => vec3(x, apart, 0.0))
 }
 
+test "the first section is marked where the last one shows its material again" {
+  // The legs end level with each other, so the two sections are a fraction of a pixel apart.
+  layout = plan_for(hairpin(11.6), 10.0)
+  last = layout.station_count() - 1
+  expect (layout.track.station(last).center.x - layout.track.station(0).center.x).abs() < 0.25
+  for station in [last, 0] {
+    expect pixels_of(layout, :section(station)).count(pixel => pixel.is_marked) == 9 * 21
+  }
+}
+
 test "sections that overlap only at their corners are marked there" {
   // Rolled by 45 degrees, the legs' squares are `shift` pixels apart along both of their sides.
   (shift, corner_pixels) = each((12.3, 9), (14.3, 1), (14.7, 0))
