@@ -122,6 +122,14 @@ fn full_passes(fine: [Frame], point: Vec3<F64>, half: F64) -> Int {
   passes
 }
 
+// Carries the square straight on for this far past each end of the path.
+fn run_out(frames: [Frame], distance: F64) -> List<Frame> {
+  (first, last) = (frames[0], frames[frames.size - 1])
+  before = Frame { ..first, center: first.center - first.forward.scale(distance) }
+  after = Frame { ..last, center: last.center + last.forward.scale(distance) }
+  [before] + frames + [after]
+}
+
 // Returns how many of a section's pixels are passed through more than once.
 fn expect_marks_on_tangle(seed: u64) -> Int {
   var rng = random.new(seed)
@@ -130,7 +138,10 @@ fn expect_marks_on_tangle(seed: u64) -> Int {
   layout = plan_for(points, 8.0, 20.0)
   fine = finer.frames[..finer.stations[32 * (layout.station_count() - 1)] + 1]
   pixels = pixels_of(layout, :section(rng.below(layout.station_count())))
-  repeated = pixels.filter(pixel => full_passes(fine, pixel.point, 8.25) > 1)
+
+  // The sections at the ends show half a pixel beyond them, so a pass there has to count too.
+  swept = run_out(fine, 1.0)
+  repeated = pixels.filter(pixel => full_passes(swept, pixel.point, 8.25) > 1)
   expect repeated.all(pixel => pixel.is_marked)
   repeated.size
 }
@@ -154,8 +165,7 @@ test "wherever the lengthwise picture comes back to the same place, it's marked"
   )
 
   layout = plan_for(points.map(((x, y)) => vec3(x, y, 0.0)), 10.0)
-  last = layout.station_count() - 1
-  inner = pixels_of(layout, :lengthwise).filter(p => 0 < p.station < last and 0 < p.index < 20)
+  inner = pixels_of(layout, :lengthwise).filter(p => 0 < p.index < 20)
   var pairs = 0
   for a in inner {
     for b in inner {
@@ -237,7 +247,7 @@ test "wherever two sections have a pixel in the same place, it's marked" {
   points = List.filled_by(6, i => vec3(flat[i].0, flat[i].1, rise * F64(i) / 4.0))
   layout = plan_for(points, 7.0, roll)
   var by_place = Map<List<Int>, List<Pixel>>(), pairs = 0
-  for station in 1..layout.station_count() - 1 {
+  for station in 0..layout.station_count() {
     for i, pixel in pixels_of(layout, :section(station)) {
       if not (0 < i / 15 < 14 and 0 < pixel.index < 14) { continue }
       parts = [pixel.point.x, pixel.point.y, pixel.point.z]
