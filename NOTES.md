@@ -27,7 +27,8 @@
 - A section looks forward along the path. At the first point, down is the scan's y axis, or its z axis
   if the path sets out mostly along y. `--roll` turns the cuts clockwise from there.
 - A pixel is hatched if a section anywhere else on the path would show its material too, whether or not
-  that section is saved, or if it's past the center of a bend. Missing pixels are never hatched, and the
+  that section is saved, or if it's past the center of a bend. The sections at the ends count as showing
+  half a pixel beyond them. Missing pixels are never hatched, and the
   .nrrd files don't record hatching. The path is swept a pixel at a time, so material that another
   section only grazes, by a fraction of a pixel, may be left plain.
 - The scan's origin and its orientation in the scanner are ignored, so a mirrored grid gives mirrored

@@ -8,8 +8,8 @@ import vectors { Vec3 }
 import ./plan { Plan, Row }
 import ./track { Frame }
 
-// The slabs that may reach into one station's square. Slab n is between frames n and n + 1.
-pub type Suspects { pub readonly station: Size, slabs: List<Size> }
+// The slabs that may reach into one station's square. Slab n is between faces n and n + 1.
+pub type Suspects { pub readonly station: Size, slabs: List<Int> }
 
 pub fn Suspects.new(plan: Plan, station: Size) -> Suspects {
   own = plan.track.station(station)
@@ -18,9 +18,9 @@ pub fn Suspects.new(plan: Plan, station: Size) -> Suspects {
   corners = [right + down, right - down, down - right, -right - down].map(to => own.center + to)
   furthest = 2.0 * half_diagonal(plan) + 2.0 * plan.pitch
 
-  var slabs = List<Size>(), slab = 0
-  while slab + 1 < plan.track.frames.size {
-    (from, to) = (plan.track.frames[slab], plan.track.frames[slab + 1])
+  var slabs = List<Int>(), slab = -1
+  while slab < plan.track.frames.size {
+    (from, to) = (face(plan, slab), face(plan, slab + 1))
     gap = (from.center - own.center).length() - furthest
     if gap > 0.0 {
       // The path needs at least this many frames to come back within reach.
@@ -53,7 +53,7 @@ pub inline fn Suspects.mark_row(self, plan: Plan, row: Row, mark: fn(Int)) {
   }
 
   for slab in @slabs {
-    (from, to) = (plan.track.frames[slab], plan.track.frames[slab + 1])
+    (from, to) = (face(plan, slab), face(plan, slab + 1))
     swept_forward = whole.ahead_of(from, row).behind(to, row)
     swept_backward = whole.behind(from, row).ahead_of(to, row)
     for stretch in [swept_forward, swept_backward] {
@@ -62,6 +62,17 @@ pub inline fn Suspects.mark_row(self, plan: Plan, row: Row, mark: fn(Int)) {
       })
     }
   }
+}
+
+// The slabs' faces are the track's frames, and one more at each end, since the first and last
+// sections show what's up to half a pixel beyond them.
+fn face(plan: Plan, index: Int) -> Frame {
+  require -1 <= index <= plan.track.frames.size
+
+  if plan.track.frames.get(index) is some(frame) { return frame }
+  (end, pixels) = if index < 0 { (0, -0.5) } else { (index - 1, 0.5) }
+  frame = plan.track.frames[end]
+  Frame { ..frame, center: frame.center + frame.forward.scale(pixels * plan.pitch) }
 }
 
 // The square goes out to the far edges of its outermost pixels.

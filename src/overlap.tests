@@ -91,10 +91,10 @@ test "the marks agree with a plain version" {
 
   layout = plan_for(points, 10.0, 20.0)
   finer = track.trace(points, 1.0 / 32.0, 20.0)
-  fine = finer.frames[..finer.stations[32 * (layout.station_count() - 1)] + 1]
+  fine = run_out(finer.frames[..finer.stations[32 * (layout.station_count() - 1)] + 1], 0.5)
   pixels = pixels_of(layout, :lengthwise) + pixels_of(layout, :section(layout.station_count() / 2))
   wrong = pixels.count(
-    p => p.is_marked != is_passed_again(fine, finer.stations[32 * p.station], p.point, 10.5)
+    p => p.is_marked != is_passed_again(fine, 1 + finer.stations[32 * p.station], p.point, 10.5)
   )
   expect wrong == 0
 }
@@ -231,7 +231,7 @@ test "on a tangled path, skipping slabs loses no mark" (seed: u64, power: PitchP
   layout = Plan.new(traced, pitch, F64(rng.below(6)) * pitch)
   for station in 0..layout.station_count() by 5 {
     own = traced.stations[station]
-    slabs = List.filled_by(traced.frames.size - 1, slab => Size(slab))
+    slabs = List.filled_by(traced.frames.size + 1, i => i - 1)
     all = Suspects { station, slabs: slabs.filter(slab => slab != own and slab + 1 != own) }
     for index in [0, layout.reach, 2 * layout.reach] {
       row = layout.row(:section(station), index)
