@@ -28,9 +28,10 @@
   if the path sets out mostly along y. `--roll` turns the cuts clockwise from there.
 - A pixel is hatched if a section anywhere else on the path would show its material too, whether or not
   that section is saved, or if it's past the center of a bend. The sections at the ends count as showing
-  half a pixel beyond them. Missing pixels are never hatched, and the
-  .nrrd files don't record hatching. The path is swept a pixel at a time, so material that another
-  section only grazes, by a fraction of a pixel, may be left plain.
+  half a pixel beyond them. Missing pixels are never hatched, and the .nrrd files don't record hatching.
+- The path is swept from each column to the next, and more finely where it turns by over three degrees.
+  So material is left plain if the other sections come near it without going through it, or if only a
+  smaller wobble between two columns, where no picture is cut, would reach it.
 - The scan's origin and its orientation in the scanner are ignored, so a mirrored grid gives mirrored
   sections.
 - A spacing that's within one part in 100,000 of a whole number of pixels, or of a whole part of one,

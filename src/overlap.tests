@@ -155,6 +155,24 @@ test "and so it is at kinks that are far smaller than a pixel" {
   expect seeds.sum(seed => expect_marks_on_tangle(seed)) > 300
 }
 
+// Far from the path, a wobble of a degree moves the square by several pixels. Sections are only
+// ever cut at stations, so this goes by those alone.
+test "in a wide cut along a wobbly path, whatever the sections go through twice is marked" (
+  seed: u64,
+) {
+  var rng = random.new(seed)
+  gap = 1.0 + 5.0 * rng.float()
+  points = List.filled_by(12, i => vec3(F64(i), 0.02 * rng.float(), 0.02 * rng.float()).scale(gap))
+  layout = plan_for(points, 400.0, 20.0)
+  shown = run_out(List.filled_by(layout.station_count(), i => layout.track.station(i)), 1.0)
+  for station in 0..layout.station_count() {
+    row = layout.row(:section(station), rng.below(layout.row_size()))
+    for index, is_marked in marks_by(Suspects.new(layout, station), layout, row) {
+      expect is_marked or full_passes(shown, row.start + row.step.scale(F64(index)), 400.25) < 2
+    }
+  }
+}
+
 // This doesn't use the rule. Two columns that are far apart along the path, with a pixel each in
 // the same place, would have someone count the layer there twice.
 test "wherever the lengthwise picture comes back to the same place, it's marked" {
