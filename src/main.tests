@@ -3,6 +3,7 @@ import server/scenarios {
   CommandResult, check_all_or_nothing, check_concurrent, read_file, read_file_bytes, run_command,
   write_file,
 }
+import sim
 import vectors { vec3 }
 import ./canvas { Canvas }
 import ./reading { decode_png, phrases_in }
@@ -306,6 +307,34 @@ test "a scan that's cut short during a run isn't sampled"
 
   io.open_to_write("scan").resize(file.size() - 1)
   expect cut_from_file(file, scan, layout, :lengthwise) fails io.Error { reason: :changed, .. }
+}
+
+// A scan of the same size as the small one, with another spacing, and 257 for every density.
+fn other_scan() -> List<u8> {
+  var file = small_scan().replace("0.5 0.5 0.5", "0.5 0.5 1.0")
+  file[file.size - 54..].fill(1)
+  file
+}
+
+// Runs the usual cut, and rewrites the scan just before its nth use of a file. Also returns whether
+// it got that far.
+fn cut_during_rewrite(n: Int) -> (CommandResult, Bool) {
+  (result, rewrite) = sim.pause_at_file_operation(
+    n,
+    1m,
+    () => run_command(usual),
+    _ => write_file("scan", other_scan()),
+  )
+
+  (result, rewrite is not none)
+}
+
+test "a scan that's rewritten after the lengthwise picture is cut gives no pictures"
+    with scenarios {
+  with_tool(() => {
+    expect cut_during_rewrite(20).0.exit_code == 1
+    expect read_file_bytes("out/lengthwise.nrrd") is none
+  })
 }
 
 test "an empty folder is used" with scenarios {
