@@ -337,6 +337,33 @@ test "a scan that's rewritten after the lengthwise picture is cut gives no pictu
   })
 }
 
+fn pictures_in(folder: Str) -> List<List<u8>?> {
+  ["lengthwise", "section-01", "section-02", "section-03"].map(name => {
+    read_file_bytes("{folder}/{name}.nrrd")
+  })
+}
+
+test "whenever the scan is rewritten, any pictures that are saved are all of one scan"
+    with scenarios {
+  with_tool(() => {
+    write_file("other", other_scan())
+    for name in ["scan", "other"] {
+      expect run_command("cut {name} core -o of-{name} -r 0.5 --every 1").exit_code == 0
+    }
+
+    operation = each(1..=70)
+    (result, was_rewritten) = cut_during_rewrite(operation)
+    if operation == 70 { expect not was_rewritten }  // So no operation was left out.
+    if result.exit_code == 0 {
+      is_of_one_scan = [pictures_in("of-scan"), pictures_in("of-other")].has(pictures_in("out"))
+      expect is_of_one_scan
+    } else {
+      expect was_rewritten and result == refusal("\"scan\": it changed while it was being read")
+      expect pictures_in("out").all(picture => picture is none)
+    }
+  })
+}
+
 test "an empty folder is used" with scenarios {
   with_tool(() => {
     write_file("out/placeholder", "")
