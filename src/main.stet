@@ -101,13 +101,14 @@ fn save_sample(out: Path, width: phantom.Width) {
 
 fn cut_pictures(scan_path: Path, points_path: Path, options: CutOptions) {
   file = io.open(scan_path)
+  opened = file.stat()
   as_written = read_header(file)
   pitch = options.pixel else as_written.finest_spacing()
   scan = as_written.fitted_to(pitch)
   path = read_points(points_path).map(voxel => voxel.times(scan.spacing))
   plan = Plan.new(track.trace(path, pitch, options.roll), pitch, options.radius)
   sections = plan.section_stations(options.every else plan.usual_interval())
-  whole = cut_from_file(file, scan, plan, :lengthwise)
+  whole = cut_from_file(file, opened, scan, plan, :lengthwise)
 
   // All the pictures have the same window, so that they can be compared.
   window = options.chosen_window() else Window.fitting(whole, scan.format)
@@ -120,7 +121,7 @@ fn cut_pictures(scan_path: Path, points_path: Path, options: CutOptions) {
     // The numbers all have the same width, so that the files sort in order.
     digits = max("{sections.size}".size, 2)
     for i, station in sections {
-      section = cut_from_file(file, scan, plan, :section(station))
+      section = cut_from_file(file, opened, scan, plan, :section(station))
       name = "section-{(i + 1).zero_pad(digits)}"
       labeled = figure.section(section, plan, shades, i + 1, station)
       save_picture(edit folder, name, labeled, section, scan.format, pitch)
@@ -158,8 +159,12 @@ fn CutOptions.chosen_window(self) -> Window? {
   @window.map(((black, white)) => Window { black, white })
 }
 
-fn cut_from_file(file: io.File, scan: Scan, plan: Plan, view: View) -> Cut {
-  cut.make(scan, plan, view, (at, edit buffer) => read_exactly(file, at, edit buffer))
+// `opened` is from before the header was read, so a run's pictures are all of one scan.
+fn cut_from_file(file: io.File, opened: io.Stat, scan: Scan, plan: Plan, view: View) -> Cut {
+  picture = cut.make(scan, plan, view, (at, edit buffer) => read_exactly(file, at, edit buffer))
+  now = file.stat()
+  if now.size != opened.size or now.modified != opened.modified { fail file.error(:changed) }
+  picture
 }
 
 fn read_exactly(file: io.File, at: Int, edit buffer: [u8]) {

@@ -301,12 +301,16 @@ test "a scan that's cut short during a run isn't sampled"
     with Fs, Disk, FileInfo, FileControl = system.FakeDisk.new() {
   io.save("scan", small_scan())
   file = io.open("scan")
+  opened = file.stat()
   scan = read_header(file)
   layout = Plan.new(track.trace([Vec3.zero(), scan.spacing], 0.5, 0.0), 0.5, 1.0)
-  expect cut_from_file(file, scan, layout, :lengthwise) succeeds
+  expect cut_from_file(file, opened, scan, layout, :lengthwise) succeeds
 
   io.open_to_write("scan").resize(file.size() - 1)
-  expect cut_from_file(file, scan, layout, :lengthwise) fails io.Error { reason: :changed, .. }
+  expect cut_from_file(file, opened, scan, layout, :lengthwise) fails io.Error {
+    reason: :changed,
+    ..,
+  }
 }
 
 // A scan of the same size as the small one, with another spacing, and 257 for every density.
@@ -351,14 +355,14 @@ test "whenever the scan is rewritten, any pictures that are saved are all of one
       expect run_command("cut {name} core -o of-{name} -r 0.5 --every 1").exit_code == 0
     }
 
-    operation = each(1..=70)
+    operation = each(1..=130)
     (result, was_rewritten) = cut_during_rewrite(operation)
-    if operation == 70 { expect not was_rewritten }  // So no operation was left out.
+    if operation == 130 { expect not was_rewritten }  // So no operation was left out.
     if result.exit_code == 0 {
       is_of_one_scan = [pictures_in("of-scan"), pictures_in("of-other")].has(pictures_in("out"))
       expect is_of_one_scan
     } else {
-      expect was_rewritten and result == refusal("\"scan\": it changed while it was being read")
+      expect was_rewritten and result == refusal("\"scan\": it has changed since it was read")
       expect pictures_in("out").all(picture => picture is none)
     }
   })
