@@ -114,3 +114,9 @@ test "the key names each color" {
   expect blue.size > 0 and blue.all(x => x < missing.x)
   expect orange.size > 0 and orange.all(x => missing.x < x < twice.x)
 }
+
+test "a section that's too small for a label still says what its ticks measure" {
+  figure = section(white_cut(101, 101), straight(1, 50, 1.0), plain_shades(), 1, 0)
+  expect figure.columns_in(figure.top + 101, ink) == [10, 30, 50, 70, 90]
+  expect figure.phrases(ink).any(phrase => phrase.text.contains("20"))
+}
