@@ -120,3 +120,37 @@ test "a section that's too small for a label still says what its ticks measure" 
   expect figure.columns_in(figure.top + 101, ink) == [10, 30, 50, 70, 90]
   expect figure.phrases(ink).any(phrase => phrase.text.contains("20"))
 }
+
+type Few = Int where 0 <= it <= 60
+type Exponent = Int where -9 <= it <= 6
+
+test "at any size, what's written on a picture gives the distance of each tick" (
+  reach: Few,
+  length: Few,
+  digits: u8,
+  exponent: Exponent,
+  is_section: Bool,
+) {
+  // With an odd pitch, no tick is halfway between two pixels, where either would do.
+  pitch = F64.from_decimal(2 * Int(digits) + 1, exponent)
+  layout = straight(length + 1, reach, pitch)
+  cut = white_cut(if is_section { layout.row_size() } else { length + 1 }, layout.row_size())
+  (figure, zero_column) = if is_section {
+    (section(cut, layout, plain_shades(), 1, 0), reach)
+  } else {
+    (lengthwise(cut, layout, plain_shades(), [0]), 0)
+  }
+
+  stated = figure.phrases(ink).filter_map(phrase => {
+    (try (try phrase.text.cut_text("each ").1).strip_suffix(" mm")).to_float()
+  })
+
+  expect stated.size == 1
+  multiples =
+    List.filled_by(41, i => (F64(i - 20) * stated[0] / pitch).round().to_int_clamped(-999, 999))
+  rows = List.filled_by(cut.height, y => y)
+  expect figure.columns_in(figure.top + cut.height, ink)
+    == multiples.map(offset => zero_column + offset).filter(x => 0 <= x < cut.width)
+  expect rows.filter(y => figure.canvas.color_at(figure.left - 1, figure.top + y) == ink)
+    == multiples.map(offset => reach + offset).filter(y => 0 <= y < cut.height)
+}
