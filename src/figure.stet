@@ -17,7 +17,7 @@ const long_tick = 6
 const short_tick = 3
 const label_gap = 56
 const swatch = 11
-const key_width = 160
+const swatches_width = 165
 const top_margin = 3 * padding + 2 * font.height + long_tick
 const bottom_margin = 3 * padding + long_tick + font.height + swatch
 
@@ -42,6 +42,11 @@ fn Figure.new(cut: Cut, plan: Plan, shades: Shades, title: Str, zero_column: Siz
   beside = ticks.along(cut.height, plan.reach, plan.pitch, label_gap * scale)
   below = ticks.along(cut.width, zero_column, plan.pitch, label_gap * scale)
 
+  // A short ruler has no label but its zero, so the key says how far apart the ticks are.
+  (step, _) = ticks.interval(plan.pitch, label_gap * scale)
+  tick_note = "a tick each {step.times(1)} mm"
+  key_width = swatches_width * scale + font.width_of(tick_note, scale)
+
   // There's room on each side for the widest label, and on the left for the unit too.
   var label_width = font.width_of("mm", scale)
   for tick in beside + below {
@@ -51,7 +56,7 @@ fn Figure.new(cut: Cut, plan: Plan, shades: Shades, title: Str, zero_column: Siz
   }
 
   left = label_width + (2 * padding + long_tick) * scale
-  inner_width = max(cut.width, max(font.width_of(title, scale), key_width * scale))
+  inner_width = max(cut.width, max(font.width_of(title, scale), key_width))
   width = left + inner_width + label_width / 2 + 2 * padding * scale
   height = cut.height + (top_margin + bottom_margin) * scale
 
@@ -66,7 +71,7 @@ fn Figure.new(cut: Cut, plan: Plan, shades: Shades, title: Str, zero_column: Siz
   figure.write(title, left, padding * scale)
   figure.draw_ruler_beside(beside)
   figure.draw_ruler_below(below, figure.top + cut.height)
-  figure.draw_key(shades)
+  figure.draw_key(shades, tick_note)
   figure
 }
 
@@ -105,17 +110,20 @@ fn Figure.draw_ruler_below(edit self, marks: [Tick], top: Int) {
   }
 }
 
-fn Figure.draw_key(edit self, shades: Shades) {
+fn Figure.draw_key(edit self, shades: Shades, note: Str) {
   side = swatch * @scale
   top = @canvas.height - padding * @scale - side
+  text_top = top + (swatch - font.height) * @scale / 2
   var left = @left
   for (sample, meaning) in [(Sample.missing, "missing"), (Sample.repeated(0), "shown twice")] {
     patch = Cut { width: side, height: side, samples: List.filled(side * side, sample) }
     shades.paint(patch, edit @canvas, left, top)
     left += side + padding * @scale
-    @write(meaning, left, top + (swatch - font.height) * @scale / 2)
+    @write(meaning, left, text_top)
     left += font.width_of(meaning, @scale) + 2 * padding * @scale
   }
+
+  @write(note, left, text_top)
 }
 
 // Each section gets a mark, and a number too unless that would run into the one before.

@@ -107,7 +107,7 @@ test "a section's title has its distance along the path, and its labels theirs f
 
 test "the key names each color" {
   figure = section(white_cut(1, 1), straight(1, 0, 1.0), plain_shades(), 1, 0)
-  [.., missing, twice] = figure.phrases(ink) else panic("there's a key")
+  [.., missing, twice, _] = figure.phrases(ink) else panic("there's a key")
   expect missing.text == "missing" and twice.text == "shown twice"
   blue = figure.columns_in(figure.top + missing.y, shading.missing_color)
   orange = figure.columns_in(figure.top + twice.y, [255, 140, 0])
@@ -149,7 +149,9 @@ test "at any size, what's written on a picture gives the distance of each tick" 
   multiples =
     List.filled_by(41, i => (F64(i - 20) * stated[0] / pitch).round().to_int_clamped(-999, 999))
   rows = List.filled_by(cut.height, y => y)
-  expect figure.columns_in(figure.top + cut.height, ink)
+
+  // On a picture that's only a few pixels tall, the label beside it reaches down to this row.
+  expect figure.columns_in(figure.top + cut.height, ink).filter(x => x >= 0)
     == multiples.map(offset => zero_column + offset).filter(x => 0 <= x < cut.width)
   expect rows.filter(y => figure.canvas.color_at(figure.left - 1, figure.top + y) == ink)
     == multiples.map(offset => reach + offset).filter(y => 0 <= y < cut.height)

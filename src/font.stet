@@ -27,6 +27,7 @@ fn glyph(character: u8) -> Str {
     'g' => "..... ..... .#### #...# .#### ....# .###."
     'h' => "#.... #.... #.##. ##..# #...# #...# #...#"
     'i' => "..#.. ..... .##.. ..#.. ..#.. ..#.. .###."
+    'k' => "#.... #.... #..#. #.#.. ##... #.#.. #..#."
     'l' => ".##.. ..#.. ..#.. ..#.. ..#.. ..#.. .###."
     'm' => "..... ..... ##.#. #.#.# #.#.# #.#.# #.#.#"
     'n' => "..... ..... #.##. ##..# #...# #...# #...#"

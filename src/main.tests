@@ -320,13 +320,14 @@ fn other_scan() -> List<u8> {
   file
 }
 
-// Runs the usual cut, and rewrites the scan just before its nth use of a file. Also returns whether
-// it got that far.
+// Cuts the small scan into out-N, and rewrites it just before the run's Nth use of a file. Also
+// returns whether the run got that far.
 fn cut_during_rewrite(n: Int) -> (CommandResult, Bool) {
+  write_file("scan", small_scan())
   (result, rewrite) = sim.pause_at_file_operation(
     n,
     1m,
-    () => run_command(usual),
+    () => run_command("cut scan core -o out-{n} -r 0.5 --every 1"),
     _ => write_file("scan", other_scan()),
   )
 
@@ -337,7 +338,7 @@ test "a scan that's rewritten after the lengthwise picture is cut gives no pictu
     with scenarios {
   with_tool(() => {
     expect cut_during_rewrite(20).0.exit_code == 1
-    expect read_file_bytes("out/lengthwise.nrrd") is none
+    expect read_file_bytes("out-20/lengthwise.nrrd") is none
   })
 }
 
@@ -355,16 +356,23 @@ test "whenever the scan is rewritten, any pictures that are saved are all of one
       expect run_command("cut {name} core -o of-{name} -r 0.5 --every 1").exit_code == 0
     }
 
-    operation = each(1..=130)
-    (result, was_rewritten) = cut_during_rewrite(operation)
-    if operation == 130 { expect not was_rewritten }  // So no operation was left out.
-    if result.exit_code == 0 {
-      is_of_one_scan = [pictures_in("of-scan"), pictures_in("of-other")].has(pictures_in("out"))
-      expect is_of_one_scan
-    } else {
-      expect was_rewritten and result == refusal("\"scan\": it has changed since it was read")
-      expect pictures_in("out").all(picture => picture is none)
+    var operation = 1
+    loop {
+      (result, was_rewritten) = cut_during_rewrite(operation)
+      saved = pictures_in("out-{operation}")
+      if result.exit_code == 0 {
+        is_of_one_scan = saved == pictures_in("of-scan") or saved == pictures_in("of-other")
+        expect is_of_one_scan
+      } else {
+        expect was_rewritten and result == refusal("\"scan\": it has changed since it was read")
+        expect saved.all(picture => picture is none)
+      }
+
+      if not was_rewritten { break }
+      operation += 1
     }
+
+    expect operation > 100
   })
 }
 

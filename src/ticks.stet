@@ -19,16 +19,20 @@ pub fn Round.times(self, count: Int) -> F64 { F64.from_decimal(count * @digit, @
 
 pub data Tick { pixel: Int, millimeters: F64, has_label: Bool }
 
-// Marks a side that's `size` pixels long, with distances from the pixel `zero`. Each tick is on the
-// pixel that's nearest to its distance, and labels are at least `label_gap` pixels apart.
-pub fn along(size: Size, zero: Size, pitch: F64, label_gap: Size) -> List<Tick> {
+// Returns the distance from one tick to the next, and how many of those there are to a label.
+pub fn interval(pitch: F64, label_gap: Size) -> (Round, Int) {
   labeled = Round.at_least(F64(label_gap) * pitch)
-  (step, per_label) = match labeled.digit {
+  match labeled.digit {
     1 => (Round { digit: 2, exponent: labeled.exponent - 1 }, 5)
     2 => (Round { digit: 5, exponent: labeled.exponent - 1 }, 4)
     else => (Round { digit: 1, exponent: labeled.exponent }, 5)
   }
+}
 
+// Marks a side that's `size` pixels long, with distances from the pixel `zero`. Each tick is on the
+// pixel that's nearest to its distance, and labels are at least `label_gap` pixels apart.
+pub fn along(size: Size, zero: Size, pitch: F64, label_gap: Size) -> List<Tick> {
+  (step, per_label) = interval(pitch, label_gap)
   most = 1 + ((F64(size) * pitch / step.times(1)).to_int() else panic("ticks are pixels apart"))
   var ticks = List<Tick>()
   for count in -most..=most {
