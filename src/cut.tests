@@ -110,6 +110,20 @@ test "a wide slanted picture reads each brick only a few times" {
   expect reads.size > 1000 and reads.all((_, count) => count <= 4)
 }
 
+// The most times that any part of the file is read, for up to 48 rows of a picture.
+fn most_reads(scan: Scan, layout: Plan, view: View) -> Int {
+  var reads = Map<Int, Int>()
+  rows = List.filled_by(min(layout.row_count(view), 48), i => layout.row(view, i))
+  _ = sample_band(scan, layout, rows, (at, edit _buffer) => reads.increment(at))
+  reads.values().max() else panic("the rows cross the scan")
+}
+
+test "and so does one with a pixel for every five voxels" {
+  scan = noise_scan([64, 1400, 1])
+  layout = plan_for(scan, [vec3(0.0, 700.0, 0.0), vec3(63.0, 700.0, 0.0)], 5.0, 700.0)
+  expect most_reads(scan, layout, :lengthwise) <= 4
+}
+
 test "a cut that doesn't fit fixed point is refused" {
   scan = noise_scan([2, 2, 2])
   layout = plan_for(scan, [vec3(1e9, 0.0, 0.0), vec3(1e9, 0.0, 1.0)], 1.0, 1.0)
