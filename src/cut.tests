@@ -124,6 +124,18 @@ test "and so does one with a pixel for every five voxels" {
   expect most_reads(scan, layout, :lengthwise) <= 4
 }
 
+test "and so does a straight cut at any slant, with pixels and voxels of any size" {
+  spacing = each(vec3(1.0, 1.0, 1.0), vec3(0.1, 0.1, 0.3))
+  scan = Scan { ..noise_scan([4000, 4000, 4000]), spacing }
+  voxels_per_pixel = each(0.5, 1.0, 2.0, 3.0, 4.5, 8.0, 13.0)
+  heading = each(vec3(1.0, 0.0, 0.0), vec3(0.0, 0.0, 1.0), vec3(0.8, 0.36, 0.48))
+  middle = vec3(2000.0, 2000.0, 2000.0)
+  end = middle + heading.scale(16.0 * voxels_per_pixel)
+  pitch = voxels_per_pixel * spacing.x
+  layout = plan_for(scan, [middle, end], pitch, 150.0 * pitch, each(0.0, 45.0))
+  expect most_reads(scan, layout, :lengthwise) <= 4
+}
+
 test "a cut that doesn't fit fixed point is refused" {
   scan = noise_scan([2, 2, 2])
   layout = plan_for(scan, [vec3(1e9, 0.0, 0.0), vec3(1e9, 0.0, 1.0)], 1.0, 1.0)
