@@ -7,9 +7,9 @@ import ./sampler { Sample }
 import ./scan { Scan }
 import ./stepping { Count, Line, Span }
 
-// Rows are sampled in strips this wide. Where pixels are no larger than voxels, one row of a strip
+// Rows are sampled in strips of at most this many voxels, and this many pixels. One row of a strip
 // crosses under 30 bricks, so they're all still loaded for the next row, however wide the picture.
-const strip_size = 256
+const max_strip = 256
 const bricks_per_core = 64
 
 // The bricks where two bands meet are read twice, so a thinner band isn't worth a core.
@@ -91,6 +91,7 @@ fn sample_band<E>(
 
   lines = rows.map(row => line_in_voxels(scan, row))
   width = plan.row_size()
+  strip_size = (F64(max_strip) * scan.finest_spacing() / plan.pitch).to_int_clamped(1, max_strip)
   var loaded = Bricks.new(scan, bricks_per_core)
   var samples = List.filled(rows.size * width, Sample.missing)
   for first in 0..width by strip_size {
