@@ -42,4 +42,4 @@
 - If the scan's size or its time of modification changes during a run, the run fails and saves nothing.
 - The limits are 1,048,576 voxels along a side of the scan, 1,048,576 pixels along the path, 8,191 pixels
   of radius and 2^28 pixels in a picture. A pixel can span 4,096 voxels at most, and a cut has to stay
-  within about 2^28 voxels of the scan.
+  within about 2^28 voxels of the scan. The file of points can have 64 MiB.

@@ -198,7 +198,10 @@ fn read_header(file: io.File) -> Scan {
 }
 
 fn read_points(path: Path) -> List<Vec3<F64>> {
-  text = io.read_text(path)
+  text = io.read_text(path, max_bytes: points.max_bytes) catch io.Error { reason: :too_large, .. } {
+    fail Refusal { message: "{path}: it's too large to be a list of points" }
+  }
+
   points.parse(text) catch line {
     fail Refusal { message: "line {line.number} of the points isn't three numbers, x y z" }
   }

@@ -2,6 +2,10 @@
 import vectors { Vec3 }
 import ./nrrd
 
+// There's room for a line for each pixel of the longest path, but not for a scan that's given as
+// the points by mistake.
+pub const max_bytes = 64 << 20
+
 pub data BadLine { number: Int }
 
 // Blank lines are skipped, and so is whatever follows a #.

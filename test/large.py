@@ -32,7 +32,7 @@ assert cut("100 100 100\n4000 3000 500\n8000 200 900", "curved", "-r 10 --every 
 with open("not-points", "wb") as other:
     other.truncate(1 << 29)
 mistake = subprocess.run([os.environ["PROGRAM"], *"cut scan not-points -o none -r 1".split()], capture_output=True)
-assert mistake.returncode == 1 and b"points" in mistake.stderr, mistake.stderr
+assert mistake.returncode == 1 and b"too large to be a list of points" in mistake.stderr, mistake.stderr
 
 peak_kilobytes = resource.getrusage(resource.RUSAGE_CHILDREN).ru_maxrss
 assert peak_kilobytes < 100_000 + 5_000 * os.cpu_count(), peak_kilobytes
