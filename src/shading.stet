@@ -50,6 +50,11 @@ pub proof fn denser_is_never_darker(window: Window, lighter: Density, denser: De
 pub type Shades { grays: List<u8> }
 
 pub fn Shades.new(window: Window, format: Format) -> Shades {
+  // The pictures are painted from this table, so what's proved of a window has to reach it.
+  claim every level in 0..=Int(format.highest_level) {
+    result.grays.get(level) == window.gray(format.lowest + level)
+  }
+
   levels = Int(format.highest_level) + 1
   Shades { grays: List.filled_by(levels, level => window.gray(format.density(u16(level)))) }
 }
@@ -58,6 +63,9 @@ inline fn Shades.color(self, sample: Sample, x: Int, y: Int) -> Color {
   // Missing, repeated and ordinary samples can always be told apart.
   claim (sample is :missing) == (result == missing_color)
   claim (sample is :found(_)) == (result[0] == result[1] and result[1] == result[2])
+
+  // An ordinary sample has the table's gray.
+  claim if sample is :found(level) { result[0] == @grays[level] }
 
   match sample {
     :missing => missing_color
