@@ -35,6 +35,16 @@ test "a cut along the grid is a slice of the scan, with missing all round it" {
     == List.filled_by(6 * 301, i => stored(size, 145, i / 6 - 141, i % 6 - 1))
 }
 
+// The proof takes it on trust that a read is passed on with its offset, however large that is.
+test "and so it is at the far corner of the largest scan" {
+  size: [Extent; 3] = [1 << 20; 3]
+  last = size[0] - 1
+  corner = vec3(F64(last), F64(last), F64(last))
+  layout = plan_for(noise_scan(size), [corner, corner + vec3(0.0, 0.0, 1.0)], 1.0, 2.0)
+  expect cut_noise(noise_scan(size), layout, :section(0)).samples
+    == List.filled_by(25, i => stored(size, last + i % 5 - 2, last + i / 5 - 2, last))
+}
+
 test "it's exact along each axis, either way, at each quarter turn" {
   size: [Extent; 3] = [5, 6, 7]
   axis = each(vec3(1.0, 0.0, 0.0), vec3(0.0, 1.0, 0.0), vec3(0.0, 0.0, 1.0))
