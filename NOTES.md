@@ -5,6 +5,15 @@
   write. Do the owner's scanners need another, such as DICOM or a stack of TIFFs?
 - Where material shows twice, should one showing be left plain, to count layers in? Both are hatched
   for now, since neither is more right than the other.
+- Should a point that's nearly on top of the one before, as from a double click, be dropped or refused?
+  For now the curve goes through both, and swings wide to do it: one extra point a voxel to the side
+  made a straight path of 1,000 mm into a curve of 1,203 mm, with no warning.
+- Where voxels aren't cubes, should a cut along the grid have one pixel for each voxel? For now pixels
+  are square, so only those that land on voxels have stored values, and the rest are blends.
+- Should a mirrored grid be flipped back, by its header? For now its sections are mirrored, which
+  changes no distance but makes a left tusk look like a right one.
+- Should the .nrrd files record hatching? For now a program that counts layers in them isn't warned.
+- Should Ctrl-C remove the unfinished pictures? For now it leaves them in a hidden folder, as below.
 
 ## Rules that must always hold
 1. A pixel that lands on a voxel has exactly the value that the scan stores there.
@@ -40,6 +49,9 @@
   calls for. `spacings` are in `units`, and `space directions` in `space units`. If the header has only
   the other unit, that's used, and with neither they're in millimeters.
 - If the scan's size or its time of modification changes during a run, the run fails and saves nothing.
+- A run that's interrupted or killed leaves a hidden folder, .partial-tree-of-NAME, beside `--out`. The
+  next run with the same `--out` removes it.
+- `--out` can't be `.` or a link, even to an empty folder, and the folder that it's in has to exist.
 - The limits are 1,048,576 voxels along a side of the scan, 1,048,576 pixels along the path, 8,191 pixels
   of radius and 2^28 pixels in a picture. A pixel can span 4,096 voxels at most, and a cut has to stay
   within about 2^28 voxels of the scan. The file of points can have 64 MiB.
