@@ -1,19 +1,9 @@
 # Notes
 
 ## Open questions
-- SPEC.md names no file format. The program reads uncompressed NRRD, which 3D Slicer and Fiji both
-  write. Do the owner's scanners need another, such as DICOM or a stack of TIFFs?
-- Where material shows twice, should one showing be left plain, to count layers in? Both are hatched
-  for now, since neither is more right than the other.
 - Should a point that's nearly on top of the one before, as from a double click, be dropped or refused?
   For now the curve goes through both, and swings wide to do it: one extra point a voxel to the side
   made a straight path of 1,000 mm into a curve of 1,203 mm, with no warning.
-- Where voxels aren't cubes, should a cut along the grid have one pixel for each voxel? For now pixels
-  are square, so only those that land on voxels have stored values, and the rest are blends.
-- Should a mirrored grid be flipped back, by its header? For now its sections are mirrored, which
-  changes no distance but makes a left tusk look like a right one.
-- Should the .nrrd files record hatching? For now a program that counts layers in them isn't warned.
-- Should Ctrl-C remove the unfinished pictures? For now it leaves them in a hidden folder, as below.
 
 ## Rules that must always hold
 1. A pixel that lands on a voxel has exactly the value that the scan stores there.
@@ -23,10 +13,14 @@
 5. A tick's distance is the true distance along the path, or from the core, in millimeters.
 6. A scan of any size is cut with the same small number of bricks in memory.
 7. A run never harms a file, and never leaves a set of pictures that's partial or mixed with another.
+8. A picture's hatching file and its .png agree at every pixel, and the summary's counts agree with both.
 
 ## Other rules that a user would notice
+- NRRD is the only format of scan. There's no DICOM or TIFF.
 - The scan reaches from the center of its first voxel to the center of its last. Positions are rounded
   to 1/32,768 of a voxel, and between voxels a density is trilinear, rounded to a whole number.
+- Pixels are square even where voxels aren't cubes. In a cut along such a grid, only the pixels that land
+  on voxels have stored values, and the rest are blends.
 - The path is a smooth curve through every point. A repeated point is skipped, and a path that turns
   straight back on itself is refused. Points may be outside the scan.
 - Distances count from the first point. The last column is the last whole pixel of the path, and the
@@ -37,20 +31,23 @@
   if the path sets out mostly along y. `--roll` turns the cuts clockwise from there.
 - A pixel is hatched if a section anywhere else on the path would show its material too, whether or not
   that section is saved, or if it's past the center of a bend. The sections at the ends count as showing
-  half a pixel beyond them. Missing pixels are never hatched, and the .nrrd files don't record hatching.
+  half a pixel beyond them. Both showings are hatched, and missing pixels never are.
+- Every picture has a hatching file, even if nothing in it is hatched. The summary counts the saved
+  cross-sections that have a hatched pixel, and leaves that line out if there are none.
 - The path is swept from each column to the next, and more finely where it turns by over three degrees.
   So material is left plain if the other sections come near it without going through it, or if only a
-  smaller wobble between two columns, where no picture is cut, would reach it.
-- The scan's origin and its orientation in the scanner are ignored, so a mirrored grid gives mirrored
-  sections.
+  smaller wobble between two columns, where no picture is cut, would reach it. Hatching only has to
+  cover what sections at the columns would show twice.
+- The scan's origin and its orientation in the scanner are ignored, so a mirrored grid isn't flipped
+  back, and gives mirrored sections.
 - A spacing that's within one part in 100,000 of a whole number of pixels, or of a whole part of one,
   counts as exactly that.
 - A scan is refused if it has no spacing, has sheared axes, or isn't exactly the size that its header
   calls for. `spacings` are in `units`, and `space directions` in `space units`. If the header has only
   the other unit, that's used, and with neither they're in millimeters.
 - If the scan's size or its time of modification changes during a run, the run fails and saves nothing.
-- A run that's interrupted or killed leaves a hidden folder, .partial-tree-of-NAME, beside `--out`. The
-  next run with the same `--out` removes it.
+- A run that's killed, or interrupted by Ctrl-C, may leave a hidden folder, .partial-tree-of-NAME, beside
+  `--out`. The next run with the same `--out` removes it.
 - `--out` can't be `.` or a link, even to an empty folder, and the folder that it's in has to exist.
 - The limits are 1,048,576 voxels along a side of the scan, 1,048,576 pixels along the path, 8,191 pixels
   of radius and 2^28 pixels in a picture. A pixel can span 4,096 voxels at most, and a cut has to stay
