@@ -266,6 +266,31 @@ test "a tight bend is hatched in the saved pictures" with scenarios {
   })
 }
 
+// A scan of letters, which repeat too seldom to hide a pixel that's out of place.
+fn letters_scan(size: [Size; 3], spacings: Str = "1 1 1") -> List<u8> {
+  header = "NRRD0004\ntype: uint8\ndimension: 3\nsizes: {size[0]} {size[1]} {size[2]}\n"
+  letters = List.filled_by(size[0] * size[1] * size[2], i => u8(97 + 7 * i % 26))
+  concat([header, "spacings: {spacings}\nencoding: raw\n\n", letters])
+}
+
+// What's printed for a straight path through the letters, with a radius of 1 and three sections.
+fn straight_summary(length: Int, last_lines: Str) -> CommandResult {
+  CommandResult {
+    stdout: "{length} mm of path, with 3 cross-sections\n"
+      + "lengthwise: {length + 1} by 3 pixels, 0 missing, 0 hatched\n"
+      + "densities: 0 is black and 255 is white\n{last_lines}",
+  }
+}
+
+test "a double click doesn't bend a straight path" with scenarios {
+  with_tool(() => {
+    write_file("scan", letters_scan([101, 3, 3]))
+    write_file("core", "0 1 1\n50 1 1\n50 2 1\n100 1 1\n")
+    expect run_command("cut scan core -o out -r 1 --every 50")
+      == straight_summary(100, "double clicks: 1 skipped, the first on line 3\n")
+  })
+}
+
 fn refusal(message: Str) -> CommandResult {
   CommandResult { exit_code: 1, stderr: "tusk: {message}\n" }
 }
