@@ -1,4 +1,5 @@
 // These tests run the real main on a simulated machine.
+import random
 import server/scenarios {
   CommandResult, check_all_or_nothing, check_concurrent, read_file, read_file_bytes, run_command,
   write_file,
@@ -288,6 +289,54 @@ test "a double click doesn't bend a straight path" with scenarios {
     write_file("core", "0 1 1\n50 1 1\n50 2 1\n100 1 1\n")
     expect run_command("cut scan core -o out -r 1 --every 50")
       == straight_summary(100, "double clicks: 1 skipped, the first on line 3\n")
+  })
+}
+
+// Every file in a folder, by name.
+fn files_in(folder: Str) -> Map<Text, List<u8>> {
+  var found = Map<Text, List<u8>>()
+  scenarios.main_host().edit_disk(disk => {
+    for path, contents in disk.files {
+      if path.strip_prefix("{folder}/") is some(name) { found[name] = contents }
+    }
+  })
+
+  found
+}
+
+test "wherever double clicks fall, the files are those of the path that was meant" (seed: u64)
+    with scenarios {
+  // The points that are meant are 8 mm apart or more, and each has up to two slips within 0.1 mm.
+  var rng = random.new(seed), meant = "", clicked = List<Text>(), slips = List<Int>()
+  spacing = [vec3(4.0, 1.0, 0.5), vec3(4.0, 4.0, 4.0), vec3(5.0, 0.25, 2.0)][rng.below(3)]
+  count = 2 + rng.below(4)
+  for i in 0..count {
+    point = vec3(2.0 * F64(i), 3.0 + 2.0 * rng.float(), 3.0 + 2.0 * rng.float())
+    line = "{point.x} {point.y} {point.z}"
+    meant.add("{line}\n")
+    if i < count - 1 { clicked.push(line) }
+    for _ in 0..rng.below(3) {
+      if rng.below(2) == 0 { clicked.push(["", "# again"][rng.below(2)]) }
+      slip = point + Vec3<F64>.zero().map(_ => 0.1 * rng.float() - 0.05).over(spacing)
+      clicked.push("{slip.x} {slip.y} {slip.z}")
+      slips.push(clicked.size)
+    }
+
+    if i == count - 1 { clicked.push(line) }
+  }
+
+  warning =
+    slips.first().map(line => "double clicks: {slips.size} skipped, the first on line {line}\n")
+  with_tool(() => {
+    write_file("ramp", ramp_scan(spacing))
+    write_file("meant", meant)
+    write_file("clicked", clicked.join("\n"))
+    clean = run_command("cut ramp meant -o of-meant -r 1 --pixel 1 --every 20")
+    expect run_command("cut ramp clicked -o of-clicked -r 1 --pixel 1 --every 20")
+      == CommandResult { stdout: clean.stdout + (warning else "") }
+    expect files_in("of-meant").has("section-01.png")
+    has_same_files = files_in("of-clicked") == files_in("of-meant")
+    expect has_same_files
   })
 }
 
