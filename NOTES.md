@@ -1,9 +1,7 @@
 # Notes
 
 ## Open questions
-- Should a point that's nearly on top of the one before, as from a double click, be dropped or refused?
-  For now the curve goes through both, and swings wide to do it: one extra point a voxel to the side
-  made a straight path of 1,000 mm into a curve of 1,203 mm, with no warning.
+None.
 
 ## Rules that must always hold
 1. A pixel that lands on a voxel has exactly the value that the scan stores there.
@@ -14,6 +12,8 @@
 6. A scan of any size is cut with the same small number of bricks in memory.
 7. A run never harms a file, and never leaves a set of pictures that's partial or mixed with another.
 8. A picture's hatching file and its .png agree at every pixel, and the summary's counts agree with both.
+9. A skipped double click has no effect: the files are exactly those of a cut through the kept points.
+   The path always runs from the first point to the last.
 
 ## Other rules that a user would notice
 - NRRD is the only format of scan. There's no DICOM or TIFF.
@@ -21,8 +21,11 @@
   to 1/32,768 of a voxel, and between voxels a density is trilinear, rounded to a whole number.
 - Pixels are square even where voxels aren't cubes. In a cut along such a grid, only the pixels that land
   on voxels have stored values, and the rest are blends.
-- The path is a smooth curve through every point. A repeated point is skipped, and a path that turns
-  straight back on itself is refused. Points may be outside the scan.
+- The path is a smooth curve through every kept point, and is refused if it turns straight back on
+  itself. Points may be outside the scan.
+- A gap that's within one part in a billion of a tenth of the usual gap counts as exactly a tenth.
+- Deleting the double clicks from a file raises its usual gap, so a run on what's left may skip a point
+  that was kept before. Its summary says so.
 - Distances count from the first point. The last column is the last whole pixel of the path, and the
   radius is rounded down to whole pixels.
 - A section is cut at the lengthwise column that's nearest to its distance, and its title gives that

@@ -4,15 +4,15 @@ import error
 import file_trees
 import io
 import system
-import vectors { Vec3 }
 import ./bricks
+import ./clicks
 import ./cut { Cut }
 import ./densities
 import ./figure { Figure }
 import ./nrrd
 import ./phantom
 import ./plan { Plan, View }
-import ./points
+import ./points { Point }
 import ./scan { Format, Length, Scan }
 import ./shading { Density, Shades, Window }
 import ./ticks
@@ -105,7 +105,10 @@ fn cut_pictures(scan_path: Path, points_path: Path, options: CutOptions) {
   as_written = read_header(file)
   pitch = options.pixel else as_written.finest_spacing()
   scan = as_written.fitted_to(pitch)
-  path = read_points(points_path).map(voxel => voxel.times(scan.spacing))
+  traced =
+    read_points(points_path).map(point => Point { ..point, place: point.place.times(scan.spacing) })
+  sifted = clicks.sift(traced)
+  path = sifted.kept.map(point => point.place)
   plan = Plan.new(track.trace(path, pitch, options.roll), pitch, options.radius)
   sections = plan.section_stations(options.every else plan.usual_interval())
   whole = cut_from_file(file, opened, scan, plan, :lengthwise)
@@ -128,10 +131,16 @@ fn cut_pictures(scan_path: Path, points_path: Path, options: CutOptions) {
     }
   })
 
-  print_summary(whole, plan, sections.size, window)
+  print_summary(whole, plan, sections.size, window, sifted.skipped_lines)
 }
 
-fn print_summary(lengthwise: Cut, plan: Plan, section_count: Size, window: Window) {
+fn print_summary(
+  lengthwise: Cut,
+  plan: Plan,
+  section_count: Size,
+  window: Window,
+  skipped_lines: [Int],
+) {
   length = ticks.distance_text(plan.distance_to(plan.station_count() - 1), plan.pitch)
   missing = lengthwise.samples.count(sample => sample is :missing)
   repeated = lengthwise.samples.count(sample => sample is :repeated(_))
@@ -141,6 +150,9 @@ fn print_summary(lengthwise: Cut, plan: Plan, section_count: Size, window: Windo
     "lengthwise: {lengthwise.width} by {lengthwise.height} pixels, {missing} missing, {repeated} hatched"
   )
   Console.print("densities: {window.black} is black and {window.white} is white")
+  if skipped_lines.min() is some(line) {
+    Console.print("double clicks: {skipped_lines.size} skipped, the first on line {line}")
+  }
 }
 
 fn save_picture(
@@ -197,7 +209,7 @@ fn read_header(file: io.File) -> Scan {
   scan
 }
 
-fn read_points(path: Path) -> List<Vec3<F64>> {
+fn read_points(path: Path) -> List<Point> {
   text = io.read_text(path, max_bytes: points.max_bytes) catch io.Error { reason: :too_large, .. } {
     fail Refusal { message: "{path}: it's too large to be a list of points" }
   }

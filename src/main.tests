@@ -5,7 +5,7 @@ import server/scenarios {
   write_file,
 }
 import sim
-import vectors { vec3 }
+import vectors { Vec3, vec3 }
 import ./canvas { Canvas }
 import ./reading { decode_png, phrases_in }
 
@@ -292,6 +292,41 @@ test "a double click doesn't bend a straight path" with scenarios {
   })
 }
 
+test "double clicks at the ends and in a row are skipped, and every line counts" with scenarios {
+  with_tool(() => {
+    write_file("scan", letters_scan([101, 3, 3]))
+    write_file(
+      "core",
+      "# tip to base\n0 1 1\n0 1 1\n0 2 1\n\n50 1 1\n49 1 1\n50 1 2\n99 0 1\n100 1 1\n",
+    )
+    expect run_command("cut scan core -o out -r 1 --every 50")
+      == straight_summary(100, "double clicks: 4 skipped, the first on line 4\n")
+
+    // Line 3 is skipped before line 2 is.
+    write_file("core", "0 1 1\n99 1 1\n99 2 1\n100 1 1\n")
+    expect run_command("cut scan core -o end -r 1 --every 50")
+      == straight_summary(100, "double clicks: 2 skipped, the first on line 2\n")
+  })
+}
+
+test "a tenth of the usual gap is far enough, and less isn't" with scenarios {
+  (length, warning) = each((40, ""), (41, "double clicks: 1 skipped, the first on line 2\n"))
+  with_tool(() => {
+    write_file("scan", letters_scan([42, 3, 3]))
+    write_file("core", "0 1 1\n2 1 1\n2 1 1\n{length} 1 1\n")
+    expect run_command("cut scan core -o out -r 1 --every 20") == straight_summary(length, warning)
+  })
+}
+
+test "double clicks are measured in millimeters, and not in voxels" with scenarios {
+  with_tool(() => {
+    write_file("scan", letters_scan([11, 3, 3], "10 1 1"))
+    write_file("core", "0 1 1\n5 1 1\n5 2 1\n10 1 1\n")
+    expect run_command("cut scan core -o out -r 1 --every 50")
+      == straight_summary(100, "double clicks: 1 skipped, the first on line 3\n")
+  })
+}
+
 // Every file in a folder, by name.
 fn files_in(folder: Str) -> Map<Text, List<u8>> {
   var found = Map<Text, List<u8>>()
@@ -351,11 +386,13 @@ test "bad input is refused, with a reason" with scenarios {
     write_file("long", small_scan() + [0])
     write_file("one", "1 1 1")
     write_file("far", "1e12 1 1\n1e12 1 2")
+    write_file("back", "0 1 1\n2 1 1\n2 1.01 1\n1 1 1")
     write_file("odd", "1 1 1\n2 2")
     for (files, message) in [
       ("core core", "core: this isn't an NRRD file"),
       ("nothing core", "\"nothing\": no such file or folder"),
       ("scan one", "the path needs at least two different points"),
+      ("scan back", "the path turns straight back on itself, so check the order of its points"),
       ("scan odd", "line 2 of the points isn't three numbers, x y z"),
       ("scan far", "the cut goes too far outside the scan, or its pixels are too far apart"),
     ] {

@@ -6,15 +6,19 @@ import ./nrrd
 // the points by mistake.
 pub const max_bytes = 64 << 20
 
+// `line` is its line in the file, counting from 1.
+pub data Point { place: Vec3<F64>, line: Int }
+
 pub data BadLine { number: Int }
 
 // Blank lines are skipped, and so is whatever follows a #.
-pub fn parse(text: Str) -> List<Vec3<F64>> {
-  var points = List<Vec3<F64>>()
+pub fn parse(text: Str) -> List<Point> {
+  var points = List<Point>()
   for index, line in text.trim_prefix("\u{feff}").lines() {
     (numbers, _) = line.cut('#')
     if numbers.is_blank() { continue }
-    points.push(nrrd.parse_vector(numbers) else fail BadLine { number: index + 1 })
+    place = nrrd.parse_vector(numbers) else fail BadLine { number: index + 1 }
+    points.push(Point { place, line: index + 1 })
   }
 
   points

@@ -1,8 +1,10 @@
 import vectors { vec3 }
 
 test "points as a person or a spreadsheet writes them" {
-  expect parse("\u{feff}# core\r\n1 2\t3  # base\r\n\r\n-4.5, 5e1, 6")
-    == [vec3(1.0, 2.0, 3.0), vec3(-4.5, 50.0, 6.0)]
+  expect parse("\u{feff}# core\r\n1 2\t3  # base\r\n\r\n-4.5, 5e1, 6") == [
+    Point { place: vec3(1.0, 2.0, 3.0), line: 2 },
+    Point { place: vec3(-4.5, 50.0, 6.0), line: 4 },
+  ]
 }
 
 test "a line that isn't three numbers is refused" {

@@ -1,0 +1,46 @@
+// Skips the double clicks among the traced points, since a curve would swing wide to go through
+// one.
+import ./points { Point }
+
+// Lengths such as 0.1 mm aren't exact as floats, and that mustn't make exactly a tenth too near.
+const rounding = 1e-9
+
+// A point that exactly repeats the one before is in neither list.
+pub data Clicks { kept: List<Point>, skipped_lines: List<Int> }
+
+// The points have to be in millimeters.
+pub fn sift(take points: List<Point>) -> Clicks {
+  points.dedup_by(point => point.place)
+  [first, .., last] = points else return Clicks { kept: points, skipped_lines: [] }
+  least = least_gap(points)
+
+  var kept: List<Point> = [first], skipped_lines = List<Int>()
+  for point in points[1..points.size - 1] {
+    if distance(kept[kept.size - 1], point) < least {
+      skipped_lines.push(point.line)
+    } else {
+      kept.push(point)
+    }
+  }
+
+  while kept.size > 1 and distance(kept[kept.size - 1], last) < least {
+    skipped_lines.push(kept.remove(kept.size - 1).line)
+  }
+
+  kept.push(last)
+  Clicks { kept, skipped_lines }
+}
+
+// Two points are too near if they're less than this apart, which is a tenth of the usual gap.
+fn least_gap(points: [Point]) -> F64 {
+  require points.size >= 2
+
+  var total = 0.0
+  for i in 1..points.size { total += distance(points[i - 1], points[i]) }
+
+  // A path that's too long to measure is left whole, to be refused when it's traced.
+  if not total.is_finite() { return 0.0 }
+  total / F64(points.size - 1) / 10.0 * (1.0 - rounding)
+}
+
+fn distance(from: Point, to: Point) -> F64 { (to.place - from.place).length() }
