@@ -7,8 +7,8 @@ import system
 import ./bricks
 import ./clicks
 import ./cut { Cut }
-import ./densities
 import ./figure { Figure }
+import ./measures
 import ./nrrd
 import ./phantom
 import ./plan { Plan, View }
@@ -164,7 +164,8 @@ fn save_picture(
   pitch: F64,
 ) {
   folder.add_file("{name}.png", fill: add => drawn.canvas.write_png(add))
-  folder.add_file("{name}.nrrd", fill: add => densities.write(picture, format, pitch, add))
+  folder.add_file("{name}.nrrd", fill: add => measures.write_densities(picture, format, pitch, add))
+  folder.add_file("hatching-{name}.nrrd", fill: add => measures.write_hatching(picture, pitch, add))
 }
 
 fn CutOptions.chosen_window(self) -> Window? {

@@ -6,7 +6,7 @@ import server/scenarios {
 }
 import sim
 import vectors { Vec3, vec3 }
-import ./canvas { Canvas }
+import ./canvas { Canvas, Color }
 import ./reading { decode_png, phrases_in }
 
 // The voxel at x, y, z has the density 100 z + 10 y + x - 111.
@@ -337,6 +337,64 @@ fn files_in(folder: Str) -> Map<Text, List<u8>> {
   })
 
   found
+}
+
+const bend = "2 2 1\n12 4 1\n18 12 1\n18 12.5 1\n12 20 1\n2 22 1\n"
+
+// Checks a picture's three files in out/ against each other, and returns how many pixels are
+// hatched.
+fn hatched_pixels(name: Str) -> Int {
+  (header, densities) = saved_densities("out/{name}.nrrd")
+  file = read_file_bytes("out/hatching-{name}.nrrd") else panic("it was saved")
+  (own_header, some(flags)) = file.cut_bytes("\n\n") else panic("it has a header")
+  expect own_header.utf8_lossy() == header.replace("type: float", "type: uint8")
+  expect flags.size == densities.words().count()
+
+  // Without the margins' colors, which none of the letters has, the cut's pixels come first.
+  picture = saved_picture(name)
+  margins: [Color; 3] = [[24, 24, 28], [225, 225, 215], [110, 210, 150]]
+  colors = List
+    .filled_by(picture.width * picture.height, i => {
+      picture.color_at(i % picture.width, i / picture.width)
+    })
+    .filter(color => not margins.has(color))
+
+  for i, density in densities.words().list() {
+    is_gray = colors[i][0] == colors[i][2]
+    expect (colors[i] == shading.missing_color) == (density == "NaN")
+    expect flags[i] == if is_gray or density == "NaN" { 0 } else { 1 }
+  }
+
+  flags.count(flag => flag == 1)
+}
+
+test "each picture's hatching file agrees with its .png, and with the summary" with scenarios {
+  // These hatch nothing, some of the sections, and the lengthwise picture too.
+  (options, is_lengthwise_hatched, hatched_sections) =
+    each(("-r 2", false, 0), ("-r 8 --roll 90", false, 3), ("-r 8", true, 3))
+
+  with_tool(() => {
+    write_file("scan", letters_scan([25, 25, 3]))
+    write_file("core", bend)
+    summary =
+      run_command("cut scan core -o out --every 5 {options}").stdout.lines().map(line => "{line}")
+    expect files_in("out").size == 3 * 10
+    lengthwise = hatched_pixels("lengthwise")
+    expect (lengthwise > 0) == is_lengthwise_hatched
+    expect summary[1].ends_with(" missing, {lengthwise} hatched")
+    sections = List.filled_by(9, i => hatched_pixels("section-0{i + 1}"))
+    expect sections.count(pixels => pixels > 0) == hatched_sections
+  })
+}
+
+test "a hatching file that's given as the scan is refused" with scenarios {
+  with_tool(() => {
+    expect run_command(usual).exit_code == 0
+    result = run_command("cut out/hatching-section-01.nrrd core -o again -r 1")
+    expect result == refusal(
+      "out/hatching-section-01.nrrd: expected `dimension: 3` and three sizes from 1 to 1,048,576"
+    )
+  })
 }
 
 test "wherever double clicks fall, the files are those of the path that was meant" (seed: u64)

@@ -19,6 +19,11 @@ pub fn Sample.level(self) -> Level? {
   }
 }
 
+// What a picture's hatching file has for this sample.
+pub fn Sample.hatching(self) -> u8 {
+  if self is :repeated(_) { 1 } else { 0 }
+}
+
 pub fn Sample.mark_repeated(edit self) {
   // Hatching changes no density, and puts no material where there's none.
   claim @level() == (old self).level()
