@@ -117,6 +117,7 @@ fn cut_pictures(scan_path: Path, points_path: Path, options: CutOptions) {
   window = options.chosen_window() else Window.fitting(whole, scan.format)
   shades = Shades.new(window, scan.format)
 
+  var hatched_sections = 0
   save_folder(options.out.path(), (edit folder) => {
     drawn = figure.lengthwise(whole, plan, shades, sections)
     save_picture(edit folder, "lengthwise", drawn, whole, scan.format, pitch)
@@ -128,16 +129,18 @@ fn cut_pictures(scan_path: Path, points_path: Path, options: CutOptions) {
       name = "section-{(i + 1).zero_pad(digits)}"
       labeled = figure.section(section, plan, shades, i + 1, station)
       save_picture(edit folder, name, labeled, section, scan.format, pitch)
+      if section.samples.any(sample => sample is :repeated(_)) { hatched_sections += 1 }
     }
   })
 
-  print_summary(whole, plan, sections.size, window, sifted.skipped_lines)
+  print_summary(whole, plan, sections.size, hatched_sections, window, sifted.skipped_lines)
 }
 
 fn print_summary(
   lengthwise: Cut,
   plan: Plan,
   section_count: Size,
+  hatched_sections: Size,
   window: Window,
   skipped_lines: [Int],
 ) {
@@ -150,6 +153,10 @@ fn print_summary(
     "lengthwise: {lengthwise.width} by {lengthwise.height} pixels, {missing} missing, {repeated} hatched"
   )
   Console.print("densities: {window.black} is black and {window.white} is white")
+  if hatched_sections > 0 {
+    Console.print("hatched cross-sections: {hatched_sections} of {section_count}")
+  }
+
   if skipped_lines.min() is some(line) {
     Console.print("double clicks: {skipped_lines.size} skipped, the first on line {line}")
   }

@@ -384,6 +384,30 @@ test "each picture's hatching file agrees with its .png, and with the summary" w
     expect summary[1].ends_with(" missing, {lengthwise} hatched")
     sections = List.filled_by(9, i => hatched_pixels("section-0{i + 1}"))
     expect sections.count(pixels => pixels > 0) == hatched_sections
+    counted: List<Text> = if hatched_sections > 0 {
+      ["hatched cross-sections: {hatched_sections} of 9"]
+    } else {
+      []
+    }
+
+    expect summary[3..] == counted + ["double clicks: 1 skipped, the first on line 4"]
+  })
+}
+
+test "the summary warns of hatched sections, though the lengthwise picture has no hatching"
+    with scenarios {
+  with_tool(() => {
+    write_file("scan", letters_scan([25, 25, 3]))
+    write_file("core", bend)
+    summary = """
+      41 mm of path, with 9 cross-sections
+      lengthwise: 42 by 17 pixels, 588 missing, 0 hatched
+      densities: 0 is black and 255 is white
+      hatched cross-sections: 3 of 9
+      double clicks: 1 skipped, the first on line 4
+      """
+    expect run_command("cut scan core -o out -r 8 --every 5 --roll 90")
+      == CommandResult { stdout: summary + "\n" }
   })
 }
 
