@@ -10,12 +10,37 @@ pub data Clicks { kept: List<Point>, skipped_lines: List<Int> }
 
 // The points have to be in millimeters.
 pub fn sift(take points: List<Point>) -> Clicks {
+  spec distinct = (old points).deduped_by(point => point.place)
+  spec path = result.kept
+
+  // The path runs from the first point to the last.
+  claim identical(path.first(), distinct.first()) and identical(path.last(), distinct.last())
+
+  // No point is made up, and none but an exact repeat is left out without being counted.
+  claim every point in path {
+    any given in distinct { identical(point, given) }
+  }
+
+  claim path.size + result.skipped_lines.size == distinct.size
+
+  // The curve never has to go from a point to one that's too near, unless they're its two ends.
+  claim if path.size > 2 { are_apart(path, least_gap(distinct)) }
+
+  // If no neighbors are too near, they're all kept.
+  claim if distinct.size < 2 or are_apart(distinct, least_gap(distinct)) {
+    identical(path, distinct)
+  }
+
   points.dedup_by(point => point.place)
   [first, .., last] = points else return Clicks { kept: points, skipped_lines: [] }
   least = least_gap(points)
 
   var kept: List<Point> = [first], skipped_lines = List<Int>()
-  for point in points[1..points.size - 1] {
+  for i in 1..points.size - 1 {
+    invariant kept.size + skipped_lines.size == i and are_apart(kept, least)
+    invariant if are_apart(points, least) { identical(kept, points[..i]) }
+
+    point = points[i]
     if distance(kept[kept.size - 1], point) < least {
       skipped_lines.push(point.line)
     } else {
@@ -24,6 +49,9 @@ pub fn sift(take points: List<Point>) -> Clicks {
   }
 
   while kept.size > 1 and distance(kept[kept.size - 1], last) < least {
+    invariant kept.size + skipped_lines.size == points.size - 1 and are_apart(kept, least)
+    invariant if are_apart(points, least) { identical(kept, points[..points.size - 1]) }
+
     skipped_lines.push(kept.remove(kept.size - 1).line)
   }
 
@@ -44,3 +72,7 @@ fn least_gap(points: [Point]) -> F64 {
 }
 
 fn distance(from: Point, to: Point) -> F64 { (to.place - from.place).length() }
+
+spec fn are_apart(points: [Point], least: F64) -> Bool {
+  every i in 1..points.size { not (distance(points[i - 1], points[i]) < least) }
+}

@@ -64,6 +64,9 @@ inline fn Shades.color(self, sample: Sample, x: Int, y: Int) -> Color {
   claim (sample is :missing) == (result == missing_color)
   claim (sample is :found(_)) == (result[0] == result[1] and result[1] == result[2])
 
+  // The hatching file has a 1 just where the picture is neither gray nor missing, and 0 elsewhere.
+  claim sample.hatching() == if result == missing_color or result == [result[0]; 3] { 0 } else { 1 }
+
   // An ordinary sample has the table's gray.
   claim if sample is :found(level) { result[0] == @grays[level] }
 
