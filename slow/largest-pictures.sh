@@ -11,3 +11,6 @@ printf '200 160 0\n200 160 163.83\n' > "$folder/core"
   --radius 81.91 --pixel 0.01 --every 1000 > "$folder/summary"
 grep '16384 by 16383 pixels' "$folder/summary"
 grep -a -m 1 'sizes: 16383 16383' "$folder/out/section-01.nrrd"
+
+# The path is straight, so after its header the hatching file has a zero for each pixel.
+[ "$(tr -cd '\000' < "$folder/out/hatching-lengthwise.nrrd" | wc -c)" -eq $((16384 * 16383)) ]

@@ -1,5 +1,6 @@
 #!/usr/bin/env python3
-"""Cuts a scan that's far larger than memory, and the longest path that's allowed."""
+"""Cuts a scan that's far larger than memory, and the longest path and the most points that are allowed."""
+import filecmp
 import os
 import resource
 import struct
@@ -48,3 +49,13 @@ assert len(columns) == 1048576 and columns[-2:] == [0.0, 54321.0]
 
 too_long = cut(f"{8191 - 1048576} 4095 1023\n8191 4095 1023", "too-long", "-r 0.01")
 assert too_long.returncode == 1 and "pixels long" in too_long.stderr
+
+# The largest file of points is nearly all double clicks, and gives the same files as its two ends.
+ends = [f"{8191 - 1048575} 0 0\n", "8191 0 0\n"]
+slips = "8191 .001 0\n8191 0 .001\n"
+pairs = ((64 << 20) - len("".join(ends))) // len(slips)
+clicked = cut(ends[0] + slips * pairs + ends[1], "clicked", "-r 0.01")
+clean = cut("".join(ends), "clean", "-r 0.01")
+assert clicked.stdout == f"{clean.stdout}double clicks: {2 * pairs} skipped, the first on line 2\n", clicked
+names = sorted(os.listdir("clean"))
+assert sorted(os.listdir("clicked")) == names == filecmp.cmpfiles("clean", "clicked", names, shallow=False)[0]
