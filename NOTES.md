@@ -24,7 +24,7 @@ None.
 - The path is a smooth curve through every kept point, and is refused if it turns straight back on
   itself. Points may be outside the scan.
 - A gap that's within one part in a billion of a tenth of the usual gap counts as exactly a tenth.
-- Deleting the double clicks from a file raises its usual gap, so a run on what's left may skip a point
+- Deleting the double clicks from a file changes its usual gap, so a run on what's left may skip a point
   that was kept before. Its summary says so.
 - Distances count from the first point. The last column is the last whole pixel of the path, and the
   radius is rounded down to whole pixels.
