@@ -14,6 +14,10 @@ None.
 8. A picture's hatching file and its .png agree at every pixel, and the summary's counts agree with both.
 9. A skipped double click has no effect: the files are exactly those of a cut through the kept points.
    The path always runs from the first point to the last.
+10. The profile agrees with the cross-section at every column, whether or not that section is saved.
+11. No layer is found in, or measured across, a missing or hatched column.
+12. No dip is counted twice: between any two layers of a stretch, some column is at least DEPTH denser
+    than both.
 
 ## Other rules that a user would notice
 - NRRD is the only format of scan. There's no DICOM or TIFF.
@@ -41,6 +45,10 @@ None.
   So material is left plain if the other sections come near it without going through it, or if only a
   smaller wobble between two columns, where no picture is cut, would reach it. Hatching only has to
   cover what sections at the columns would show twice.
+- `--core` is compared with `--radius` as they're given, before either is rounded down to whole pixels.
+- A coordinate in a table that rounds to zero is written 0.00, never -0.00. `gap_mm` is written as `mm` is.
+- The graph's scale takes in every density of the profile, hatched ones too, whatever `--window` is. Its
+  line runs through hatched columns, and breaks at missing ones.
 - The scan's origin and its orientation in the scanner are ignored, so a mirrored grid isn't flipped
   back, and gives mirrored sections.
 - A spacing that's within one part in 100,000 of a whole number of pixels, or of a whole part of one,
@@ -53,5 +61,6 @@ None.
   `--out`. The next run with the same `--out` removes it.
 - `--out` can't be `.` or a link, even to an empty folder, and the folder that it's in has to exist.
 - The limits are 1,048,576 voxels along a side of the scan, 1,048,576 pixels along the path, 8,191 pixels
-  of radius and 2^28 pixels in a picture. A pixel can span 4,096 voxels at most, and a cut has to stay
-  within about 2^28 voxels of the scan. The file of points can have 64 MiB.
+  of radius and 2^28 pixels in a picture, not counting its margins or its graph. A pixel can span 4,096
+  voxels at most, and a cut has to stay within about 2^28 voxels of the scan. The file of points can have
+  64 MiB.
