@@ -10,7 +10,7 @@ import ./stepping { Count, Line, Span }
 // Rows are sampled in strips of at most this many voxels, and this many pixels. One row of a strip
 // crosses under 30 bricks, so they're all still loaded for the next row, however wide the picture.
 const max_strip = 256
-const bricks_per_core = 64
+pub const bricks_per_core = 64
 
 // The bricks where two bands meet are read twice, so a thinner band isn't worth a core.
 const min_band_rows = 48
@@ -129,7 +129,7 @@ fn mark_repeats(plan: Plan, rows: [Row], edit samples: [Sample]) {
   }
 }
 
-fn line_in_voxels(scan: Scan, row: Row) -> Line {
+pub fn line_in_voxels(scan: Scan, row: Row) -> Line {
   Line.from_voxels(row.start.over(scan.spacing), row.step.over(scan.spacing))
     else fail plan.Problem.too_far
 }

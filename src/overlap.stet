@@ -6,6 +6,7 @@
 // first kind, as where the straight legs of a hairpin reach into each other.
 import vectors { Vec3 }
 import ./plan { Plan, Row }
+import ./stepping { Span }
 import ./track { Frame }
 
 // The slabs that may reach into one station's square. Slab n is between faces n and n + 1.
@@ -40,10 +41,15 @@ pub fn Suspects.new(plan: Plan, station: Size) -> Suspects {
 
 // Calls `mark`, at least once, with the index of each of the row's pixels that shows twice.
 pub inline fn Suspects.mark_row(self, plan: Plan, row: Row, mark: fn(Int)) {
+  @mark_span(plan, row, Span { first: 0, end: plan.row_size() }, mark)
+}
+
+// The same, for just the pixels in `span`.
+pub inline fn Suspects.mark_span(self, plan: Plan, row: Row, span: Span, mark: fn(Int)) {
   require row.station == @station
 
   own_index = plan.track.stations[@station]
-  whole = Stretch { first: 0.0, last: F64(plan.row_size() - 1) }
+  whole = Stretch { first: F64(span.first), last: F64(span.end - 1) }
   if plan.track.frames.get(own_index - 1) is some(previous) {
     whole.behind(previous, row).each_pixel(mark)
   }

@@ -28,10 +28,14 @@ pub type View = lengthwise | section(Size)
 pub data Row { station: Size, start: Vec3<F64>, step: Vec3<F64> }
 
 pub fn Plan.new(take track: Track, pitch: F64, radius: F64) -> Plan {
-  // A radius of 0.3 with a pitch of 0.1 is three pixels, though the floats come to a little less.
-  reach = (radius / pitch + 1e-6).floor().to_int(0, max_reach) else fail Problem.too_large
+  reach = whole_pixels(radius, pitch)
   if track.stations.size * (2 * reach + 1) > max_pixels { fail Problem.too_large }
   Plan { track, pitch, reach }
+}
+
+// A radius of 0.3 with a pitch of 0.1 is three pixels, though the floats come to a little less.
+pub fn whole_pixels(radius: F64, pitch: F64) -> Reach {
+  (radius / pitch + 1e-6).floor().to_int(0, max_reach) else fail Problem.too_large
 }
 
 pub fn Plan.station_count(self) -> Size { @track.stations.size }

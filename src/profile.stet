@@ -1,0 +1,109 @@
+// Measures the mean density of the core in every cross-section, without cutting the rest of it.
+//
+// A core is sampled along its section's own rows, and hatched by the section's own square. Shorter
+// rows would round their positions differently, and a smaller square would show less twice.
+import cores
+import ./bricks { Bricks }
+import ./cut { line_in_voxels }
+import ./overlap { Suspects }
+import ./plan { Plan, Reach }
+import ./sampler { Sample }
+import ./scan { Level, Scan }
+import ./stepping { Span }
+
+// The cores are sampled a tile at a time. A tile is one row of each of several sections, and has at
+// most this many voxels, and this many pixels, on a side. So its bricks are all still loaded for
+// the next row, however wide the core.
+const max_tile = 64
+
+// `reach` is the core's radius in pixels. There's a column for each station, which is `found` if
+// it's clear and `repeated` if it's hatched, and has the core's mean level.
+pub data Profile { reach: Reach, columns: List<Sample> }
+
+// The part of one of a section's rows that's in the core.
+data Chord { row: Size, span: Span }
+
+// `read` is as for `cut.make`.
+pub fn measure<E: Copy>(
+  scan: Scan,
+  plan: Plan,
+  reach: Reach,
+  read: concurrent fn(Int, edit [u8]) fails E,
+) -> Profile {
+  require reach <= plan.reach
+
+  core = chords(plan.reach, reach)
+  tile = (F64(max_tile) * scan.finest_spacing() / plan.pitch).to_int_clamped(1, max_tile)
+  stations: List<Size> = List.filled_by(plan.station_count(), station => station)
+  parts = cores.map(stations.chunks(tile).list(), part => {
+    measure_part(scan, plan, core, part, tile, read)
+  })
+
+  Profile { reach, columns: parts.flatten() }
+}
+
+// `middle` is the index of a section's middle row, and of that row's middle pixel.
+fn chords(middle: Reach, reach: Reach) -> List<Chord> {
+  require reach <= middle
+
+  List.filled_by(2 * reach + 1, i => {
+    down = i - reach
+    across = (reach * reach - down * down).isqrt()
+    Chord { row: middle + down, span: Span { first: middle - across, end: middle + across + 1 } }
+  })
+}
+
+fn measure_part<E>(
+  scan: Scan,
+  plan: Plan,
+  core: [Chord],
+  stations: [Size],
+  tile: Size,
+  read: fn(Int, edit [u8]) fails E,
+) -> List<Sample> {
+  var loaded = Bricks.new(scan, cut.bricks_per_core)
+  var samples = List.filled(plan.row_size(), Sample.missing)
+
+  // The sum of each core's levels, or none once it has a missing pixel.
+  var totals: List<Int?> = List.filled(stations.size, some(0))
+  widest = core[core.size / 2].span
+  for left in widest.first..widest.end by tile {
+    for chord in core {
+      (first, end) = (max(chord.span.first, left), min(chord.span.end, left + tile))
+      if first >= end { continue }
+      for i, station in stations {
+        total = totals[i] else continue
+        line = line_in_voxels(scan, plan.row(:section(station), chord.row))
+        sampler.sample_line(line, Span { first, end }, edit loaded, read, edit samples)
+        totals[i] = total_of(samples[first..end]).map(more => total + more)
+      }
+    }
+  }
+
+  pixels = core.sum(chord => chord.span.end - chord.span.first)
+  List.filled_by(stations.size, i => {
+    total = totals[i] else return Sample.missing
+    level = mean(total, pixels)
+    if is_hatched(plan, core, stations[i]) { :repeated(level) } else { :found(level) }
+  })
+}
+
+// Returns none if any sample is missing.
+fn total_of(samples: [Sample]) -> Int? {
+  var total = 0
+  for sample in samples { total += try sample.level() }
+  total
+}
+
+// A core has an odd number of pixels, so its mean is never halfway between two levels.
+fn mean(total: Int, pixels: Int) -> Level { u16((total + pixels / 2) / pixels) }
+
+fn is_hatched(plan: Plan, core: [Chord], station: Size) -> Bool {
+  suspects = Suspects.new(plan, station)
+  core.any(chord => {
+    var is_marked = false
+    row = plan.row(:section(station), chord.row)
+    suspects.mark_span(plan, row, chord.span, _ => is_marked = true)
+    is_marked
+  })
+}
