@@ -32,8 +32,7 @@ pub fn lengthwise(cut: Cut, plan: Plan, shades: Shades, sections: [Size]) -> Fig
 }
 
 pub fn section(cut: Cut, plan: Plan, shades: Shades, number: Int, station: Size) -> Figure {
-  distance = ticks.distance_text(plan.distance_to(station), plan.pitch)
-  Figure.new(cut, plan, shades, "section {number} at {distance} mm", plan.reach)
+  Figure.new(cut, plan, shades, "section {number} at {plan.distance_text(station)} mm", plan.reach)
 }
 
 // The ruler below the cut counts from `zero_column`, and the one beside it from the path.

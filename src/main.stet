@@ -11,11 +11,12 @@ import ./figure { Figure }
 import ./measures
 import ./nrrd
 import ./phantom
-import ./plan { Plan, View }
+import ./plan { Plan, Reach, View, whole_pixels }
 import ./points { Point }
+import ./profile { Profile }
 import ./scan { Format, Length, Scan }
 import ./shading { Density, Shades, Window }
-import ./ticks
+import ./tables
 import ./track
 
 // A run changes files only by making a whole new folder, which replaces nothing.
@@ -47,6 +48,7 @@ data CutOptions {
   pixel: Length?,         // a pixel's size (default: the scan's finest spacing)
   roll: Angle = 0.0,      // turn the cuts clockwise about the path
   window: DensityRange?,  // the densities to draw as black and as white
+  core: F64?,             // measure the mean density within this distance of the path
 }
 
 data SampleOptions {
@@ -62,7 +64,8 @@ CutOptions is cli.Cli {
   radius as "-r --radius MM",
   every as "--every MM",
   pixel as "--pixel MM",
-  roll as "--roll DEGREES"
+  roll as "--roll DEGREES",
+  core as "--core MM"
 }
 
 // Input that can't be used, with the message for the user.
@@ -70,6 +73,10 @@ type Refusal { message: Text }
 
 fn main() -> u8 {
   command = cli.read<Command>("tusk") catch e { return cli.report(e) }
+  if command is :cut(_, _, options) and options.mistake() is some(message) {
+    return cli.report(cli.invalid("tusk", message))
+  }
+
   run(command) catch e {
     message: Text = match e {
       Refusal(refusal) => refusal.message
@@ -112,6 +119,9 @@ fn cut_pictures(scan_path: Path, points_path: Path, options: CutOptions) {
   plan = Plan.new(track.trace(path, pitch, options.roll), pitch, options.radius)
   sections = plan.section_stations(options.every else plan.usual_interval())
   whole = cut_from_file(file, opened, scan, plan, :lengthwise)
+  measured = options.core.map(radius => {
+    profile_from_file(file, opened, scan, plan, whole_pixels(radius, pitch))
+  })
 
   // All the pictures have the same window, so that they can be compared.
   window = options.chosen_window() else Window.fitting(whole, scan.format)
@@ -121,6 +131,9 @@ fn cut_pictures(scan_path: Path, points_path: Path, options: CutOptions) {
   save_folder(options.out.path(), (edit folder) => {
     drawn = figure.lengthwise(whole, plan, shades, sections)
     save_picture(edit folder, "lengthwise", drawn, whole, scan.format, pitch)
+    if measured is some(core) {
+      folder.add_file("profile.csv", fill: add => add(tables.of_profile(core, plan, scan)))
+    }
 
     // The numbers all have the same width, so that the files sort in order.
     digits = max("{sections.size}".size, 2)
@@ -133,7 +146,11 @@ fn cut_pictures(scan_path: Path, points_path: Path, options: CutOptions) {
     }
   })
 
-  print_summary(whole, plan, sections.size, hatched_sections, window, sifted.skipped_lines)
+  print_summary(whole, plan, sections.size, hatched_sections, window)
+  if measured is some(core) { print_profile(core) }
+  if sifted.skipped_lines.min() is some(line) {
+    Console.print("double clicks: {sifted.skipped_lines.size} skipped, the first on line {line}")
+  }
 }
 
 fn print_summary(
@@ -142,9 +159,8 @@ fn print_summary(
   section_count: Size,
   hatched_sections: Size,
   window: Window,
-  skipped_lines: [Int],
 ) {
-  length = ticks.distance_text(plan.distance_to(plan.station_count() - 1), plan.pitch)
+  length = plan.distance_text(plan.station_count() - 1)
   missing = lengthwise.samples.count(sample => sample is :missing)
   repeated = lengthwise.samples.count(sample => sample is :repeated(_))
   sections = section_count.with_noun("cross-section", "cross-sections")
@@ -156,10 +172,13 @@ fn print_summary(
   if hatched_sections > 0 {
     Console.print("hatched cross-sections: {hatched_sections} of {section_count}")
   }
+}
 
-  if skipped_lines.min() is some(line) {
-    Console.print("double clicks: {skipped_lines.size} skipped, the first on line {line}")
-  }
+fn print_profile(core: Profile) {
+  clear = core.columns.count(column => column is :found(_))
+  missing = core.columns.count(column => column is :missing)
+  hatched = core.columns.count(column => column is :repeated(_))
+  Console.print("profile: {clear} clear, {missing} missing, {hatched} hatched")
 }
 
 fn save_picture(
@@ -175,16 +194,42 @@ fn save_picture(
   folder.add_file("hatching-{name}.nrrd", fill: add => measures.write_hatching(picture, pitch, add))
 }
 
+// What's wrong with an option, given the others.
+fn CutOptions.mistake(self) -> LogLine? {
+  if @core is some(core) and not (0.0 <= core <= @radius) {
+    return "--core: has to be from 0 to --radius"
+  }
+
+  none
+}
+
 fn CutOptions.chosen_window(self) -> Window? {
   @window.map(((black, white)) => Window { black, white })
 }
 
-// `opened` is from before the header was read, so a run's pictures are all of one scan.
 fn cut_from_file(file: io.File, opened: io.Stat, scan: Scan, plan: Plan, view: View) -> Cut {
   picture = cut.make(scan, plan, view, (at, edit buffer) => read_exactly(file, at, edit buffer))
+  check_unchanged(file, opened)
+  picture
+}
+
+fn profile_from_file(
+  file: io.File,
+  opened: io.Stat,
+  scan: Scan,
+  plan: Plan,
+  reach: Reach,
+) -> Profile {
+  core =
+    profile.measure(scan, plan, reach, (at, edit buffer) => read_exactly(file, at, edit buffer))
+  check_unchanged(file, opened)
+  core
+}
+
+// `opened` is from before the header was read, so a run's files are all of one scan.
+fn check_unchanged(file: io.File, opened: io.Stat) {
   now = file.stat()
   if now.size != opened.size or now.modified != opened.modified { fail file.error(:changed) }
-  picture
 }
 
 fn read_exactly(file: io.File, at: Int, edit buffer: [u8]) {

@@ -498,12 +498,15 @@ test "a scan that's cut short during a run isn't sampled"
   scan = read_header(file)
   layout = Plan.new(track.trace([Vec3.zero(), scan.spacing], 0.5, 0.0), 0.5, 1.0)
   expect cut_from_file(file, opened, scan, layout, :lengthwise) succeeds
+  expect profile_from_file(file, opened, scan, layout, 0) succeeds
 
   io.open_to_write("scan").resize(file.size() - 1)
   expect cut_from_file(file, opened, scan, layout, :lengthwise) fails io.Error {
     reason: :changed,
     ..,
   }
+
+  expect profile_from_file(file, opened, scan, layout, 0) fails io.Error { reason: :changed, .. }
 }
 
 // A scan of the same size as the small one, with another spacing, and 257 for every density.
@@ -617,4 +620,103 @@ test "two cuts into one folder don't mix their pictures" with scenarios {
   with_tool(() => check_concurrent(usual, "cut scan core -o out -r 1 --every 9", busy: [
     "in progress",
   ]))
+}
+
+// A scan of uint8s whose rows along x are all the same.
+fn scan_of_rows(row: Str, height: Size, depth: Size) -> Text {
+  "NRRD0004\ntype: uint8\ndimension: 3\nsizes: {row.size} {height} {depth}\nspacings: 1 1 1\n"
+    + "encoding: raw\n\n{row.repeat(height * depth)}"
+}
+
+// These are 70, 100, 100, 75, 100, 100, 100, 95 and 60.
+const one_dip = "FddKddd_<"
+
+// What's printed for a scan of uint8s.
+fn printed(path: Str, lengthwise: Str, last_lines: [Str]) -> CommandResult {
+  CommandResult {
+    stdout: "{path}\nlengthwise: {lengthwise}\ndensities: 0 is black and 255 is white\n"
+      + "{last_lines.join("\n")}\n",
+  }
+}
+
+test "the profile has a row for each column, in millimeters, voxels and densities" with scenarios {
+  with_tool(() => {
+    write_file("core", "1 1 -1\n1 1 2")
+    expect run_command("{usual} --core 0.5").stdout
+      .ends_with("is white\nprofile: 3 clear, 1 missing, 0 hatched\n")
+    expect read_file("out/profile.csv") == """
+      mm,x,y,z,density,state
+      0,1.00,1.00,-1.00,,missing
+      0.5,1.00,1.00,0.00,-100,clear
+      1,1.00,1.00,1.00,0,clear
+      1.5,1.00,1.00,2.00,100,clear
+
+      """
+  })
+}
+
+test "a place is in voxels that needn't be cubes, and is never -0.00" with scenarios {
+  with_tool(() => {
+    write_file("ramp", ramp_scan(vec3(1.0, 2.0, 3.0)))
+    write_file("core", "-0.001 2.126 1\n-0.001 2.126 1.5")
+    expect run_command("cut ramp core -o out -r 1 --core 0").exit_code == 0
+    expect read_file("out/profile.csv")
+      == "mm,x,y,z,density,state\n0,0.00,2.13,1.00,,missing\n1,0.00,2.13,1.33,,missing\n"
+  })
+}
+
+test "a core that's wider than the scan is missing all the way" with scenarios {
+  with_tool(() => {
+    write_file("scan", scan_of_rows(one_dip, 3, 3))
+    write_file("core", "0 1 1\n8 1 1\n")
+    expect run_command("cut scan core -o out -r 2 --every 10 --core 2")
+      == printed("8 mm of path, with 1 cross-section", "9 by 5 pixels, 18 missing, 0 hatched", [
+        "profile: 0 clear, 9 missing, 0 hatched",
+      ])
+  })
+}
+
+// The fields of each row of a table in out/, after its header.
+fn saved_rows(name: Str) -> List<List<Text>> {
+  text = read_file("out/{name}.csv") else panic("it was saved")
+  text.lines()[1..].map(line => line.split(',').map(field => "{field}"))
+}
+
+// It crosses itself, in a scan of 25 by 25 by 3 voxels.
+const loop_points = "2 3 1\n17 18 1\n22 12 1\n17 6 1\n2 21 1\n"
+
+test "each row of the profile agrees with the files of that column's section" with scenarios {
+  with_tool(() => {
+    write_file("scan", letters_scan([22, 25, 3]))
+    write_file("core", loop_points)
+    expect run_command("cut scan core -o out -r 3 --roll 90 --every 1 --core 1.9").exit_code == 0
+    rows = saved_rows("profile")
+    expect rows.size == 66 and Set.of(rows.map(row => row[5])).size == 3
+    for i, row in rows {
+      name = "section-{(i + 1).zero_pad(2)}"
+      densities = saved_densities("out/{name}.nrrd").1.words().list()
+      flags =
+        (read_file_bytes("out/hatching-{name}.nrrd") else panic("it was saved")).last_items(49)
+      core = [17, 23, 24, 25, 31]
+      inside = core.filter_map(at => densities[at].to_float())
+      if inside.size < 5 {
+        expect row[4] == "" and row[5] == "missing"
+      } else {
+        expect row[4] == "{(inside.sum() / 5.0).round()}"
+        expect row[5] == if core.any(at => flags[at] == 1) { "hatched" } else { "clear" }
+      }
+    }
+  })
+}
+
+test "a core that's out of range is a wrong command line" with scenarios {
+  with_tool(() => {
+    for core in ["-0.1", "0.51", "NaN", "Infinity", "wide"] {
+      result = run_command("{usual} --core {core}")
+      expect result.exit_code == 2 and result.stdout == ""
+      expect result.stderr.lines()[0].contains("--core")
+    }
+
+    expect files_in("out").is_empty()
+  })
 }

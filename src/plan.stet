@@ -68,6 +68,10 @@ pub fn Plan.row(self, view: View, index: Size) -> Row {
 
 pub fn Plan.distance_to(self, station: Int) -> F64 { F64(station) * @pitch }
 
+pub fn Plan.distance_text(self, station: Int) -> Text {
+  ticks.distance_text(@distance_to(station), @pitch)
+}
+
 // A round distance that gives about a dozen sections at most.
 pub fn Plan.usual_interval(self) -> F64 {
   ticks.Round.at_least(@distance_to(@station_count()) / 12.0).times(1)

@@ -1,0 +1,28 @@
+// Writes what was measured along the core as CSV files.
+import ./plan { Plan }
+import ./profile { Profile }
+import ./sampler { Sample }
+import ./scan { Scan }
+
+pub fn of_profile(profile: Profile, plan: Plan, scan: Scan) -> Text {
+  var text = "mm,x,y,z,density,state\n"
+  for station, column in profile.columns {
+    density = column.level().map(level => "{scan.format.density(level)}") else ""
+    text.add("{place(station, plan, scan)},{density},{state(column)}\n")
+  }
+
+  text
+}
+
+table state(column: Sample) -> Str {
+  :found(_)    => "clear"
+  :missing     => "missing"
+  :repeated(_) => "hatched"
+}
+
+// The fields mm, x, y and z.
+fn place(station: Size, plan: Plan, scan: Scan) -> Text {
+  // Rounding first keeps a hair below zero from being written as -0.00.
+  voxel = plan.track.station(station).center.over(scan.spacing).map(part => part.round_to(2))
+  "{plan.distance_text(station)},{voxel.x.to_fixed(2)},{voxel.y.to_fixed(2)},{voxel.z.to_fixed(2)}"
+}
