@@ -2,8 +2,11 @@
 import ./canvas { Canvas, Color }
 import ./cut { Cut }
 import ./font
+import ./graph { Graph }
 import ./plan { Plan }
+import ./profile { Profile }
 import ./sampler { Sample }
+import ./scan { Format }
 import ./shading { Shades }
 import ./ticks { Tick }
 
@@ -20,6 +23,8 @@ const swatch = 11
 const swatches_width = 165
 const top_margin = 3 * padding + 2 * font.height + long_tick
 const bottom_margin = 3 * padding + long_tick + font.height + swatch
+const graph_gap = 34
+const graph_height = 160
 
 // `left` and `top` are where the cut begins, and `scale` is the size of a dot, in pixels.
 pub data Figure { canvas: Canvas, left: Size, top: Size, scale: Size }
@@ -35,8 +40,31 @@ pub fn section(cut: Cut, plan: Plan, shades: Shades, number: Int, station: Size)
   Figure.new(cut, plan, shades, "section {number} at {plan.distance_text(station)} mm", plan.reach)
 }
 
+// The lengthwise picture, with a graph of the profile between it and its ruler.
+pub fn with_profile(
+  cut: Cut,
+  plan: Plan,
+  shades: Shades,
+  sections: [Size],
+  core: Profile,
+  format: Format,
+) -> Figure {
+  title = "profile of a {plan.distance_text(core.reach)} mm core"
+  var figure = Figure.new(cut, plan, shades, title, 0, has_graph: true)
+  figure.mark_sections(sections)
+  figure.draw_graph(core.columns, format, figure.top + cut.height + graph_gap * figure.scale)
+  figure
+}
+
 // The ruler below the cut counts from `zero_column`, and the one beside it from the path.
-fn Figure.new(cut: Cut, plan: Plan, shades: Shades, title: Str, zero_column: Size) -> Figure {
+fn Figure.new(
+  cut: Cut,
+  plan: Plan,
+  shades: Shades,
+  title: Str,
+  zero_column: Size,
+  has_graph: Bool = false,
+) -> Figure {
   scale = 1 + cut.height / 500
   beside = ticks.along(cut.height, plan.reach, plan.pitch, label_gap * scale)
   below = ticks.along(cut.width, zero_column, plan.pitch, label_gap * scale)
@@ -46,8 +74,9 @@ fn Figure.new(cut: Cut, plan: Plan, shades: Shades, title: Str, zero_column: Siz
   tick_note = "a tick each {step.times(1)} mm"
   key_width = swatches_width * scale + font.width_of(tick_note, scale)
 
-  // There's room on each side for the widest label, and on the left for the unit too.
-  var label_width = font.width_of("mm", scale)
+  // There's room on each side for the widest label, and on the left for the unit too. No density
+  // is as wide as the word.
+  var label_width = font.width_of(if has_graph { "density" } else { "mm" }, scale)
   for tick in beside + below {
     if tick.has_label {
       label_width = max(label_width, font.width_of(label(tick), scale))
@@ -57,7 +86,8 @@ fn Figure.new(cut: Cut, plan: Plan, shades: Shades, title: Str, zero_column: Siz
   left = label_width + (2 * padding + long_tick) * scale
   inner_width = max(cut.width, max(font.width_of(title, scale), key_width))
   width = left + inner_width + label_width / 2 + 2 * padding * scale
-  height = cut.height + (top_margin + bottom_margin) * scale
+  inner_height = cut.height + if has_graph { (graph_gap + graph_height) * scale } else { 0 }
+  height = inner_height + (top_margin + bottom_margin) * scale
 
   var figure = Figure {
     canvas: Canvas.new(width, height, paper),
@@ -69,7 +99,7 @@ fn Figure.new(cut: Cut, plan: Plan, shades: Shades, title: Str, zero_column: Siz
   shades.paint(cut, edit figure.canvas, left, figure.top)
   figure.write(title, left, padding * scale)
   figure.draw_ruler_beside(beside)
-  figure.draw_ruler_below(below, figure.top + cut.height)
+  figure.draw_ruler_below(below, figure.top + inner_height)
   figure.draw_key(shades, tick_note)
   figure
 }
@@ -84,18 +114,31 @@ fn Figure.tick_length(self, tick: Tick) -> Size {
   @scale * if tick.has_label { long_tick } else { short_tick }
 }
 
+fn Figure.write_beside(edit self, text: Str, top: Int) {
+  @write(text, @left - (long_tick + padding / 2) * @scale - font.width_of(text, @scale), top)
+}
+
 fn Figure.draw_ruler_beside(edit self, marks: [Tick]) {
-  labels_end = @left - (long_tick + padding / 2) * @scale
   for tick in marks {
     y = @top + tick.pixel
     @canvas.fill(@left - @tick_length(tick), y, @tick_length(tick), 1, ink)
-    if tick.has_label {
-      text = label(tick)
-      @write(text, labels_end - font.width_of(text, @scale), y - font.height * @scale / 2)
-    }
+    if tick.has_label { @write_beside(label(tick), y - font.height * @scale / 2) }
   }
 
-  @write("mm", labels_end - font.width_of("mm", @scale), @top - (font.height + padding) * @scale)
+  @write_beside("mm", @top - (font.height + padding) * @scale)
+}
+
+fn Figure.draw_graph(edit self, columns: [Sample], format: Format, top: Int) {
+  graph = Graph.fitting(columns, format)
+  height = graph_height * @scale
+  graph.draw(columns, edit @canvas, @left, top, height)
+  for density in graph.marks() {
+    y = top + graph.row_of(density, height)
+    @canvas.fill(@left - long_tick * @scale, y, long_tick * @scale, 1, ink)
+    @write_beside("{density}", y - font.height * @scale / 2)
+  }
+
+  @write_beside("density", top - (font.height + padding) * @scale)
 }
 
 fn Figure.draw_ruler_below(edit self, marks: [Tick], top: Int) {

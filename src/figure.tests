@@ -156,3 +156,42 @@ test "at any size, what's written on a picture gives the distance of each tick" 
   expect rows.filter(y => figure.canvas.color_at(figure.left - 1, figure.top + y) == ink)
     == multiples.map(offset => reach + offset).filter(y => 0 <= y < cut.height)
 }
+
+test "the graph is under its columns, and its scales give each one's distance and density" {
+  // The taller picture has larger lettering.
+  (reach, labels) = each((3, "0 at 0, 20 at 80, 40 at 160"), (250, "0 at 0, 50 at 200"))
+  cut = white_cut(210, 2 * reach + 1)
+
+  // There are three terraces, with the densities -100, 0 and 150.
+  columns = List.filled_by(210, x => Sample.found([u16(32668), 32768, 32918][x / 70]))
+  core = Profile { reach: 2, columns }
+  figure = with_profile(cut, straight(210, reach, 0.25), plain_shades(), [0, 99], core, :int16)
+  phrases = figure.phrases(ink)
+  expect phrases[0].text == "profile of a 0.5 mm core"
+  expect figure.columns_in(figure.top - 1, marker_ink) == [0, 99]
+
+  heading = phrases.first_where(p => p.text == "density") else panic("the scale has a name")
+  densities = phrases.filter(p => p.x < 0 and p.y > heading.y)
+  expect densities.map(p => p.text) == ["150", "100", "50", "0", "-50", "-100"]
+  for (tick, x) in [(5, 35), (3, 105), (0, 175)] {
+    y = figure.top + densities[tick].y
+    expect figure.canvas.color_at(figure.left - 1, y) == ink
+    expect figure.columns_in(y, graph.line_color).has(x)
+  }
+
+  expect figure.columns_in(figure.top + densities[0].y, graph.line_color)
+    == List.filled_by(70, i => 140 + i)
+  distances = figure.labels_below(white_cut(210, densities[5].y + 1))
+  expect distances.map(((text, x)) => "{text} at {x}").join(", ") == labels
+}
+
+test "at any size, a graph and its scale fit, and hide no sample" {
+  (columns, reach) = each((1, 0), (400, 1), (3, 60), (2, 260))
+  layout = straight(columns, reach, each(1e-9, 1.0, 1e9))
+  cut = white_cut(columns, layout.row_size())
+  core = Profile { reach, columns: List.filled_by(columns, x => Sample.found(u16(x % 2 * 65535))) }
+  figure = with_profile(cut, layout, plain_shades(), [0], core, :int16)
+  for y in 0..cut.height {
+    expect figure.columns_in(figure.top + y, white).size == columns
+  }
+}

@@ -23,7 +23,9 @@ fn glyph(character: u8) -> Str {
     '9' => ".###. #...# #...# .#### ....# ...#. .##.."
     'a' => "..... ..... .###. ....# .#### #...# .####"
     'c' => "..... ..... .###. #.... #.... #...# .###."
+    'd' => "....# ....# .##.# #..## #...# #...# .####"
     'e' => "..... ..... .###. #...# ##### #.... .###."
+    'f' => "..##. .#..# .#... ###.. .#... .#... .#..."
     'g' => "..... ..... .#### #...# .#### ....# .###."
     'h' => "#.... #.... #.##. ##..# #...# #...# #...#"
     'i' => "..#.. ..... .##.. ..#.. ..#.. ..#.. .###."
@@ -32,9 +34,12 @@ fn glyph(character: u8) -> Str {
     'm' => "..... ..... ##.#. #.#.# #.#.# #.#.# #.#.#"
     'n' => "..... ..... #.##. ##..# #...# #...# #...#"
     'o' => "..... ..... .###. #...# #...# #...# .###."
+    'p' => "..... ..... ####. #...# ####. #.... #...."
+    'r' => "..... ..... #.##. ##..# #.... #.... #...."
     's' => "..... ..... .#### #.... .###. ....# ####."
     't' => ".#... .#... ###.. .#... .#... .#..# ..##."
     'w' => "..... ..... #...# #...# #.#.# #.#.# .#.#."
+    'y' => "..... ..... #...# #...# .#### ....# .###."
     else => panic("the font has each character that's drawn")
   }
 }

@@ -7,6 +7,7 @@ import server/scenarios {
 import sim
 import vectors { Vec3, vec3 }
 import ./canvas { Canvas, Color }
+import ./graph
 import ./reading { decode_png, phrases_in }
 
 // The voxel at x, y, z has the density 100 z + 10 y + x - 111.
@@ -718,5 +719,27 @@ test "a core that's out of range is a wrong command line" with scenarios {
     }
 
     expect files_in("out").is_empty()
+  })
+}
+
+test "the saved graph has the colors of the table's states, and no line where it's missing"
+    with scenarios {
+  with_tool(() => {
+    write_file("scan", letters_scan([22, 25, 3]))
+    write_file("core", loop_points)
+    expect run_command("cut scan core -o out -r 3 --roll 90 --core 1").exit_code == 0
+    picture = saved_picture("profile")
+
+    // Section 1 is at the first column, and the graph runs from its first label to its last.
+    left = phrases_in(picture, [110, 210, 150])[0].x
+    labels = phrases_in(picture, [225, 225, 215]).filter(p => p.x < left).map(p => (p.text, p.y))
+    heading = labels.find_where(label => label.0 == "density") else panic("the scale has a name")
+    (top, bottom) = (labels[heading + 1].1, labels[labels.size - 1].1)
+    for x, row in saved_rows("profile") {
+      colors = List.filled_by(bottom - top + 1, y => picture.color_at(left + x, top + y))
+      expect colors.all(color => color == shading.missing_color) == (row[5] == "missing")
+      expect colors.has([255, 140, 0]) == (row[5] == "hatched")
+      expect colors.has(graph.line_color) == (row[5] != "missing")
+    }
   })
 }

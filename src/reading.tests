@@ -41,7 +41,7 @@ fn dots_at(picture: Canvas, left: Int, top: Int, scale: Size, color: Color) -> I
 
 // Returns all the text of one color, from the top down. `scale` is the size of a dot.
 pub fn phrases_in(picture: Canvas, color: Color, scale: Size = 1) -> List<Phrase> {
-  alphabet = "+-.0123456789aceghiklmnostw"
+  alphabet = "+-.0123456789acdefghiklmnoprstwy"
   var sheet = Canvas.new(6 * alphabet.size, 7, [0, 0, 0])
   font.draw(edit sheet, alphabet, 0, 0, 1, color)
   letters = Map.of_pairs(

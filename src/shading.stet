@@ -59,7 +59,7 @@ pub fn Shades.new(window: Window, format: Format) -> Shades {
   Shades { grays: List.filled_by(levels, level => window.gray(format.density(u16(level)))) }
 }
 
-inline fn Shades.color(self, sample: Sample, x: Int, y: Int) -> Color {
+pub inline fn Shades.color(self, sample: Sample, x: Int, y: Int) -> Color {
   // Missing, repeated and ordinary samples can always be told apart.
   claim (sample is :missing) == (result == missing_color)
   claim (sample is :found(_)) == (result[0] == result[1] and result[1] == result[2])
