@@ -8,6 +8,7 @@ import ./bricks
 import ./clicks
 import ./cut { Cut }
 import ./figure { Figure }
+import ./layers { Depth, Layer }
 import ./measures
 import ./nrrd
 import ./phantom
@@ -49,6 +50,7 @@ data CutOptions {
   roll: Angle = 0.0,      // turn the cuts clockwise about the path
   window: DensityRange?,  // the densities to draw as black and as white
   core: F64?,             // measure the mean density within this distance of the path
+  layers: Depth?,         // count the dips in that density that are at least this deep
 }
 
 data SampleOptions {
@@ -65,7 +67,8 @@ CutOptions is cli.Cli {
   every as "--every MM",
   pixel as "--pixel MM",
   roll as "--roll DEGREES",
-  core as "--core MM"
+  core as "--core MM",
+  layers as "--layers DEPTH"
 }
 
 // Input that can't be used, with the message for the user.
@@ -123,6 +126,10 @@ fn cut_pictures(scan_path: Path, points_path: Path, options: CutOptions) {
     profile_from_file(file, opened, scan, plan, whole_pixels(radius, pitch))
   })
 
+  counted = options.layers.map(depth => {
+    layers.find(measured?.columns else panic("--layers needs --core"), depth)
+  })
+
   // All the pictures have the same window, so that they can be compared.
   window = options.chosen_window() else Window.fitting(whole, scan.format)
   shades = Shades.new(window, scan.format)
@@ -135,6 +142,10 @@ fn cut_pictures(scan_path: Path, points_path: Path, options: CutOptions) {
       folder.add_file("profile.csv", fill: add => add(tables.of_profile(core, plan, scan)))
       graphed = figure.with_profile(whole, plan, shades, sections, core, scan.format)
       folder.add_file("profile.png", fill: add => graphed.canvas.write_png(add))
+    }
+
+    if counted is some(found) {
+      folder.add_file("layers.csv", fill: add => add(tables.of_layers(found, plan, scan)))
     }
 
     // The numbers all have the same width, so that the files sort in order.
@@ -150,6 +161,7 @@ fn cut_pictures(scan_path: Path, points_path: Path, options: CutOptions) {
 
   print_summary(whole, plan, sections.size, hatched_sections, window)
   if measured is some(core) { print_profile(core) }
+  if counted is some(found) { print_layers(found, plan) }
   if sifted.skipped_lines.min() is some(line) {
     Console.print("double clicks: {sifted.skipped_lines.size} skipped, the first on line {line}")
   }
@@ -183,6 +195,15 @@ fn print_profile(core: Profile) {
   Console.print("profile: {clear} clear, {missing} missing, {hatched} hatched")
 }
 
+fn print_layers(found: [Layer], plan: Plan) {
+  if found.first() is some(first) and found.last() is some(last) {
+    (from, to) = (plan.distance_text(first.column), plan.distance_text(last.column))
+    Console.print("layers: {found.size}, from {from} to {to} mm")
+  } else {
+    Console.print("layers: 0")
+  }
+}
+
 fn save_picture(
   edit folder: file_trees.TreeWriter,
   name: Str,
@@ -202,6 +223,7 @@ fn CutOptions.mistake(self) -> LogLine? {
     return "--core: has to be from 0 to --radius"
   }
 
+  if @layers is not none and @core is none { return "--layers: needs --core" }
   none
 }
 

@@ -710,14 +710,24 @@ test "each row of the profile agrees with the files of that column's section" wi
   })
 }
 
-test "a core that's out of range is a wrong command line" with scenarios {
+fn expect_wrong_option(options: Str, name: Str) {
+  result = run_command("{usual} {options}")
+  expect result.exit_code == 2 and result.stdout == ""
+  expect result.stderr.lines()[0].contains(name)
+}
+
+test "a core or a depth that's out of range, or a depth with no core, is a wrong command line"
+    with scenarios {
   with_tool(() => {
     for core in ["-0.1", "0.51", "NaN", "Infinity", "wide"] {
-      result = run_command("{usual} --core {core}")
-      expect result.exit_code == 2 and result.stdout == ""
-      expect result.stderr.lines()[0].contains("--core")
+      expect_wrong_option("--core {core}", "--core")
     }
 
+    for depth in ["0", "-1", "65536", "1.5", "deep"] {
+      expect_wrong_option("--core 0 --layers {depth}", "--layers")
+    }
+
+    expect_wrong_option("--layers 10", "--layers")
     expect files_in("out").is_empty()
   })
 }
@@ -742,4 +752,137 @@ test "the saved graph has the colors of the table's states, and no line where it
       expect colors.has(graph.line_color) == (row[5] != "missing")
     }
   })
+}
+
+const layers_header = "layer,mm,x,y,z,density,gap_mm\n"
+
+test "flat and rough bottoms count once, and the dips at the ends don't count" with scenarios {
+  with_tool(() => {
+    write_file("scan", scan_of_rows("<dPPPd[dZdFOFd2;", 3, 3))
+    write_file("core", "0 1 1\n15 1 1\n")
+    expect run_command("cut scan core -o out -r 1 --every 10 --core 0 --layers 10")
+      == printed("15 mm of path, with 2 cross-sections", "16 by 3 pixels, 0 missing, 0 hatched", [
+        "profile: 16 clear, 0 missing, 0 hatched",
+        "layers: 3, from 2 to 10 mm",
+      ])
+    expect read_file("out/layers.csv")
+      == layers_header
+        + "1,2,2.00,1.00,1.00,80,\n2,8,8.00,1.00,1.00,90,6\n3,10,10.00,1.00,1.00,70,2\n"
+  })
+}
+
+test "a core is round, and is rounded down to whole pixels" with scenarios {
+  with_tool(() => {
+    write_file("scan", concat([
+      "NRRD0004\ntype: uint8\ndimension: 3\nsizes: 13 5 5\nspacings: 0.5 0.5 0.5\nencoding: raw\n\n",
+      "dddddddPddd(ddddddddPddd(ddddddddPddd(ddddddddPddd(ddddddddPddd(d",
+      "dddddddPddd(ddddddddPddd(dddddPddPddddddddddddPddd(ddddddddPddd(d",
+      "dddddddPddd(dddddPddPdddddd4dddddPd5dddddddPddPddddddddddddPddd(d",
+      "dddddddPddd(ddddddddPddd(dddddPddPddddddddddddPddd(ddddddddPddd(d",
+      "dddddddPddd(ddddddddPddd(ddddddddPddd(ddddddddPddd(ddddddddPddd(d",
+    ]))
+    write_file("core", "0 2 2\n12 2 2\n")
+    expect run_command("cut scan core -o out -r 1 --every 5 --core 0.9 --layers 10")
+      == printed("6 mm of path, with 2 cross-sections", "13 by 5 pixels, 0 missing, 0 hatched", [
+        "profile: 13 clear, 0 missing, 0 hatched",
+        "layers: 3, from 0.5 to 3.5 mm",
+      ])
+    expect saved_rows("layers").map(row => row[6]) == ["", "1.5", "1.5"]
+  })
+}
+
+test "a dip beside a missing column doesn't count, and double clicks come last" with scenarios {
+  with_tool(() => {
+    write_file("scan", scan_of_rows(one_dip, 3, 3))
+    write_file("core", "-3 1 1\n-2.8 1 1\n10 1 1\n")
+    expect run_command("cut scan core -o out -r 1 --every 10 --core 1 --layers 20")
+      == printed("13 mm of path, with 2 cross-sections", "14 by 3 pixels, 15 missing, 0 hatched", [
+        "profile: 9 clear, 5 missing, 0 hatched",
+        "layers: 1, from 6 to 6 mm",
+        "double clicks: 1 skipped, the first on line 2",
+      ])
+  })
+}
+
+test "no gap is given across the place where the core leaves the scan" with scenarios {
+  with_tool(() => {
+    write_file("scan", scan_of_rows("nnn<<nnnn<<nnnn<<nnnn<<nnnn<<nn", 8, 3))
+    write_file("core", "1 2 1\n15 6.4 1\n29 2 1\n")
+    expect run_command("cut scan core -o out -r 1 --every 10 --core 1 --layers 20")
+      == printed("29 mm of path, with 3 cross-sections", "30 by 3 pixels, 9 missing, 0 hatched", [
+        "profile: 21 clear, 9 missing, 0 hatched",
+        "layers: 3, from 3 to 28 mm",
+      ])
+    expect saved_rows("layers").map(row => row[6] == "") == [true, true, false]
+  })
+}
+
+const banded = "nnnn<<nnnn<<nnnn<<nnnn<<n"
+
+test "no layer is counted where the path crosses itself" with scenarios {
+  with_tool(() => {
+    write_file("scan", scan_of_rows(banded, 25, 3))
+    write_file("core", loop_points)
+    expect run_command("cut scan core -o out -r 3 --roll 90 --every 10 --core 1 --layers 20")
+      == printed(
+        "65 mm of path, with 7 cross-sections",
+        "66 by 7 pixels, 12 missing, 120 hatched",
+        [
+          "hatched cross-sections: 2 of 7",
+          "profile: 46 clear, 0 missing, 20 hatched",
+          "layers: 5, from 18 to 48 mm",
+        ],
+      )
+    columns = saved_rows("profile")
+    for layer in saved_rows("layers") { expect columns.has(layer[1..6] + ["clear"]) }
+  })
+}
+
+test "with no layers, their table is just its header" with scenarios {
+  with_tool(() => {
+    write_file("scan", scan_of_rows(one_dip, 3, 3))
+    write_file("core", "0 1 1\n8 1 1\n")
+    depth = each(26, 65535)
+    expect run_command("cut scan core -o out -r 2 --every 10 --core 1 --layers {depth}")
+      == printed("8 mm of path, with 1 cross-section", "9 by 5 pixels, 18 missing, 0 hatched", [
+        "profile: 9 clear, 0 missing, 0 hatched",
+        "layers: 0",
+      ])
+    expect read_file("out/layers.csv") == layers_header
+  })
+}
+
+test "the new options change no other file, and --every and --window change neither table"
+    with scenarios {
+  with_tool(() => {
+    write_file("scan", scan_of_rows(banded, 25, 3))
+    write_file("core", loop_points)
+    for (out, options) in [
+      ("plain", ""),
+      ("measured", "--core 1"),
+      ("counted", "--core 1 --layers 20"),
+      ("other", "--core 1 --layers 20 --every 99 --window 70 80"),
+    ] {
+      expect run_command("cut scan core -o {out} -r 3 --roll 90 {options}").exit_code == 0
+    }
+
+    plain = files_in("plain")
+    for (out, added) in [
+      ("measured", "profile.csv profile.png"),
+      ("counted", "layers.csv profile.csv profile.png"),
+    ] {
+      saved = files_in(out)
+      expect plain.all((name, contents) => saved.get(name) == contents)
+      expect saved.keys().filter(name => not plain.has(name)).sorted().join(" ") == added
+    }
+
+    for name in ["profile.csv", "layers.csv"] {
+      expect read_file("other/{name}") == read_file("counted/{name}")
+    }
+  })
+}
+
+test "whatever fails, the profile and its layers are saved with the rest or not at all"
+    with scenarios {
+  with_tool(() => check_all_or_nothing("cut scan core -o out -r 0.5 --every 9 --core 0 --layers 1"))
 }

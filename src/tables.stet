@@ -1,4 +1,5 @@
 // Writes what was measured along the core as CSV files.
+import ./layers { Layer }
 import ./plan { Plan }
 import ./profile { Profile }
 import ./sampler { Sample }
@@ -9,6 +10,17 @@ pub fn of_profile(profile: Profile, plan: Plan, scan: Scan) -> Text {
   for station, column in profile.columns {
     density = column.level().map(level => "{scan.format.density(level)}") else ""
     text.add("{place(station, plan, scan)},{density},{state(column)}\n")
+  }
+
+  text
+}
+
+pub fn of_layers(layers: [Layer], plan: Plan, scan: Scan) -> Text {
+  var text = "layer,mm,x,y,z,density,gap_mm\n"
+  for i, layer in layers {
+    density = scan.format.density(layer.level)
+    gap = layer.gap.map(columns => plan.distance_text(columns)) else ""
+    text.add("{i + 1},{place(layer.column, plan, scan)},{density},{gap}\n")
   }
 
   text
