@@ -3,6 +3,7 @@ import ./canvas { Canvas, Color }
 import ./cut { Cut }
 import ./font
 import ./graph { Graph }
+import ./layers { Layer }
 import ./plan { Plan }
 import ./profile { Profile }
 import ./sampler { Sample }
@@ -13,6 +14,7 @@ import ./ticks { Tick }
 const paper: Color = [24, 24, 28]
 const ink: Color = [225, 225, 215]
 const marker_ink: Color = [110, 210, 150]
+const layer_ink: Color = [240, 130, 220]
 
 // These sizes are in the font's dots.
 const padding = 6
@@ -47,12 +49,18 @@ pub fn with_profile(
   shades: Shades,
   sections: [Size],
   core: Profile,
+  layers: [Layer]?,
   format: Format,
 ) -> Figure {
   title = "profile of a {plan.distance_text(core.reach)} mm core"
   var figure = Figure.new(cut, plan, shades, title, 0, has_graph: true)
   figure.mark_sections(sections)
-  figure.draw_graph(core.columns, format, figure.top + cut.height + graph_gap * figure.scale)
+  below_cut = figure.top + cut.height
+  if layers is some(found) {
+    figure.mark_layers(found.map(layer => layer.column), below_cut)
+  }
+
+  figure.draw_graph(core.columns, format, below_cut + graph_gap * figure.scale)
   figure
 }
 
@@ -114,8 +122,8 @@ fn Figure.tick_length(self, tick: Tick) -> Size {
   @scale * if tick.has_label { long_tick } else { short_tick }
 }
 
-fn Figure.write_beside(edit self, text: Str, top: Int) {
-  @write(text, @left - (long_tick + padding / 2) * @scale - font.width_of(text, @scale), top)
+fn Figure.write_beside(edit self, text: Str, top: Int, color: Color = ink) {
+  @write(text, @left - (long_tick + padding / 2) * @scale - font.width_of(text, @scale), top, color)
 }
 
 fn Figure.draw_ruler_beside(edit self, marks: [Tick]) {
@@ -168,16 +176,34 @@ fn Figure.draw_key(edit self, shades: Shades, note: Str) {
   @write(note, left, text_top)
 }
 
-// Each section gets a mark, and a number too unless that would run into the one before.
 fn Figure.mark_sections(edit self, stations: [Size]) {
+  @draw_marks(stations, @top - long_tick * @scale, long_tick * @scale, marker_ink)
+  @number_marks(stations, @top - (long_tick + 2 + font.height) * @scale, marker_ink)
+}
+
+// The marks run from the cut down to the graph, with a break for the numbers.
+fn Figure.mark_layers(edit self, stations: [Size], top: Int) {
+  numbers_top = top + (long_tick + 2) * @scale
+  lower_top = numbers_top + (font.height + 2) * @scale
+  @draw_marks(stations, top, long_tick * @scale, layer_ink)
+  @number_marks(stations, numbers_top, layer_ink)
+  @draw_marks(stations, lower_top, top + graph_gap * @scale - lower_top, layer_ink)
+  @write_beside("layer", numbers_top, layer_ink)
+}
+
+fn Figure.draw_marks(edit self, stations: [Size], top: Int, length: Size, color: Color) {
+  for station in stations { @canvas.fill(@left + station, top, 1, length, color) }
+}
+
+// Each mark gets a number, unless that would run into the one before.
+fn Figure.number_marks(edit self, stations: [Size], top: Int, color: Color) {
   var free_from = @left - padding * @scale
   for i, station in stations {
     x = @left + station
-    @canvas.fill(x, @top - long_tick * @scale, 1, long_tick * @scale, marker_ink)
     number = "{i + 1}"
     width = font.width_of(number, @scale)
     if free_from <= x - width / 2 and x + width < @canvas.width {
-      @write(number, x - width / 2, @top - (long_tick + 2 + font.height) * @scale, marker_ink)
+      @write(number, x - width / 2, top, color)
       free_from = x + width / 2 + padding * @scale
     }
   }

@@ -165,7 +165,8 @@ test "the graph is under its columns, and its scales give each one's distance an
   // There are three terraces, with the densities -100, 0 and 150.
   columns = List.filled_by(210, x => Sample.found([u16(32668), 32768, 32918][x / 70]))
   core = Profile { reach: 2, columns }
-  figure = with_profile(cut, straight(210, reach, 0.25), plain_shades(), [0, 99], core, :int16)
+  figure =
+    with_profile(cut, straight(210, reach, 0.25), plain_shades(), [0, 99], core, none, :int16)
   phrases = figure.phrases(ink)
   expect phrases[0].text == "profile of a 0.5 mm core"
   expect figure.columns_in(figure.top - 1, marker_ink) == [0, 99]
@@ -185,13 +186,41 @@ test "the graph is under its columns, and its scales give each one's distance an
   expect distances.map(((text, x)) => "{text} at {x}").join(", ") == labels
 }
 
-test "at any size, a graph and its scale fit, and hide no sample" {
+test "at any size, a graph, its scale and its layers fit, and hide no sample" {
   (columns, reach) = each((1, 0), (400, 1), (3, 60), (2, 260))
   layout = straight(columns, reach, each(1e-9, 1.0, 1e9))
   cut = white_cut(columns, layout.row_size())
   core = Profile { reach, columns: List.filled_by(columns, x => Sample.found(u16(x % 2 * 65535))) }
-  figure = with_profile(cut, layout, plain_shades(), [0], core, :int16)
+  found = layers.find(core.columns, 1)
+  figure = with_profile(cut, layout, plain_shades(), [0], core, found, :int16)
   for y in 0..cut.height {
     expect figure.columns_in(figure.top + y, white).size == columns
+  }
+}
+
+test "every layer is marked between the picture and the graph, and numbered if there's room" {
+  reach = each(0, 250)
+  cut = white_cut(300, 2 * reach + 1)
+  dips = [2, 4, 6, 40, 100, 102, 298]
+  columns = List.filled_by(300, x => Sample.found(if dips.has(x) { 0 } else { 9 }))
+  (layout, core) = (straight(300, reach, 1.0), Profile { reach, columns })
+  figure = with_profile(cut, layout, plain_shades(), [0], core, layers.find(columns, 9), :uint8)
+  gap = (figure.top + cut.height, figure.top + cut.height + graph_gap * figure.scale)
+  expect figure.columns_in(gap.0, layer_ink) == dips
+  expect figure.columns_in(gap.1 - 1, layer_ink) == dips
+
+  // The ends of two close marks can look like a period, so this reads just the line of text.
+  written = figure.phrases(layer_ink)
+  name = written.first_where(p => p.text == "layer") else panic("the marks have a name")
+  expect written.filter(p => p.y == name.y and p.x >= 0).map(number => (number.text, number.x))
+    == [("1", 2), ("4", 40), ("5", 100), ("7", 298)]
+
+  // The marks only ever take the place of blank paper.
+  unmarked = with_profile(cut, layout, plain_shades(), [0], core, none, :uint8).canvas
+  for y in 0..unmarked.height {
+    for x in 0..unmarked.width {
+      (before, after) = (unmarked.color_at(x, y), figure.canvas.color_at(x, y))
+      expect after == before or (before == paper and gap.0 <= y < gap.1)
+    }
   }
 }

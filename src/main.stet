@@ -140,7 +140,7 @@ fn cut_pictures(scan_path: Path, points_path: Path, options: CutOptions) {
     save_picture(edit folder, "lengthwise", drawn, whole, scan.format, pitch)
     if measured is some(core) {
       folder.add_file("profile.csv", fill: add => add(tables.of_profile(core, plan, scan)))
-      graphed = figure.with_profile(whole, plan, shades, sections, core, scan.format)
+      graphed = figure.with_profile(whole, plan, shades, sections, core, counted, scan.format)
       folder.add_file("profile.png", fill: add => graphed.canvas.write_png(add))
     }
 

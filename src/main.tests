@@ -768,6 +768,16 @@ test "flat and rough bottoms count once, and the dips at the ends don't count" w
     expect read_file("out/layers.csv")
       == layers_header
         + "1,2,2.00,1.00,1.00,80,\n2,8,8.00,1.00,1.00,90,6\n3,10,10.00,1.00,1.00,70,2\n"
+
+    // Section 1 is at the first column. There's no room for the numbers of the other two layers.
+    picture = saved_picture("profile")
+    left = phrases_in(picture, [110, 210, 150])[0].x
+    [_, first] = phrases_in(picture, [240, 130, 220]) else panic("one layer is numbered")
+    expect first.text == "1" and first.x == left + 2
+    marked = List
+      .filled_by(16, x => x)
+      .filter(x => picture.color_at(left + x, first.y + 9) == [240, 130, 220])
+    expect marked == [2, 8, 10]
   })
 }
 
