@@ -46,6 +46,16 @@ pub fn measure<E: Copy>(
 fn chords(middle: Reach, reach: Reach) -> List<Chord> {
   require reach <= middle
 
+  // There's one for each row within reach, and it has just the pixels that are within reach.
+  claim result.size == 2 * reach + 1
+  claim every i in 0..result.size {
+    Chord { row, span } = result[i]
+    row == middle - reach + i and every x: Int {
+      (span.first <= x < span.end)
+        == ((x - middle) * (x - middle) + (row - middle) * (row - middle) <= reach * reach)
+    }
+  }
+
   List.filled_by(2 * reach + 1, i => {
     down = i - reach
     across = (reach * reach - down * down).isqrt()
@@ -96,7 +106,12 @@ fn total_of(samples: [Sample]) -> Int? {
 }
 
 // A core has an odd number of pixels, so its mean is never halfway between two levels.
-fn mean(total: Int, pixels: Int) -> Level { u16((total + pixels / 2) / pixels) }
+fn mean(total: Int, pixels: Int) -> Level {
+  require total >= 0, pixels > 0
+  claim 2 * (result * pixels - total).abs() <= pixels
+
+  u16((total + pixels / 2) / pixels)
+}
 
 fn is_hatched(plan: Plan, core: [Chord], station: Size) -> Bool {
   suspects = Suspects.new(plan, station)
