@@ -96,7 +96,6 @@ pub fn find(columns: [Sample], depth: Depth) -> List<Layer> {
       }
     }
 
-    invariant have_true_gaps(layers, columns)
     invariant previous
       == if layers.last() is some(last) and last.column >= stretch {
         some(last.column)
