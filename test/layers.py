@@ -1,0 +1,30 @@
+#!/usr/bin/env python3
+"""Counts the sample's layers with the built program, as README.md does and at an ordinary size."""
+import csv
+import os
+import struct
+import subprocess
+
+
+def run(arguments):
+    command = [os.environ["PROGRAM"], *arguments.split()]
+    return subprocess.run(command, capture_output=True, text=True, check=True, timeout=60).stdout
+
+
+def cut(out, options):
+    return run(f"cut demo/tusk.nrrd demo/core.txt -o {out} {options}")
+
+
+run("sample -o demo")
+summary = cut("counted", "--radius 50 --core 3 --layers 3000")
+assert summary.endswith("profile: 580 clear, 0 missing, 0 hatched\nlayers: 13, from 144 to 567 mm\n"), summary
+
+# This core has a radius of 20 pixels, and a section is saved at every 1,000th column.
+summary = cut("fine", "--radius 10 --pixel 0.115 --every 115 --core 2.3 --layers 3000")
+assert "profile: 5038 clear, 0 missing, 0 hatched\nlayers: 13, " in summary, summary
+columns = list(csv.DictReader(open("fine/profile.csv")))
+for number, column in enumerate(columns[::1000], 1):
+    floats = open(f"fine/section-0{number}.nrrd", "rb").read().split(b"\n\n", 1)[1]
+    section = struct.unpack(f"<{173 * 173}f", floats)
+    core = [value for i, value in enumerate(section) if (i % 173 - 86) ** 2 + (i // 173 - 86) ** 2 <= 400]
+    assert int(column["density"]) == round(sum(core) / len(core)), column
