@@ -1,7 +1,15 @@
 # Notes
 
 ## Open questions
-None.
+1. **Should smoothing stop at a missing or hatched column?** The ticket for `--smooth` takes the mean of
+   every measured column within reach, but then a dip in hatched material, or beyond a gap, could make a
+   layer in a clear column. That breaks rule 11, which the ticket doesn't lift. So a clear column's mean
+   stops at the ends of its stretch, as it does at the path's ends. Only clear columns that are within
+   reach of a missing or hatched one can differ from the ticket's words.
+2. **Is rule 12 about the smoothed densities?** It's taken to be, since the ticket finds the dips in
+   those. But the ticket's mean takes in fewer columns near an end, and there it can turn one measured dip
+   into two. With 3 pixels each way, 100, 0, 0, 0, 0, 50, 50, 50, 50, 50 become 25, 20, 25, 29, 21, 29, 36, 42,
+   50, 50, which have two layers at a depth of 5. README.md warns of it.
 
 ## Rules that must always hold
 1. A pixel that lands on a voxel has exactly the value that the scan stores there.
@@ -15,9 +23,12 @@ None.
 9. A skipped double click has no effect: the files are exactly those of a cut through the kept points.
    The path always runs from the first point to the last.
 10. The profile agrees with the cross-section at every column, whether or not that section is saved.
-11. No layer is found in, or measured across, a missing or hatched column.
+11. No layer is found in, or measured across, a missing or hatched column. So smoothing never carries a
+    density into a stretch from outside it.
 12. No dip is counted twice: between any two layers of a stretch, some column is at least DEPTH denser
-    than both.
+    than both. With `--smooth`, these are the smoothed densities.
+13. Smoothing changes nothing in the other fields of profile.csv, or in the lengthwise picture and the
+    cross-sections. A smoothing of less than a pixel finds the same layers as none.
 
 ## Other rules that a user would notice
 - NRRD is the only format of scan. There's no DICOM or TIFF.
@@ -47,8 +58,11 @@ None.
   cover what sections at the columns would show twice.
 - `--core` is compared with `--radius` as they're given, before either is rounded down to whole pixels.
 - A coordinate in a table that rounds to zero is written 0.00, never -0.00. `gap_mm` is written as `mm` is.
-- The graph's scale takes in every density of the profile, hatched ones too, whatever `--window` is. Its
+- The graph's scale takes in every density that it draws, hatched ones too, whatever `--window` is. Its
   line runs through hatched columns, and breaks at missing ones.
+- A smoothed density that's halfway goes to the higher number, even below zero: -2.5 becomes -2.
+- `--smooth` can be any finite number from 0 up. The graph's title gives it rounded down to whole pixels,
+  or as it was given if it's longer than the path.
 - The scan's origin and its orientation in the scanner are ignored, so a mirrored grid isn't flipped
   back, and gives mirrored sections.
 - A spacing that's within one part in 100,000 of a whole number of pixels, or of a whole part of one,
