@@ -105,12 +105,12 @@ fn total_of(samples: [Sample]) -> Int? {
   total
 }
 
-// A core has an odd number of pixels, so its mean is never halfway between two levels.
-fn mean(total: Int, pixels: Int) -> Level {
-  require total >= 0, pixels > 0
-  claim 2 * (result * pixels - total).abs() <= pixels
+// The nearest level, or the higher of two that are equally near.
+pub fn mean(total: Int, count: Int) -> Level {
+  require total >= 0, count > 0
+  claim 2 * (result * count - total).abs() <= count
 
-  u16((total + pixels / 2) / pixels)
+  u16((total + count / 2) / count)
 }
 
 fn is_hatched(plan: Plan, core: [Chord], station: Size) -> Bool {
