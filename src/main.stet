@@ -17,6 +17,7 @@ import ./points { Point }
 import ./profile { Profile }
 import ./scan { Format, Length, Scan }
 import ./shading { Density, Shades, Window }
+import ./smoothing
 import ./tables
 import ./track
 
@@ -40,6 +41,7 @@ type Command =
   | sample(SampleOptions)  // make up a scan of a tusk, and its points, to try it on
 
 type Angle = F64 where it.is_finite(), "has to be a number"
+type Distance = F64 where it.is_finite() and it >= 0.0, "has to be a number, 0 or more"
 type DensityRange = (Density, Density) where it.0 < it.1, "BLACK has to be below WHITE"
 
 data CutOptions {
@@ -50,6 +52,7 @@ data CutOptions {
   roll: Angle = 0.0,      // turn the cuts clockwise about the path
   window: DensityRange?,  // the densities to draw as black and as white
   core: F64?,             // measure the mean density within this distance of the path
+  smooth: Distance?,      // average that density along the path, this far each way
   layers: Depth?,         // count the dips in that density that are at least this deep
 }
 
@@ -68,6 +71,7 @@ CutOptions is cli.Cli {
   pixel as "--pixel MM",
   roll as "--roll DEGREES",
   core as "--core MM",
+  smooth as "--smooth MM",
   layers as "--layers DEPTH"
 }
 
@@ -123,11 +127,13 @@ fn cut_pictures(scan_path: Path, points_path: Path, options: CutOptions) {
   sections = plan.section_stations(options.every else plan.usual_interval())
   whole = cut_from_file(file, opened, scan, plan, :lengthwise)
   measured = options.core.map(radius => {
-    profile_from_file(file, opened, scan, plan, whole_pixels(radius, pitch))
+    var core = profile_from_file(file, opened, scan, plan, whole_pixels(radius, pitch))
+    core.smoothed = options.smooth.map(distance => smoothing.over(core.columns, distance, plan))
+    core
   })
 
   counted = options.layers.map(depth => {
-    layers.find(measured?.columns else panic("--layers needs --core"), depth)
+    layers.find(measured?.shown_columns() else panic("--layers needs --core"), depth)
   })
 
   // All the pictures have the same window, so that they can be compared.
@@ -223,6 +229,7 @@ fn CutOptions.mistake(self) -> LogLine? {
     return "--core: has to be from 0 to --radius"
   }
 
+  if @smooth is not none and @core is none { return "--smooth: needs --core" }
   if @layers is not none and @core is none { return "--layers: needs --core" }
   none
 }

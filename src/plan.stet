@@ -33,9 +33,16 @@ pub fn Plan.new(take track: Track, pitch: F64, radius: F64) -> Plan {
   Plan { track, pitch, reach }
 }
 
-// A radius of 0.3 with a pitch of 0.1 is three pixels, though the floats come to a little less.
+// A distance of 0.3 with a pitch of 0.1 is three pixels, though the floats come to a little less.
+fn pixels_within(distance: F64, pitch: F64) -> F64 { (distance / pitch + 1e-6).floor() }
+
 pub fn whole_pixels(radius: F64, pitch: F64) -> Reach {
-  (radius / pitch + 1e-6).floor().to_int(0, max_reach) else fail Problem.too_large
+  pixels_within(radius, pitch).to_int(0, max_reach) else fail Problem.too_large
+}
+
+// A distance along the path in whole pixels, or none if that's longer than the path.
+pub fn Plan.columns_within(self, distance: F64) -> Size? {
+  pixels_within(distance, @pitch).to_int(0, @station_count() - 1)
 }
 
 pub fn Plan.station_count(self) -> Size { @track.stations.size }

@@ -18,7 +18,15 @@ const max_tile = 64
 
 // `reach` is the core's radius in pixels. There's a column for each station, which is `found` if
 // it's clear and `repeated` if it's hatched, and has the core's mean level.
-pub data Profile { reach: Reach, columns: List<Sample> }
+pub data Profile { reach: Reach, columns: List<Sample>, smoothed: Smoothed? = none }
+
+// The same columns, smoothed over `distance` millimeters each way.
+pub data Smoothed { distance: F64, columns: List<Sample> }
+
+// The columns that are graphed, and that the layers are found in.
+pub fn Profile.shown_columns(self) -> [Sample] {
+  if @smoothed is some(smoothed) { smoothed.columns } else { @columns }
+}
 
 // The part of one of a section's rows that's in the core.
 data Chord { row: Size, span: Span }

@@ -1,15 +1,21 @@
 // Smooths a profile with a running mean, in a time that doesn't depend on how far the mean reaches.
-import ./profile { mean }
+import ./plan { Plan }
+import ./profile { Smoothed, mean }
 import ./sampler { Sample }
 import ./scan { Level }
 
 // The sum of some columns' levels, and how many of those columns have one.
 data Tally { total: Int, count: Int }
 
+// `distance` is in millimeters. One that's longer than the path reaches every column.
+pub fn over(columns: [Sample], distance: F64, plan: Plan) -> Smoothed {
+  Smoothed { distance, columns: smooth(columns, plan.columns_within(distance) else columns.size) }
+}
+
 // Each column keeps its state, and gets the mean of the levels that are `reach` columns or fewer
 // from it. A clear column's mean stops at the ends of its stretch, or a layer could be made of
 // hatched material, or be measured across a gap.
-pub fn smooth(columns: [Sample], reach: Size) -> List<Sample> {
+fn smooth(columns: [Sample], reach: Size) -> List<Sample> {
   tallies = running_tallies(columns)
   var smoothed = List<Sample>(), stretch_first = 0, stretch_end = 0
   for at, column in columns {

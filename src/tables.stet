@@ -6,10 +6,14 @@ import ./sampler { Sample }
 import ./scan { Scan }
 
 pub fn of_profile(profile: Profile, plan: Plan, scan: Scan) -> Text {
-  var text = "mm,x,y,z,density,state\n"
+  var text = "mm,x,y,z,density,state{if profile.smoothed is none { "" } else { ",smoothed" }}\n"
   for station, column in profile.columns {
-    density = column.level().map(level => "{scan.format.density(level)}") else ""
-    text.add("{place(station, plan, scan)},{density},{state(column)}\n")
+    text.add("{place(station, plan, scan)},{density_field(column, scan)},{state(column)}")
+    if profile.smoothed is some(smoothed) {
+      text.add(",{density_field(smoothed.columns[station], scan)}")
+    }
+
+    text.add("\n")
   }
 
   text
@@ -24,6 +28,10 @@ pub fn of_layers(layers: [Layer], plan: Plan, scan: Scan) -> Text {
   }
 
   text
+}
+
+fn density_field(column: Sample, scan: Scan) -> Text {
+  column.level().map(level => "{scan.format.density(level)}") else ""
 }
 
 table state(column: Sample) -> Str {
