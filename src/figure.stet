@@ -52,16 +52,24 @@ pub fn with_profile(
   layers: [Layer]?,
   format: Format,
 ) -> Figure {
-  title = "profile of a {plan.distance_text(core.reach)} mm core"
-  var figure = Figure.new(cut, plan, shades, title, 0, has_graph: true)
+  var figure = Figure.new(cut, plan, shades, profile_title(core, plan), 0, has_graph: true)
   figure.mark_sections(sections)
   below_cut = figure.top + cut.height
   if layers is some(found) {
     figure.mark_layers(found.map(layer => layer.column), below_cut)
   }
 
-  figure.draw_graph(core.columns, format, below_cut + graph_gap * figure.scale)
+  figure.draw_graph(core.shown_columns(), format, below_cut + graph_gap * figure.scale)
   figure
+}
+
+fn profile_title(core: Profile, plan: Plan) -> Text {
+  title = "profile of a {plan.distance_text(core.reach)} mm core"
+  distance = core.smoothed?.distance else return title
+
+  // One that's longer than the path is written as it was given, since it may be huge.
+  rounded = plan.columns_within(distance).map(columns => plan.distance_text(columns))
+  "{title} smoothed {rounded else "{distance}"} mm each way"
 }
 
 // The ruler below the cut counts from `zero_column`, and the one beside it from the path.

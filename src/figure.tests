@@ -1,6 +1,7 @@
 import vectors { Vec3, vec3 }
 import ./reading { Phrase, phrases_in }
 import ./shading { Window }
+import ./smoothing
 import ./track
 
 const white: Color = [255, 255, 255]
@@ -222,5 +223,29 @@ test "every layer is marked between the picture and the graph, and numbered if t
       (before, after) = (unmarked.color_at(x, y), figure.canvas.color_at(x, y))
       expect after == before or (before == paper and gap.0 <= y < gap.1)
     }
+  }
+}
+
+test "a smoothed profile's title gives the distance, even where the picture is narrower" {
+  (distance, written) =
+    each((0.0, "0"), (1.2, "1"), (0.75, "0.75"), (300.1, "300.1"), (1e300, "1e+300"))
+  (layout, columns) = (straight(9, 1, 0.25), List.filled(9, Sample.found(7)))
+  core = Profile { reach: 1, columns, smoothed: smoothing.over(columns, distance, layout) }
+  figure = with_profile(white_cut(9, 3), layout, plain_shades(), [0], core, none, :uint8)
+  expect figure.phrases(ink)[0].text == "profile of a 0.25 mm core smoothed {written} mm each way"
+}
+
+test "below its title, it's drawn just as if the smoothed densities had been measured" {
+  (cut, layout) = (white_cut(400, 3), straight(400, 1, 1.0))
+  var columns = List.filled_by(400, x => Sample.found(u16(x / 50 * 10 + x % 2 * 5000)))
+  (columns[100], columns[200]) = (:missing, :repeated(9))
+  smoothed = smoothing.over(columns, 4.0, layout)
+  core = Profile { reach: 1, columns, smoothed }
+  as_measured = Profile { reach: 1, columns: smoothed.columns }
+  shown = with_profile(cut, layout, plain_shades(), [0], core, none, :uint16).canvas
+  expected = with_profile(cut, layout, plain_shades(), [0], as_measured, none, :uint16).canvas
+  expect (shown.width, shown.height) == (expected.width, expected.height)
+  for y in padding + font.height..shown.height {
+    for x in 0..shown.width { expect shown.color_at(x, y) == expected.color_at(x, y) }
   }
 }

@@ -1027,3 +1027,16 @@ test "smoothing changes no other field or picture, and under a pixel it changes 
     expect read_file("plain/profile.csv") == rows.map(row => "{row.cut_last(',').0}\n").join("")
   })
 }
+
+test "the saved graph is of the smoothed densities, and says how far they're smoothed"
+    with scenarios {
+  with_tool(() => {
+    // The measured densities go down to 70, and the smoothed ones to 82.
+    _ = count_along(narrow_and_wide, "--core 0 --smooth 2.5 --layers 5")
+    written = phrases_in(saved_picture("profile"), [225, 225, 215]).map(phrase => phrase.text)
+    expect written[0] == "profile of a 0 mm core smoothed 2 mm each way"
+    heading = written.find("density") else panic("the scale has a name")
+    expect written[heading + 1..heading + 6] == ["100", "95", "90", "85", "80"]
+    expect not written.has("75")
+  })
+}
