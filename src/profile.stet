@@ -116,7 +116,7 @@ fn total_of(samples: [Sample]) -> Int? {
 // The nearest level, or the higher of two that are equally near.
 pub fn mean(total: Int, count: Int) -> Level {
   require total >= 0, count > 0
-  claim 2 * (result * count - total).abs() <= count
+  claim -count < 2 * (result * count - total) <= count
 
   u16((total + count / 2) / count)
 }
