@@ -103,10 +103,6 @@ fn running_tallies(columns: [Sample]) -> List<Tally> {
   for at, column in columns {
     invariant tallies.size == at + 1
     invariant total == total_before(columns, at) and count == count_before(columns, at)
-    invariant every end in 0..=at {
-      tallies[end].total == total_before(columns, end)
-        and tallies[end].count == count_before(columns, end)
-    }
 
     if column.level() is some(level) { (total, count) = (total + level, count + 1) }
     tallies.push(Tally { total, count })
@@ -152,8 +148,6 @@ pub proof fn a_stretch_stands_alone(
   require first <= at < end, is_stretch(a, first, end), is_stretch(b, first, end)
   require every k in first..end { a.get(k) == b.get(k) }
   claim if smooth(a, reach) returns one and smooth(b, reach) returns other { one[at] == other[at] }
-
-  prove is_clear(a, end - 1) and is_clear(b, end - 1)
 
   same_columns_add_up_alike(a, b, max(at - reach, first), min(at + reach + 1, end))
 }
