@@ -74,3 +74,9 @@ test "and so do longer ones" (levels: List<u16>, reach: u8) {
 
   expect smooth(columns, reach % 20) == plain_smooth(columns, reach % 20)
 }
+
+// Adding up each column's mean afresh would take far longer than a test is allowed.
+test "the longest profile is smoothed quickly, however far the mean reaches" {
+  columns = List.filled(1 << 20, each(Sample.found(65535), Sample.repeated(65535)))
+  expect smooth(columns, 1 << 19) == columns
+}

@@ -1,6 +1,7 @@
 #!/usr/bin/env python3
 """Counts the sample's layers with the built program, as README.md does and at an ordinary size."""
 import csv
+import math
 import os
 import struct
 import subprocess
@@ -18,6 +19,13 @@ def cut(out, options):
 run("sample -o demo")
 summary = cut("counted", "--radius 50 --core 3 --layers 3000")
 assert summary.endswith("profile: 580 clear, 0 missing, 0 hatched\nlayers: 13, from 144 to 567 mm\n"), summary
+
+summary = cut("smoothed", "--radius 50 --core 3 --smooth 2 --layers 1500")
+assert summary.endswith("profile: 580 clear, 0 missing, 0 hatched\nlayers: 13, from 143 to 566 mm\n"), summary
+columns = list(csv.DictReader(open("smoothed/profile.csv")))
+for i, column in enumerate(columns):
+    near = [int(other["density"]) for other in columns[max(i - 2, 0):i + 3]]
+    assert int(column["smoothed"]) == math.floor(sum(near) / len(near) + 0.5), column
 
 # This core has a radius of 20 pixels, and a section is saved at every 1,000th column.
 summary = cut("fine", "--radius 10 --pixel 0.115 --every 115 --core 2.3 --layers 3000")
