@@ -1,15 +1,7 @@
 # Notes
 
 ## Open questions
-1. **Should smoothing stop at a missing or hatched column?** The ticket for `--smooth` takes the mean of
-   every measured column within reach, but then a dip in hatched material, or beyond a gap, could make a
-   layer in a clear column. That breaks rule 11, which the ticket doesn't lift. So a clear column's mean
-   stops at the ends of its stretch, as it does at the path's ends. Only clear columns that are within
-   reach of a missing or hatched one can differ from the ticket's words.
-2. **Is rule 12 about the smoothed densities?** It's taken to be, since the ticket finds the dips in
-   those. But the ticket's mean takes in fewer columns near an end, and there it can turn one measured dip
-   into two. With 3 pixels each way, 100, 0, 0, 0, 0, 50, 50, 50, 50, 50 become 25, 20, 25, 29, 21, 29, 36, 42,
-   50, 50, which have two layers at a depth of 5. README.md warns of it.
+None.
 
 ## Rules that must always hold
 1. A pixel that lands on a voxel has exactly the value that the scan stores there.
@@ -24,9 +16,11 @@
    The path always runs from the first point to the last.
 10. The profile agrees with the cross-section at every column, whether or not that section is saved.
 11. No layer is found in, or measured across, a missing or hatched column. So smoothing never carries a
-    density into a stretch from outside it.
+    density into a stretch from outside it: a clear column's mean stops at the ends of its stretch, and only
+    a hatched column's takes in every density within reach.
 12. No dip is counted twice: between any two layers of a stretch, some column is at least DEPTH denser
-    than both. With `--smooth`, these are the smoothed densities.
+    than both. With `--smooth`, these are the smoothed densities. Near the end of a stretch, one measured
+    dip can then become two, and README.md has to warn of that.
 13. Smoothing changes nothing in the other fields of profile.csv, or in the lengthwise picture and the
     cross-sections. A smoothing of less than a pixel finds the same layers as none.
 
