@@ -328,6 +328,31 @@ test "double clicks are measured in millimeters, and not in voxels" with scenari
   })
 }
 
+// Cuts a flat scan, which has 100 for every density, with the given spacings, points and options.
+fn cut_flat(spacings: Str, core: Str, options: Str) -> CommandResult {
+  write_file("scan", scan_of_rows("d".repeat(41), 15, 1).replace("1 1 1", spacings))
+  write_file("core", core)
+  run_command("cut scan core -o out --every 100 {options}")
+}
+
+test "a stray click makes sharp turns, which are reported after the double clicks" with scenarios {
+  with_tool(() => {
+    core = "# base to tip\n0 4 0\n0 4.5 0\n20 4 0\n20 4 0\n20 8 0\n40 4 0\n"
+    expect cut_flat("1 1 1", core, "-r 0.5")
+      == printed("51 mm of path, with 1 cross-section", "52 by 1 pixels, 8 missing, 0 hatched", [
+        "double clicks: 1 skipped, the first on line 3",
+        "sharp turns: 2, the first on line 4",
+      ])
+  })
+}
+
+test "a turn of exactly 45 degrees isn't sharp" with scenarios {
+  with_tool(() => {
+    expect cut_flat("0.1 0.1 0.1", "2 2 0\n13 2 0\n23 12 0\n", "-r 0.05")
+      == printed("2.5 mm of path, with 1 cross-section", "26 by 1 pixels, 0 missing, 0 hatched", [])
+  })
+}
+
 // Every file in a folder, by name.
 fn files_in(folder: Str) -> Map<Text, List<u8>> {
   var found = Map<Text, List<u8>>()
@@ -636,7 +661,7 @@ const one_dip = "FddKddd_<"
 fn printed(path: Str, lengthwise: Str, last_lines: [Str]) -> CommandResult {
   CommandResult {
     stdout: "{path}\nlengthwise: {lengthwise}\ndensities: 0 is black and 255 is white\n"
-      + "{last_lines.join("\n")}\n",
+      + last_lines.map(line => "{line}\n").join(""),
   }
 }
 

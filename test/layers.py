@@ -20,6 +20,12 @@ run("sample -o demo")
 summary = cut("counted", "--radius 50 --core 3 --layers 3000")
 assert summary.endswith("profile: 580 clear, 0 missing, 0 hatched\nlayers: 13, from 144 to 567 mm\n"), summary
 
+# A stray click, 10 mm from the point before it, adds two layers and leaves every column clear.
+points = open("demo/core.txt").read()
+open("stray.txt", "w").write(points.replace("120.9 254.1 89.0\n", "120.9 254.1 89.0\n120.9 254.1 99\n"))
+summary = run("cut demo/tusk.nrrd stray.txt -o stray --radius 50 --core 3 --layers 3000")
+assert "\nlayers: 15, " in summary and summary.endswith("\nsharp turns: 2, the first on line 6\n"), summary
+
 summary = cut("smoothed", "--radius 50 --core 3 --smooth 2 --layers 1500")
 assert summary.endswith("profile: 580 clear, 0 missing, 0 hatched\nlayers: 13, from 143 to 566 mm\n"), summary
 columns = list(csv.DictReader(open("smoothed/profile.csv")))
