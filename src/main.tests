@@ -353,6 +353,44 @@ test "a turn of exactly 45 degrees isn't sharp" with scenarios {
   })
 }
 
+// The path is laid out in millimeters from the angles, so the test never has to measure one.
+test "along any path, just the turns of over 45 degrees are reported" (seed: u64) with scenarios {
+  var rng = random.new(seed), lines = List<Text>(), slips = List<Int>(), sharp = List<Int>()
+  spacing = [vec3(0.3, 0.3, 0.3), vec3(0.7, 2.1, 5.0), vec3(9.0, 0.4, 1.0)][rng.below(3)]
+  var place = vec3(900.0 * rng.float(), 3.0, 70.0), heading = vec3(0.8, 0.36, 0.48)
+  count = 2 + rng.below(6)
+  for i in 0..count {
+    if rng.below(3) == 0 { lines.push(["", "# a note"][rng.below(2)]) }
+    voxel = place.over(spacing)
+    lines.push("{voxel.x} {voxel.y} {voxel.z}")
+    if i == count - 1 { break }
+
+    degrees = [0.0, 44.999, 45.0, 45.001, 110.0 * rng.float()][rng.below(5)]
+    if i > 0 and degrees > 45.0 { sharp.push(lines.size) }
+    aside = heading.cross(Vec3<F64>.zero().map(_ => rng.float() - 0.5)).normalize_or_zero()
+    heading = heading.scale(degrees.to_radians().cos()) + aside.scale(degrees.to_radians().sin())
+
+    // Neither an exact repeat nor a double click is a turn, or hides one.
+    if rng.below(3) == 0 { lines.push("{voxel.x} {voxel.y} {voxel.z}") }
+    if rng.below(3) == 0 {
+      lines.push("{voxel.x} {voxel.y + 0.01} {voxel.z}")
+      slips.push(lines.size)
+    }
+
+    place = place + heading.scale(3.0 + 3.0 * rng.float())
+  }
+
+  warnings = [
+    slips.first().map(line => "double clicks: {slips.size} skipped, the first on line {line}"),
+    sharp.first().map(line => "sharp turns: {sharp.size}, the first on line {line}"),
+  ]
+  with_tool(() => {
+    result = cut_flat("{spacing.x} {spacing.y} {spacing.z}", lines.join("\n"), "-r 0.01")
+    expect result.exit_code == 0
+    expect result.stdout.lines()[3..].join("\n") == warnings.filter_map(line => line).join("\n")
+  })
+}
+
 // Every file in a folder, by name.
 fn files_in(folder: Str) -> Map<Text, List<u8>> {
   var found = Map<Text, List<u8>>()
