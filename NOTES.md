@@ -23,6 +23,7 @@ None.
     dip can then become two, and README.md has to warn of that.
 13. Smoothing changes nothing in the other fields of profile.csv, or in the lengthwise picture and the
     cross-sections. A smoothing of less than a pixel finds the same layers as none.
+14. A warning appears exactly when its rule in README.md says so, and changes no file or exit code.
 
 ## Other rules that a user would notice
 - NRRD is the only format of scan. There's no DICOM or TIFF.
@@ -33,6 +34,7 @@ None.
 - The path is a smooth curve through every kept point, and is refused if it turns straight back on
   itself. Points may be outside the scan.
 - A gap that's within one part in a billion of a tenth of the usual gap counts as exactly a tenth.
+  A turn whose cosine is within a billionth of that of 45 degrees counts as exactly 45, and isn't sharp.
 - Deleting the double clicks from a file changes its usual gap, so a run on what's left may skip a point
   that was kept before. Its summary says so.
 - Distances count from the first point. The last column is the last whole pixel of the path, and the

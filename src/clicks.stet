@@ -1,8 +1,9 @@
 // Skips the double clicks among the traced points, since a curve would swing wide to go through
-// one.
+// one, and finds the sharp turns that a stray click would make.
 import ./points { Point }
 
-// Lengths such as 0.1 mm aren't exact as floats, and that mustn't make exactly a tenth too near.
+// Lengths such as 0.1 mm aren't exact as floats, and that mustn't make exactly a tenth too near, or
+// exactly 45 degrees sharp.
 const rounding = 1e-9
 
 // A point that exactly repeats the one before is in neither list.
@@ -57,6 +58,21 @@ pub fn sift(take points: List<Point>) -> Clicks {
 
   kept.push(last)
   Clicks { kept, skipped_lines }
+}
+
+// The lines of the kept points at which the path turns by more than 45 degrees, in order.
+pub fn Clicks.sharp_turn_lines(self) -> List<Int> {
+  least_cosine = (45.0).to_radians().cos() - rounding
+  var lines = List<Int>()
+  for i in 1..@kept.size - 1 {
+    point = @kept[i]
+    (before, after) = (point.place - @kept[i - 1].place, @kept[i + 1].place - point.place)
+    if before.dot(after) < least_cosine * before.length() * after.length() {
+      lines.push(point.line)
+    }
+  }
+
+  lines
 }
 
 // Two points are too near if they're less than this apart, which is a tenth of the usual gap.

@@ -5,7 +5,7 @@ import file_trees
 import io
 import system
 import ./bricks
-import ./clicks
+import ./clicks { Clicks }
 import ./cut { Cut }
 import ./figure { Figure }
 import ./layers { Depth, Layer }
@@ -168,9 +168,7 @@ fn cut_pictures(scan_path: Path, points_path: Path, options: CutOptions) {
   print_summary(whole, plan, sections.size, hatched_sections, window)
   if measured is some(core) { print_profile(core) }
   if counted is some(found) { print_layers(found, plan) }
-  if sifted.skipped_lines.min() is some(line) {
-    Console.print("double clicks: {sifted.skipped_lines.size} skipped, the first on line {line}")
-  }
+  print_clicks(sifted)
 }
 
 fn print_summary(
@@ -207,6 +205,17 @@ fn print_layers(found: [Layer], plan: Plan) {
     Console.print("layers: {found.size}, from {from} to {to} mm")
   } else {
     Console.print("layers: 0")
+  }
+}
+
+fn print_clicks(sifted: Clicks) {
+  if sifted.skipped_lines.min() is some(line) {
+    Console.print("double clicks: {sifted.skipped_lines.size} skipped, the first on line {line}")
+  }
+
+  sharp = sifted.sharp_turn_lines()
+  if sharp.first() is some(line) {
+    Console.print("sharp turns: {sharp.size}, the first on line {line}")
   }
 }
 

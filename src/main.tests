@@ -454,7 +454,9 @@ test "each picture's hatching file agrees with its .png, and with the summary" w
       []
     }
 
-    expect summary[3..] == counted + ["double clicks: 1 skipped, the first on line 4"]
+    expect summary[3..]
+      == counted
+        + ["double clicks: 1 skipped, the first on line 4", "sharp turns: 1, the first on line 3"]
   })
 }
 
@@ -469,6 +471,7 @@ test "the summary warns of hatched sections, though the lengthwise picture has n
       densities: 0 is black and 255 is white
       hatched cross-sections: 3 of 9
       double clicks: 1 skipped, the first on line 4
+      sharp turns: 1, the first on line 3
       """
     expect run_command("cut scan core -o out -r 8 --every 5 --roll 90")
       == CommandResult { stdout: summary + "\n" }
@@ -488,13 +491,12 @@ test "a hatching file that's given as the scan is refused" with scenarios {
 test "wherever double clicks fall, the files are those of the path that was meant" (seed: u64)
     with scenarios {
   // The points that are meant are 8 mm apart or more, and each has up to two slips within 0.1 mm.
-  var rng = random.new(seed), meant = "", clicked = List<Text>(), slips = List<Int>()
+  var rng = random.new(seed), clicked = List<Text>(), slips = List<Int>()
   spacing = [vec3(4.0, 1.0, 0.5), vec3(4.0, 4.0, 4.0), vec3(5.0, 0.25, 2.0)][rng.below(3)]
   count = 2 + rng.below(4)
   for i in 0..count {
     point = vec3(2.0 * F64(i), 3.0 + 2.0 * rng.float(), 3.0 + 2.0 * rng.float())
     line = "{point.x} {point.y} {point.z}"
-    meant.add("{line}\n")
     if i < count - 1 { clicked.push(line) }
     for _ in 0..rng.below(3) {
       if rng.below(2) == 0 { clicked.push(["", "# again"][rng.below(2)]) }
@@ -506,15 +508,18 @@ test "wherever double clicks fall, the files are those of the path that was mean
     if i == count - 1 { clicked.push(line) }
   }
 
+  // With the slips left blank, each point that's meant is on the same line in both files.
+  meant = List.filled_by(clicked.size, i => if slips.has(i + 1) { "" } else { clicked[i] })
   warning =
     slips.first().map(line => "double clicks: {slips.size} skipped, the first on line {line}\n")
   with_tool(() => {
     write_file("ramp", ramp_scan(spacing))
-    write_file("meant", meant)
+    write_file("meant", meant.join("\n"))
     write_file("clicked", clicked.join("\n"))
-    clean = run_command("cut ramp meant -o of-meant -r 1 --pixel 1 --every 20")
+    clean = run_command("cut ramp meant -o of-meant -r 1 --pixel 1 --every 20").stdout
+    at = clean.find_bytes("sharp turns") else clean.size
     expect run_command("cut ramp clicked -o of-clicked -r 1 --pixel 1 --every 20")
-      == CommandResult { stdout: clean.stdout + (warning else "") }
+      == CommandResult { stdout: clean[..at] + (warning else "") + clean[at..] }
     expect files_in("of-meant").has("section-01.png")
     has_same_files = files_in("of-clicked") == files_in("of-meant")
     expect has_same_files
@@ -904,6 +909,7 @@ test "no layer is counted where the path crosses itself" with scenarios {
           "hatched cross-sections: 2 of 7",
           "profile: 46 clear, 0 missing, 20 hatched",
           "layers: 5, from 18 to 48 mm",
+          "sharp turns: 3, the first on line 2",
         ],
       )
     columns = saved_rows("profile")
@@ -1063,7 +1069,8 @@ test "material that's only seen in hatched columns makes no layer, however it's 
     write_file("scan", scan)
     write_file("core", loop_points)
     options = "-r 3 --roll 90 --core 1 --smooth {each(2, 6, 9, 40)} --layers 1"
-    expect run_command("cut scan core -o out {options}").stdout.ends_with("\nlayers: 0\n")
+    expect run_command("cut scan core -o out {options}").stdout
+      .ends_with("\nlayers: 0\nsharp turns: 3, the first on line 2\n")
     rows = saved_rows("profile")
     expect rows.any(row => row[5] == "hatched" and row[4] != "100")
     expect rows.all(row => row[5] == "hatched" or (row[4] == "100" and row[6] == "100"))
