@@ -391,6 +391,36 @@ test "along any path, just the turns of over 45 degrees are reported" (seed: u64
   })
 }
 
+const coarse_pixels =
+  "coarse pixels: larger than the scan's finest spacing, so close layers can be miscounted"
+
+test "pixels that step over most of the layers are warned of" with scenarios {
+  with_tool(() => {
+    // There's a dip each 0.9 mm, so 22 in all.
+    header = "NRRD0004\ntype: uint8\ndimension: 3\nsizes: 1 1 200\nspacings: 0.1 0.1 0.1\n"
+    write_file("scan", "{header}encoding: raw\n\n{"dddd(dddd".repeat(22)}dd")
+    write_file("core", "0 0 0\n0 0 199\n")
+    counting = "cut scan core -r 0.5 --every 100 --core 0 --layers 30"
+    expect run_command("{counting} -o fine").stdout.ends_with("layers: 22, from 0.4 to 19.3 mm\n")
+    expect run_command("{counting} -o out --pixel 1")
+      == printed("19 mm of path, with 1 cross-section", "20 by 1 pixels, 0 missing, 0 hatched", [
+        "profile: 20 clear, 0 missing, 0 hatched",
+        "layers: 2, from 4 to 13 mm",
+        coarse_pixels,
+      ])
+  })
+}
+
+test "coarse pixels come last, and are warned of though nothing is counted" with scenarios {
+  with_tool(() => {
+    expect cut_flat("1 2 2", "2 2 0\n13 2 0\n23 8 0\n", "-r 0.5 --pixel 2")
+      == printed("26 mm of path, with 1 cross-section", "14 by 1 pixels, 0 missing, 0 hatched", [
+        "sharp turns: 1, the first on line 2",
+        coarse_pixels,
+      ])
+  })
+}
+
 // Every file in a folder, by name.
 fn files_in(folder: Str) -> Map<Text, List<u8>> {
   var found = Map<Text, List<u8>>()
