@@ -421,6 +421,25 @@ test "coarse pixels come last, and are warned of though nothing is counted" with
   })
 }
 
+test "whichever axis is finest, just the pixels that are larger than it are warned of" (
+  digits: u16,
+  axis: Axis,
+) with scenarios {
+  finest = F64.from_decimal(Int(digits) + 1, -3)
+  [x, y, z] =
+    List.filled_by(3, i => finest * [1.0, 2.0, 3.3][(i + axis) % 3]) else panic("there are 3")
+  with_tool(() => {
+    write_file("scan", striped_scan(2, 3, "spacings: {x} {y} {z}"))
+    write_file("core", "0 0 0\n0 0 2")
+    command = "cut scan core -r 1e-6 --every 999"
+    expect not run_command("{command} -o usual").stdout.contains("coarse")
+    for times in [0.37, 0.5, 0.99998, 1.0, 1.000009, 1.000011, 1.5, 2.0, 10.0] {
+      summary = run_command("{command} -o {times} --pixel {times * finest}").stdout
+      expect summary.lines()[3..].join("\n") == if times > 1.00001 { coarse_pixels } else { "" }
+    }
+  })
+}
+
 // Every file in a folder, by name.
 fn files_in(folder: Str) -> Map<Text, List<u8>> {
   var found = Map<Text, List<u8>>()
