@@ -169,6 +169,11 @@ fn cut_pictures(scan_path: Path, points_path: Path, options: CutOptions) {
   if measured is some(core) { print_profile(core) }
   if counted is some(found) { print_layers(found, plan) }
   print_clicks(sifted)
+  if pitch > scan.finest_spacing() {
+    Console.print(
+      "coarse pixels: larger than the scan's finest spacing, so close layers can be miscounted"
+    )
+  }
 }
 
 fn print_summary(

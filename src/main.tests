@@ -566,7 +566,7 @@ test "wherever double clicks fall, the files are those of the path that was mean
     write_file("meant", meant.join("\n"))
     write_file("clicked", clicked.join("\n"))
     clean = run_command("cut ramp meant -o of-meant -r 1 --pixel 1 --every 20").stdout
-    at = clean.find_bytes("sharp turns") else clean.size
+    at = clean.find_bytes("sharp turns") else clean.find_bytes("coarse pixels") else clean.size
     expect run_command("cut ramp clicked -o of-clicked -r 1 --pixel 1 --every 20")
       == CommandResult { stdout: clean[..at] + (warning else "") + clean[at..] }
     expect files_in("of-meant").has("section-01.png")
