@@ -1,4 +1,5 @@
 // These tests run the real main on a simulated machine.
+import arrays
 import random
 import server/scenarios {
   CommandResult, check_all_or_nothing, check_concurrent, read_file, read_file_bytes, run_command,
@@ -7,6 +8,7 @@ import server/scenarios {
 import sim
 import vectors { Vec3, vec3 }
 import ./canvas { Canvas, Color }
+import ./fixtures { noise_at, read_noise }
 import ./graph
 import ./reading { decode_png, phrases_in }
 
@@ -175,6 +177,73 @@ test "however its lengths were rounded, a cut along the grid stays on the voxels
         expect density == "{i * pixel_tenths / tenths[axis] % 2 * 65535}"
       }
     }
+  })
+}
+
+// Cuts along the middle of a scan of noise that's 3 voxels wide, and checks that each pixel of the
+// lengthwise picture is its voxel, with no warning.
+fn expect_exact_cut(axis: Axis, length: Size, directions: Str, options: Str) {
+  size: [scan.Extent; 3] = arrays.map([0, 1, 2], i => if i == axis { length } else { 3 })
+  var voxels = List.filled(2 * 9 * length, u8(0))
+  read_noise(size, 0, edit voxels)
+  write_file("noise", concat([
+    "NRRD0004\ntype: uint16\ndimension: 3\nsizes: {size[0]} {size[1]} {size[2]}\n",
+    "space directions: {directions}\nendian: little\nencoding: raw\n\n",
+    voxels,
+  ]))
+  ends = [0, length - 1].map(end => [0, 1, 2].map(i => if i == axis { "{end}" } else { "1" }))
+  write_file("core", ends.map(end => end.join(" ")).join("\n"))
+  expect run_command("cut noise core -o out --every 9999 {options}").stdout.lines().size == 3
+
+  stored = List.filled_by(3 * length, i => {
+    (along, down) = (i % length, i / length)
+    [x, y, z] = [[along, down, 1], [1, along, down], [1, down, along]][axis]
+    "{noise_at(size, x, y, z)}"
+  })
+
+  is_exact = saved_densities("out/lengthwise.nrrd").1 == stored.join(" ")
+  expect is_exact
+}
+
+// Cubes of 0.5 mm, turned by 20 degrees and written to four places.
+const turned_cubes = "(0.4698,0.1710,0) (-0.1710,0.4698,0) (0,0,0.5000)"
+
+test "a cut along a turned grid has the stored values, right up to its edges" with scenarios {
+  with_tool(() => expect_exact_cut(2, 2000, turned_cubes, each("-r 0.5", "-r 0.5 --pixel 0.5")))
+}
+
+// A scan of uint8s, with `space directions` in place of `spacings`.
+fn directed_scan(sizes: Str, directions: Str, voxels: Str) -> Text {
+  "NRRD0004\ntype: uint8\ndimension: 3\nsizes: {sizes}\nspace directions: {directions}\n"
+    + "encoding: raw\n\n{voxels}"
+}
+
+test "a thin layer keeps its depth in a turned scan, and no other scan gets that allowance"
+    with scenarios {
+  (directions, length, counted) = each(
+    (turned_cubes, "99.4907", "layers: 1, from 94.9911 to 94.9911 mm"),
+    ("(0.49995,0,0) (0,0.49995,0) (0,0,0.5)", "99.49", "layers: 0"),
+  )
+  with_tool(() => {
+    write_file("scan", directed_scan("1 1 200", directions, "~".repeat(190) + " " + "~".repeat(9)))
+    write_file("core", "0 0 0\n0 0 199\n")
+    expect run_command("cut scan core -o out -r 0.1 --every 100 --core 0 --layers 94")
+      == printed(
+        "{length} mm of path, with 1 cross-section",
+        "200 by 1 pixels, 0 missing, 0 hatched",
+        ["profile: 200 clear, 0 missing, 0 hatched", counted],
+      )
+  })
+}
+
+test "a core that just fits in a turned scan is clear" with scenarios {
+  with_tool(() => {
+    write_file("scan", directed_scan("3 3 5", turned_cubes, "d".repeat(45)))
+    write_file("core", "1 1 0\n1 1 4\n")
+    expect run_command("cut scan core -o out -r 0.5 --every 100 --pixel 0.5 --core 0.5")
+      == printed("2 mm of path, with 1 cross-section", "5 by 3 pixels, 0 missing, 0 hatched", [
+        "profile: 5 clear, 0 missing, 0 hatched",
+      ])
   })
 }
 
