@@ -212,6 +212,25 @@ test "a cut along a turned grid has the stored values, right up to its edges" wi
   with_tool(() => expect_exact_cut(2, 2000, turned_cubes, each("-r 0.5", "-r 0.5 --pixel 0.5")))
 }
 
+test "and so it does however the grid is turned, and along any axis" (
+  seed: u64,
+  axis: Axis,
+  has_pixel: Bool,
+) with scenarios {
+  // Four places give a side of 0.2 mm or more to within a part in 2,000.
+  var rng = random.new(seed)
+  side = F64.from_decimal(20 + rng.below(100), -2)
+  x = Vec3<F64>.zero().map(_ => rng.float() - 0.5).normalize_or_zero()
+  y = x.cross(Vec3<F64>.zero().map(_ => rng.float() - 0.5)).normalize_or_zero()
+  directions = [x, y, x.cross(y)].map(unit => {
+    step = unit.scale(side)
+    "({step.x.to_fixed(4)},{step.y.to_fixed(4)},{step.z.to_fixed(4)})"
+  })
+
+  options = "-r {1.5 * side} {if has_pixel { "--pixel {side}" } else { "" }}"
+  with_tool(() => expect_exact_cut(axis, 100, directions.join(" "), options))
+}
+
 // A scan of uint8s, with `space directions` in place of `spacings`.
 fn directed_scan(sizes: Str, directions: Str, voxels: Str) -> Text {
   "NRRD0004\ntype: uint8\ndimension: 3\nsizes: {sizes}\nspace directions: {directions}\n"

@@ -143,3 +143,21 @@ test "cubic voxels stay cubic under a rotation that's written to six places" {
   spacing = scan.fitted_to(scan.finest_spacing()).spacing
   expect spacing.x == spacing.z and spacing.y == spacing.z
 }
+
+test "just a scan with a slanted direction is allowed a part in 1,000" {
+  // Axes that are only swapped or flipped aren't turned, and the least slant in any one of them is.
+  (directions, allowance) = each(
+    ("(1,0,0) (0,1,0) (0,0,1)", 1e-5),
+    ("(0,-1,-0.0) (0.000,0,1) (-1,0,0)", 1e-5),
+    ("(0.6,0.8,0) (-0.8,0.6,0) (0,0,1)", 1e-3),
+    ("(1,0,1e-17) (0,1,0) (0,0,1)", 1e-3),
+    ("(1,0,0) (-1e-17,1,0) (0,0,1)", 1e-3),
+    ("(1,0,0) (0,1,0) (0,1e-17,1)", 1e-3),
+  )
+
+  scan = parse_changed("spacings: 0.5 0.5 2", "space directions: {directions}")
+  (pixel, error) = (each(0.25, 1.0, 2.0), each(-1.1, -0.9, 0.9, 1.1))
+  off = 1.0 + error * allowance
+  fitted = if error.abs() < 1.0 { vec3(off, off, off) } else { scan.spacing }
+  expect scan.fitted_to(pixel * off).spacing == fitted
+}
