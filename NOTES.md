@@ -8,7 +8,8 @@ None.
 2. Whatever lies outside the scan is marked as missing, and never tints a pixel inside it.
 3. Nobody counts a layer twice unawares: material that a bend shows twice is hatched.
 4. The cross-sections don't twist about the path, so a layer stays on its own side of the core.
-5. A tick's distance is the true distance along the path, or from the core, in millimeters.
+5. A tick's distance is the true distance along the path, or from the core, in millimeters, to within the
+   allowance for rounded spacings.
 6. A scan of any size is cut with the same small number of bricks in memory.
 7. A run never harms a file, and never leaves a set of pictures that's partial or mixed with another.
 8. A picture's hatching file and its .png agree at every pixel, and the summary's counts agree with both.
@@ -61,8 +62,8 @@ None.
   or as it was given if it's longer than the path.
 - The scan's origin and its orientation in the scanner are ignored, so a mirrored grid isn't flipped
   back, and gives mirrored sections.
-- A spacing that's within one part in 100,000 of a whole number of pixels, or of a whole part of one,
-  counts as exactly that.
+- A scan whose axes are only swapped or flipped isn't turned. Any other number in a direction makes it so,
+  however small.
 - A scan is refused if it has no spacing, has sheared axes, or isn't exactly the size that its header
   calls for. `spacings` are in `units`, and `space directions` in `space units`. If the header has only
   the other unit, that's used, and with neither they're in millimeters.

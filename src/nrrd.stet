@@ -41,7 +41,8 @@ pub fn parse_header(head: [u8]) -> Scan {
   }
 
   size = parse_sizes(fields) else fail Problem.bad_sizes
-  Scan { size, spacing: parse_spacing(fields), format, is_big_endian, start: u32(start) }
+  (spacing, is_turned) = parse_spacing(fields)
+  Scan { size, spacing, format, is_big_endian, is_turned, start: u32(start) }
 }
 
 // Returns the fields, and the offset of the first voxel.
@@ -87,28 +88,33 @@ pub fn parse_vector(text: Str) -> Vec3<F64>? {
   if parsed.is_finite() { parsed } else { none }
 }
 
-fn parse_spacing(fields: Fields) -> Vec3<F64> {
+// Also returns whether the scan is turned.
+fn parse_spacing(fields: Fields) -> (Vec3<F64>, Bool) {
   // Each way to give the lengths has its own field for their unit. If only the other field is
   // there, it's a better guide than millimeters.
   (units, space_units) = (fields.get("units"), fields.get("spaceunits"))
-  spacing = if fields.get("spacedirections") is some(directions) {
-    axis_lengths(directions).scale(millimeters_per_unit(space_units else units))
+  (spacing, is_turned) = if fields.get("spacedirections") is some(directions) {
+    axes = parse_axes(directions)
+    lengths = vec3(axes[0].length(), axes[1].length(), axes[2].length())
+    (lengths.scale(millimeters_per_unit(space_units else units)), axes.any(is_slanted))
   } else {
     spacings = fields.get("spacings") else fail Problem.bad_spacing
     lengths = (parse_vector(spacings) else fail Problem.bad_spacing).abs()
-    lengths.scale(millimeters_per_unit(units else space_units))
+    (lengths.scale(millimeters_per_unit(units else space_units)), false)
   }
 
   for axis in 0..3 {
     if Length.of(spacing.component(axis)) is none { fail Problem.bad_spacing }
   }
 
-  spacing
+  (spacing, is_turned)
 }
+
+fn is_slanted(axis: Vec3<F64>) -> Bool { [axis.x, axis.y, axis.z].count(part => part != 0.0) > 1 }
 
 // Takes three vectors, as in `(1,0,0) (0,1,0) (0,0,2)`. How the grid lay in the scanner doesn't
 // matter to a cut, but a shear would make its distances wrong.
-fn axis_lengths(directions: Str) -> Vec3<F64> {
+fn parse_axes(directions: Str) -> [Vec3<F64>; 3] {
   [first, second, third, ""] = directions.split(')').list() else fail Problem.bad_spacing
   (x, y, z) = (parse_axis(first), parse_axis(second), parse_axis(third))
   for (a, b) in [(x, y), (y, z), (z, x)] {
@@ -116,7 +122,7 @@ fn axis_lengths(directions: Str) -> Vec3<F64> {
     if a.dot(b).abs() > 0.001 * a.length() * b.length() { fail Problem.sheared }
   }
 
-  vec3(x.length(), y.length(), z.length())
+  [x, y, z]
 }
 
 fn parse_axis(text: Str) -> Vec3<F64> {

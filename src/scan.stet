@@ -21,12 +21,14 @@ pub table Format | bytes: Size | lowest: Int | highest_level: Level {
 }
 
 // The voxels begin at the offset `start`, with x changing fastest and z slowest. `spacing` is the
-// distance in millimeters from one voxel to the next along each axis.
+// distance in millimeters from one voxel to the next along each axis. It `is_turned` if its header
+// gives an axis that isn't along one of the scanner's.
 pub data Scan {
   size: [Extent; 3],
   spacing: Vec3<F64>,
   format: Format,
   is_big_endian: Bool = false,
+  is_turned: Bool = false,
   start: u32 = 0,
 }
 
@@ -34,6 +36,8 @@ pub data Scan {
 // voxels. So a spacing that's nearly a whole number of pixels, or a whole part of one, is made
 // exact.
 pub fn Scan.fitted_to(self, pitch: F64) -> Scan {
+  // A turned scan's lengths come from sines and cosines, which may have only four places.
+  allowance = if @is_turned { 1e-3 } else { 1e-5 }
   spacing = @spacing.map(length => {
     exact = if length >= pitch {
       pitch * (length / pitch).round()
@@ -41,7 +45,7 @@ pub fn Scan.fitted_to(self, pitch: F64) -> Scan {
       pitch / (pitch / length).round()
     }
 
-    if (exact / length - 1.0).abs() < 1e-5 { exact } else { length }
+    if (exact / length - 1.0).abs() < allowance { exact } else { length }
   })
 
   Scan { ..self, spacing }

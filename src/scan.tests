@@ -15,13 +15,17 @@ test densities {
   :int16, true, [127, 255, 252, 24] => [32767, -1000]
 }
 
-test "fitting a scan to its pixels changes no distance by more than a part in 100,000" (
+test "fitting changes no distance by more than a part in 100,000, or in 1,000 if it's turned" (
   lengths: [u32; 3],
   pixel: u32,
+  is_turned: Bool,
 ) {
   spacing = vec3(F64(lengths[0]), F64(lengths[1]), F64(lengths[2])).map(n => (n + 1.0) * 1e-5)
-  fitted = Scan { size: [1, 1, 1], spacing, format: :uint8 }.fitted_to((F64(pixel) + 1.0) * 1e-5)
+  fitted = Scan { size: [1, 1, 1], spacing, format: :uint8, is_turned }.fitted_to(
+    (F64(pixel) + 1.0) * 1e-5
+  )
   for axis in 0..3 {
-    expect (fitted.spacing.component(axis) / spacing.component(axis) - 1.0).abs() < 1e-5
+    expect (fitted.spacing.component(axis) / spacing.component(axis) - 1.0).abs()
+      < if is_turned { 1e-3 } else { 1e-5 }
   }
 }
