@@ -1,0 +1,39 @@
+#!/usr/bin/env python3
+"""Counts the bytes that the built program reads, which is where a cut of a large scan spends its time."""
+import os
+import subprocess
+import sys
+import tempfile
+
+if not os.path.exists("/proc/self/io"):
+    open(os.environ["SKIP_FILE"], "w").write("this system doesn't count the bytes that are read")
+    sys.exit()
+
+
+def make_scan(width, height, depth):
+    """The file is one hole, and takes no room."""
+    with open("scan", "wb") as scan:
+        scan.write(f"NRRD0004\ntype: uint16\ndimension: 3\nsizes: {width} {height} {depth}\n".encode())
+        scan.write(b"spacings: 0.1 0.1 0.1\nendian: little\nencoding: raw\n\n")
+        scan.truncate(scan.tell() + 2 * width * height * depth)
+
+
+def read_so_far():
+    """This takes in the programs that have been run."""
+    return int(dict(line.split(": ") for line in open("/proc/self/io"))["rchar"])
+
+
+def bytes_read(points, options):
+    open("core", "w").write("\n".join(f"{x} {y} {z}" for x, y, z in points))
+    with tempfile.TemporaryDirectory(dir=".") as out:
+        before = read_so_far()
+        command = [os.environ["PROGRAM"], "cut", "scan", "core", "-o", out, *options.split()]
+        subprocess.run(command, capture_output=True, check=True)
+        return read_so_far() - before
+
+
+# Along x, sections that are 6.4 mm apart already go through every brick, so closer ones need no more.
+make_scan(6000, 100, 100)
+along_x = [(0, 50, 50), (5999, 50, 50)]
+close, apart = (bytes_read(along_x, f"--radius 4 --pixel 1 --every {gap}") for gap in (1, 6.4))
+assert close < 2 * apart, f"{close / apart:.1f} times as much was read"
