@@ -1,6 +1,8 @@
 #!/usr/bin/env python3
 """Counts the bytes that the built program reads, which is where a cut of a large scan spends its time."""
+import math
 import os
+import random
 import subprocess
 import sys
 import tempfile
@@ -32,8 +34,19 @@ def bytes_read(points, options):
         return read_so_far() - before
 
 
-# Along x, sections that are 6.4 mm apart already go through every brick, so closer ones need no more.
+# Along x, sections that are 6 mm apart already go through every brick, so closer ones need no more.
 make_scan(6000, 100, 100)
 along_x = [(0, 50, 50), (5999, 50, 50)]
-close, apart = (bytes_read(along_x, f"--radius 4 --pixel 1 --every {gap}") for gap in (1, 6.4))
+close, apart = (bytes_read(along_x, f"--radius 4 --pixel 1 --every {gap}") for gap in (1, 6))
 assert close < 2 * apart, f"{close / apart:.1f} times as much was read"
+
+# No brick is thinner than 1.6 mm, so the same goes for that distance however the tusk lies and bends.
+make_scan(700, 700, 700)
+draw = random.Random(1)
+for heading in [(1, 0, 0), (0, -1, 0), (0, 0, 1)] + [[draw.gauss(0, 1) for _ in range(3)] for _ in range(9)]:
+    half = [250 * part / math.hypot(*heading) for part in heading]
+    bend = draw.choice([0, 40])
+    points = [[350 + side * part + draw.uniform(-bend, bend) for part in half] for side in (-1, 0, 1)]
+    options = f"--radius 5 --pixel {draw.choice([0.08, 0.1, 0.2, 0.4])} --roll {draw.uniform(0, 360)}"
+    close, apart = (bytes_read(points, f"{options} --every {gap}") for gap in (0.4, 1.6))
+    assert close < 2 * apart, f"{close / apart:.1f} times as much was read, with {options} along {points}"
