@@ -10,7 +10,7 @@ None.
 4. The cross-sections don't twist about the path, so a layer stays on its own side of the core.
 5. A tick's distance is the true distance along the path, or from the core, in millimeters, to within the
    allowance for rounded spacings.
-6. A scan of any size is cut with the same small number of bricks in memory.
+6. A scan of any size is cut with the same small number of bricks in memory, and a bounded batch of sections.
 7. A run never harms a file, and never leaves a set of pictures that's partial or mixed with another.
 8. A picture's hatching file and its .png agree at every pixel, and the summary's counts agree with both.
 9. A skipped double click has no effect: the files are exactly those of a cut through the kept points.

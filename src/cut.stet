@@ -1,5 +1,6 @@
-// Samples a whole picture, on all cores.
+// Samples whole pictures, on all cores.
 import cores
+import ./blocks
 import ./bricks { Bricks, reads_agree_with }
 import ./overlap { Suspects }
 import ./plan { Plan, Row, View }
@@ -7,13 +8,16 @@ import ./sampler { Sample }
 import ./scan { Scan }
 import ./stepping { Count, Line, Span }
 
-// Rows are sampled in strips of at most this many voxels, and this many pixels. One row of a strip
-// crosses under 30 bricks, so they're all still loaded for the next row, however wide the picture.
-const max_strip = 256
-pub const bricks_per_core = 64
+pub const bricks_per_core = blocks.bricks_per_block
 
-// The bricks where two bands meet are read twice, so a thinner band isn't worth a core.
-const min_band_rows = 48
+// The bricks where two bands meet are read twice, so a band isn't worth a core if it has fewer than
+// this many voxels, and this many rows.
+const min_band = 48
+
+// Sections that are cut together are in memory together. So unless there's only one, there are at
+// most `max_batch`, and their rows add up to at most this many voxels, and this many pixels.
+const max_batch_length = 1 << 23
+const max_batch = 64
 
 // The samples of a picture, a row at a time from the top left.
 pub data Cut { width: Size, height: Size, samples: List<Sample> }
@@ -25,94 +29,173 @@ pub spec fn is_pixel_of(sample: Sample, row: Row, i: Count, scan: Scan, file: [u
     and sample.is_from(line, i, scan, file)
 }
 
+// How many sections to give `make` at a time.
+pub fn sections_at_once(scan: Scan, plan: Plan) -> Size {
+  row_length = F64(plan.row_size()) * max(plan.pitch / scan.finest_spacing(), 1.0)
+  (F64(max_batch_length) / (F64(plan.row_size()) * row_length)).to_int_clamped(1, max_batch)
+}
+
+// Cuts a picture for each view. They're cut together, so that they share the bricks that are read.
 // `read` has to fill its buffer from the given offset in the scan's file, or fail.
 pub fn make<E: Copy>(
   scan: Scan,
   plan: Plan,
-  view: View,
+  views: [View],
   read: concurrent fn(Int, edit [u8]) fails E,
-) -> Cut {
+) -> List<Cut> {
+  require views.size > 0, views.all(view => plan.row_count(view) == plan.row_count(views[0]))
+
   spec size = plan.row_size()
-  spec count = plan.row_count(view)
+  spec count = plan.row_count(views[0])
   claim if succeeds {
-    (result.width, result.height) == if view is :lengthwise { (count, size) } else { (size, count) }
+    result.size == views.size and every v in 0..views.size {
+      (result[v].width, result[v].height)
+        == if views[v] is :lengthwise { (count, size) } else { (size, count) }
+    }
   }
 
   // Every pixel is what the scan has at its place, or is missing if that's outside the scan.
   claim every file: List<u8> {
     if succeeds and reads_agree_with(file) {
-      every r in 0..count {
-        every i in 0..size {
-          at = if view is :lengthwise { i * count + r } else { r * size + i }
-          is_pixel_of(result.samples[at], plan.row(view, r), i, scan, file)
+      every v in 0..views.size {
+        every r in 0..count {
+          every i in 0..size {
+            at = if views[v] is :lengthwise { i * count + r } else { r * size + i }
+            is_pixel_of(result[v].samples[at], plan.row(views[v], r), i, scan, file)
+          }
         }
       }
     }
   }
 
-  rows = List.filled_by(plan.row_count(view), index => plan.row(view, index))
-  band_rows = max(rows.size.ceil_div(cores.count()), min_band_rows)
-  parts = List.filled_by(rows.size.ceil_div(band_rows), b => {
-    rows[b * band_rows..min((b + 1) * band_rows, rows.size)]
+  rows = List.filled_by(views.size, v => {
+    List.filled_by(plan.row_count(views[v]), index => plan.row(views[v], index))
   })
 
-  prove every b in 0..parts.size {
-    identical(parts[b], rows[b * band_rows..min((b + 1) * band_rows, rows.size)])
+  var cuts = sample_rows(scan, plan, rows, read)
+  spec by_rows = cuts
+  for v, view in views {
+    invariant cuts.size == views.size and every other in 0..views.size {
+      if other < v and views[other] is :lengthwise {
+        cuts[other].is_transpose_of(by_rows[other])
+      } else {
+        identical(cuts[other], by_rows[other])
+      }
+    }
+
+    if view is :lengthwise { cuts[v] = cuts[v].transposed() }
   }
+
+  cuts
+}
+
+// Each picture has to have as many rows as the others. A core takes the same band of them all.
+fn sample_rows<E: Copy>(
+  scan: Scan,
+  plan: Plan,
+  rows: [List<Row>],
+  read: concurrent fn(Int, edit [u8]) fails E,
+) -> List<Cut> {
+  proved require rows.size > 0 and every own in rows { own.size == rows[0].size }
+
+  spec size = plan.row_size()
+  claim if succeeds {
+    result.size == rows.size
+      and every cut in result { cut.width == size and cut.height == rows[0].size }
+  }
+
+  claim every file: List<u8> {
+    if succeeds and reads_agree_with(file) {
+      every v in 0..rows.size { has_rows(result[v].samples, rows[v], size, scan, file) }
+    }
+  }
+
+  height = rows[0].size
+  thinnest = (F64(min_band) * scan.finest_spacing() / plan.pitch).to_int_clamped(1, min_band)
+  band_rows = max(height.ceil_div(cores.count()), thinnest)
+  parts = List.filled_by(height.ceil_div(band_rows), b => {
+    List.filled_by(rows.size, v => rows[v][b * band_rows..min((b + 1) * band_rows, height)])
+  })
+
+  prove every b in 0..parts.size { is_band(parts[b], rows, b, band_rows) }
 
   bands = cores.map(parts, band => sample_band(scan, plan, band, read))
   prove every file: List<u8> {
     if reads_agree_with(file) {
-      every b in 0..bands.size { has_rows(bands[b], parts[b], size, scan, file) }
+      every b in 0..bands.size {
+        bands[b].size == rows.size
+          and every v in 0..rows.size { has_rows(bands[b][v], parts[b][v], size, scan, file) }
+      }
     }
   }
 
-  by_rows = Cut { width: plan.row_size(), height: rows.size, samples: bands.flatten() }
+  cuts = List.filled_by(rows.size, v => {
+    Cut { width: plan.row_size(), height, samples: bands.flat_map(band => band[v]) }
+  })
+
   prove every file: List<u8> {
-    if reads_agree_with(file) { has_rows(by_rows.samples, rows, size, scan, file) }
+    every v in 0..rows.size {
+      if reads_agree_with(file) { has_rows(cuts[v].samples, rows[v], size, scan, file) }
+    }
   } by {
     if reads_agree_with(file) {
-      bands_join_up(bands, parts, rows, band_rows, size, scan, file)
+      bands_join_up(bands, parts, rows, v, band_rows, size, scan, file)
     }
   }
 
-  if view is :lengthwise { by_rows.transposed() } else { by_rows }
+  cuts
 }
 
+// Takes some rows of each picture, and returns their samples for each.
 fn sample_band<E>(
   scan: Scan,
   plan: Plan,
-  rows: [Row],
+  pictures: [[Row]],
   read: fn(Int, edit [u8]) fails E,
-) -> List<Sample> {
+) -> List<List<Sample>> {
+  claim if succeeds { result.size == pictures.size }
   claim every file: List<u8> {
-    if succeeds and reads_agree_with(file) { has_rows(result, rows, plan.row_size(), scan, file) }
+    if succeeds and reads_agree_with(file) {
+      every p in 0..pictures.size {
+        has_rows(result[p], pictures[p], plan.row_size(), scan, file)
+      }
+    }
   }
 
-  lines = rows.map(row => line_in_voxels(scan, row))
+  lines = pictures.map(rows => rows.map(row => line_in_voxels(scan, row)))
   width = plan.row_size()
-  strip_size = (F64(max_strip) * scan.finest_spacing() / plan.pitch).to_int_clamped(1, max_strip)
   var loaded = Bricks.new(scan, bricks_per_core)
-  var samples = List.filled(rows.size * width, Sample.missing)
-  for first in 0..width by strip_size {
-    span = Span { first, end: min(first + strip_size, width) }
-    for i, line in lines {
+  var samples = pictures.map(rows => List.filled(rows.size * width, Sample.missing))
+  divided = blocks.divide(lines, width, scan.size)
+  for b, block in divided {
+    for r, run in block.runs {
+      invariant identical(loaded.scan, scan) and has_room(samples, lines, width)
       invariant every file: List<u8> {
         if reads_agree_with(file) {
-          loaded.agree_with(file) and every r in 0..rows.size {
-            every k in 0..if r < i { span.end } else { first } {
-              samples[r * width + k].is_from(lines[r], k, scan, file)
+          loaded.agree_with(file) and every p in 0..lines.size {
+            every row in 0..lines[p].size {
+              every i in 0..width {
+                samples[p][row * width + i].is_from(lines[p][row], i, scan, file)
+                  or blocks.is_to_come(divided, b, r, p, row, i)
+              }
             }
           }
         }
       }
 
-      sampler.sample_line(line, span, edit loaded, read, edit samples[i * width..(i + 1) * width])
+      span = Span { first: run.first, end: run.end }
+      edit of_row = samples[run.picture][run.row * width..(run.row + 1) * width]
+      sampler.sample_line(lines[run.picture][run.row], span, edit loaded, read, edit of_row)
     }
   }
 
-  mark_repeats(plan, rows, edit samples)
+  for picture, rows in pictures { mark_repeats(plan, rows, edit samples[picture]) }
   samples
+}
+
+spec fn has_room(samples: [List<Sample>], lines: [List<Line>], width: Int) -> Bool {
+  samples.size == lines.size
+    and every p in 0..lines.size { samples[p].size == lines[p].size * width }
 }
 
 fn mark_repeats(plan: Plan, rows: [Row], edit samples: [Sample]) {
@@ -135,8 +218,7 @@ pub fn line_in_voxels(scan: Scan, row: Row) -> Line {
 }
 
 fn Cut.transposed(self) -> Cut {
-  claim result.width == @height and result.height == @width
-  claim every y in 0..@height { @has_moved(y, @width, result.samples) }
+  claim result.is_transpose_of(self)
 
   var samples = List.filled(@samples.size, Sample.missing)
 
@@ -154,6 +236,12 @@ fn Cut.transposed(self) -> Cut {
   Cut { width: @height, height: @width, samples }
 }
 
+spec fn Cut.is_transpose_of(self, other: Cut) -> Bool {
+  @width == other.height
+    and @height == other.width
+    and every y in 0..other.height { other.has_moved(y, other.width, @samples) }
+}
+
 // Whether the first `count` samples of the row `y` are in that column of `turned`.
 spec fn Cut.has_moved(self, y: Int, count: Int, turned: [Sample]) -> Bool {
   every x in 0..count { turned.get(x * @height + y) == @samples.get(y * @width + x) }
@@ -166,43 +254,54 @@ spec fn has_rows(samples: [Sample], rows: [Row], width: Count, scan: Scan, file:
   }
 }
 
+// Whether `part` is the band `b` of each picture's rows.
+spec fn is_band(part: [[Row]], rows: [List<Row>], b: Size, band_rows: Size) -> Bool {
+  part.size == rows.size and every v in 0..rows.size {
+    rows[v].slice(b * band_rows, min((b + 1) * band_rows, rows[v].size)) is some(own)
+      and identical(part[v], own)
+  }
+}
+
 proof fn bands_join_up(
-  bands: [List<Sample>],
-  parts: [[Row]],
-  rows: [Row],
-  band_rows: Int,
+  bands: [List<List<Sample>>],
+  parts: [List<[Row]>],
+  rows: [List<Row>],
+  v: Size,
+  band_rows: Size,
   width: Count,
   scan: Scan,
   file: [u8],
 ) {
-  require band_rows > 0, bands.size == parts.size == rows.size.ceil_div(band_rows)
+  require v < rows.size, band_rows > 0, bands.size == parts.size == rows[v].size.ceil_div(band_rows)
+  require every b in 0..parts.size { is_band(parts[b], rows, b, band_rows) }
   require every b in 0..parts.size {
-    identical(parts[b], rows[b * band_rows..min((b + 1) * band_rows, rows.size)])
+    v < bands[b].size and has_rows(bands[b][v], parts[b][v], width, scan, file)
   }
 
-  require every b in 0..parts.size { has_rows(bands[b], parts[b], width, scan, file) }
+  spec joined = bands.flat_map(band => band[v])
 
-  spec joined = bands.flat_map(list => list)
+  require joined.size == rows[v].size * width
 
-  require joined.size == rows.size * width
+  claim has_rows(joined, rows[v], width, scan, file)
 
-  claim has_rows(joined, rows, width, scan, file)
-
-  prove every r in 0..rows.size {
-    every i in 0..width { is_pixel_of(joined[r * width + i], rows[r], i, scan, file) }
+  prove every r in 0..rows[v].size {
+    every i in 0..width {
+      is_pixel_of(joined[r * width + i], rows[v][r], i, scan, file)
+    }
   } by {
     (b, within) = (r / band_rows, r % band_rows)
-    joined_at(bands, band_rows * width, b, within * width + i)
+    joined_at(bands, v, band_rows * width, b, within * width + i)
   }
 }
 
 // Where a band's sample is once the bands are joined, if those before it all have the same size.
-proof fn joined_at(bands: [List<Sample>], band_size: Int, band: Int, at: Int) {
-  require 0 <= band < bands.size, 0 <= at < bands[band].size
-  require every earlier in 0..band { bands[earlier].size == band_size }
-  claim bands.flat_map(list => list).get(band * band_size + at) == bands[band][at]
+proof fn joined_at(bands: [List<List<Sample>>], v: Size, band_size: Int, b: Int, at: Int) {
+  require every band in bands { v < band.size }
+  require 0 <= b < bands.size, 0 <= at < bands[b][v].size
+  require every earlier in 0..b { bands[earlier][v].size == band_size }
+  claim bands.flat_map(band => band[v]).get(b * band_size + at) == bands[b][v][at]
 
   prove bands == [bands[0]] + bands[1..]
 
-  if band > 0 { joined_at(bands[1..], band_size, band - 1, at) }
+  if b > 0 { joined_at(bands[1..], v, band_size, b - 1, at) }
 }

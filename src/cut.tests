@@ -4,7 +4,7 @@ import ./scan { Extent }
 import ./track
 
 fn cut_noise(scan: Scan, layout: Plan, view: View) -> Cut {
-  make(scan, layout, view, (at, edit buffer) => read_noise(scan.size, at, edit buffer))
+  make(scan, layout, [view], (at, edit buffer) => read_noise(scan.size, at, edit buffer))[0]
 }
 
 fn plan_for(scan: Scan, voxels: [Vec3<F64>], pitch: F64, radius: F64, roll: F64 = 0.0) -> Plan {
@@ -114,17 +114,17 @@ test "a wide slanted picture reads each brick only a few times" {
   layout = plan_for(scan, [vec3(0.0, 600.0, 600.0), vec3(1.0, 600.0, 600.0)], 1.0, 600.0, 45.0)
   var reads = Map<Int, Int>()
   rows = List.filled_by(48, i => layout.row(:section(0), 580 + i))
-  _ = sample_band(scan, layout, rows, (at, edit _buffer) => reads.increment(at))
+  _ = sample_band(scan, layout, [rows], (at, edit _buffer) => reads.increment(at))
 
-  // A layer is in two bricks at most, and each of those is in two strips at most.
-  expect reads.size > 1000 and reads.all((_, count) => count <= 4)
+  // A layer is in two bricks at most.
+  expect reads.size > 1000 and reads.all((_, count) => count <= 2)
 }
 
 // The most times that any part of the file is read, for up to 48 rows of a picture.
 fn most_reads(scan: Scan, layout: Plan, view: View) -> Int {
   var reads = Map<Int, Int>()
   rows = List.filled_by(min(layout.row_count(view), 48), i => layout.row(view, i))
-  _ = sample_band(scan, layout, rows, (at, edit _buffer) => reads.increment(at))
+  _ = sample_band(scan, layout, [rows], (at, edit _buffer) => reads.increment(at))
   reads.values().max() else panic("the rows cross the scan")
 }
 
@@ -144,6 +144,31 @@ test "and so does a straight cut at any slant, with pixels and voxels of any siz
   pitch = voxels_per_pixel * spacing.x
   layout = plan_for(scan, [middle, end], pitch, 150.0 * pitch, each(0.0, 45.0))
   expect most_reads(scan, layout, :lengthwise) <= 4
+}
+
+test "sections that are cut together are the same as those that are cut singly" {
+  // The path crosses itself and leaves the scan, and the sections have several bands.
+  scan = noise_scan([90, 50, 40])
+  flat = [(20.0, 30.0), (55.0, 30.0), (66.0, 45.0), (52.0, 56.0), (40.0, 40.0), (35.0, 15.0)]
+  layout = plan_for(scan, flat.map(((x, y)) => vec3(x, y, 17.3)), 2.0, 30.0, 30.0)
+  views = List.filled_by(12, i => View.section(5 * i))
+  together = make(scan, layout, views, (at, edit buffer) => read_noise(scan.size, at, edit buffer))
+  is_same = together == views.map(view => cut_noise(scan, layout, view))
+  expect is_same
+}
+
+test "sections are only cut together while they're few and small" {
+  scan = noise_scan([9, 9, 9])
+  for (pitch, reach, count) in [
+    (1.0, 0, 64),
+    (0.1, 450, 10),
+    (1.0, 450, 10),
+    (5.0, 450, 2),
+    (1.0, 8191, 1),
+  ] {
+    layout = plan_for(scan, [Vec3.zero(), vec3(8.0, 0.0, 0.0)], pitch, F64(reach) * pitch)
+    expect sections_at_once(scan, layout) == count
+  }
 }
 
 test "a cut that doesn't fit fixed point is refused" {

@@ -125,7 +125,7 @@ fn cut_pictures(scan_path: Path, points_path: Path, options: CutOptions) {
   path = sifted.kept.map(point => point.place)
   plan = Plan.new(track.trace(path, pitch, options.roll), pitch, options.radius)
   sections = plan.section_stations(options.every else plan.usual_interval())
-  whole = cut_from_file(file, opened, scan, plan, :lengthwise)
+  whole = cut_from_file(file, opened, scan, plan, [:lengthwise])[0]
   measured = options.core.map(radius => {
     var core = profile_from_file(file, opened, scan, plan, whole_pixels(radius, pitch))
     core.smoothed = options.smooth.map(distance => smoothing.over(core.columns, distance, plan))
@@ -156,12 +156,16 @@ fn cut_pictures(scan_path: Path, points_path: Path, options: CutOptions) {
 
     // The numbers all have the same width, so that the files sort in order.
     digits = max("{sections.size}".size, 2)
-    for i, station in sections {
-      section = cut_from_file(file, opened, scan, plan, :section(station))
-      name = "section-{(i + 1).zero_pad(digits)}"
-      labeled = figure.section(section, plan, shades, i + 1, station)
-      save_picture(edit folder, name, labeled, section, scan.format, pitch)
-      if section.samples.any(sample => sample is :repeated(_)) { hatched_sections += 1 }
+    var number = 0
+    for stations in sections.chunks(cut.sections_at_once(scan, plan)) {
+      views = stations.map(station => View.section(station))
+      for i, section in cut_from_file(file, opened, scan, plan, views) {
+        number += 1
+        name = "section-{number.zero_pad(digits)}"
+        labeled = figure.section(section, plan, shades, number, stations[i])
+        save_picture(edit folder, name, labeled, section, scan.format, pitch)
+        if section.samples.any(sample => sample is :repeated(_)) { hatched_sections += 1 }
+      }
     }
   })
 
@@ -252,10 +256,16 @@ fn CutOptions.chosen_window(self) -> Window? {
   @window.map(((black, white)) => Window { black, white })
 }
 
-fn cut_from_file(file: io.File, opened: io.Stat, scan: Scan, plan: Plan, view: View) -> Cut {
-  picture = cut.make(scan, plan, view, (at, edit buffer) => read_exactly(file, at, edit buffer))
+fn cut_from_file(
+  file: io.File,
+  opened: io.Stat,
+  scan: Scan,
+  plan: Plan,
+  views: [View],
+) -> List<Cut> {
+  pictures = cut.make(scan, plan, views, (at, edit buffer) => read_exactly(file, at, edit buffer))
   check_unchanged(file, opened)
-  picture
+  pictures
 }
 
 fn profile_from_file(

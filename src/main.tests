@@ -180,17 +180,21 @@ test "however its lengths were rounded, a cut along the grid stays on the voxels
   })
 }
 
+fn noise_file(size: [scan.Extent; 3], lengths_field: Str) -> List<u8> {
+  var voxels = List.filled(2 * size[0] * size[1] * size[2], u8(0))
+  read_noise(size, 0, edit voxels)
+  concat([
+    "NRRD0004\ntype: uint16\ndimension: 3\nsizes: {size[0]} {size[1]} {size[2]}\n",
+    "{lengths_field}\nendian: little\nencoding: raw\n\n",
+    voxels,
+  ])
+}
+
 // Cuts along the middle of a scan of noise that's 3 voxels wide, and checks that each pixel of the
 // lengthwise picture is its voxel, with no warning.
 fn expect_exact_cut(axis: Axis, length: Size, directions: Str, options: Str) {
   size: [scan.Extent; 3] = arrays.map([0, 1, 2], i => if i == axis { length } else { 3 })
-  var voxels = List.filled(2 * 9 * length, u8(0))
-  read_noise(size, 0, edit voxels)
-  write_file("noise", concat([
-    "NRRD0004\ntype: uint16\ndimension: 3\nsizes: {size[0]} {size[1]} {size[2]}\n",
-    "space directions: {directions}\nendian: little\nencoding: raw\n\n",
-    voxels,
-  ]))
+  write_file("noise", noise_file(size, "space directions: {directions}"))
   ends = [0, length - 1].map(end => [0, 1, 2].map(i => if i == axis { "{end}" } else { "1" }))
   write_file("core", ends.map(end => end.join(" ")).join("\n"))
   expect run_command("cut noise core -o out --every 9999 {options}").stdout.lines().size == 3
@@ -295,6 +299,21 @@ test "each section's title and its mark say where it was cut" with scenarios {
     // With no --every, they're a round distance apart.
     expect run_command("cut ramp core -o usual -r 1").stdout
       .starts_with("16 mm of path, with 9 cross-sections")
+  })
+}
+
+test "of many sections, each has its own number and its own voxels" with scenarios {
+  with_tool(() => {
+    write_file("noise", noise_file([3, 3, 130], "spacings: 1 1 1"))
+    write_file("core", "1 1 0\n1 1 129")
+    expect run_command("cut noise core -o out -r 1 --every 1").exit_code == 0
+    for z in 0..130 {
+      stored = List.filled_by(9, i => "{noise_at([3, 3, 130], i % 3, i / 3, z)}")
+      expect saved_densities("out/section-{(z + 1).zero_pad(3)}.nrrd").1 == stored.join(" ")
+    }
+
+    expect phrases_in(saved_picture("section-130"), [225, 225, 215])[0].text
+      == "section 130 at 129 mm"
   })
 }
 
@@ -703,11 +722,11 @@ test "a scan that's cut short during a run isn't sampled"
   opened = file.stat()
   scan = read_header(file)
   layout = Plan.new(track.trace([Vec3.zero(), scan.spacing], 0.5, 0.0), 0.5, 1.0)
-  expect cut_from_file(file, opened, scan, layout, :lengthwise) succeeds
+  expect cut_from_file(file, opened, scan, layout, [:lengthwise]) succeeds
   expect profile_from_file(file, opened, scan, layout, 0) succeeds
 
   io.open_to_write("scan").resize(file.size() - 1)
-  expect cut_from_file(file, opened, scan, layout, :lengthwise) fails io.Error {
+  expect cut_from_file(file, opened, scan, layout, [:lengthwise]) fails io.Error {
     reason: :changed,
     ..,
   }
