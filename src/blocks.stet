@@ -1,19 +1,21 @@
 // Groups the samples of some pictures by where they are, so that each brick is read only once.
 //
-// The scan is divided into blocks of 4 by 4 by 4 bricks, which is as many as a core keeps loaded.
-import ./bricks { Corner }
+// The scan is divided into blocks of 16 by 2 by 2 bricks, which is as many as a core keeps loaded.
+// They're longest in x, since bricks that are side by side in the file can share their reads.
+import ./bricks { Corner, Shelf }
 import ./scan { Extent }
 import ./stepping { Count, Line, Span, Walk, fraction_bits }
 
-const x_bits = bricks.x_bits + 2
-const y_bits = bricks.y_bits + 2
-const z_bits = bricks.z_bits + 2
+const x_bits = bricks.x_bits + bricks.shelf_bits
+const y_bits = bricks.y_bits + 1
+const z_bits = bricks.z_bits + 1
 pub const bricks_per_block = 64
 
 // The part of a picture's row that's in one block. There can be a million, so they're kept small.
 pub data Run { picture: u32, row: u32, first: u32, end: u32 }
 
-pub data Block { runs: List<Run> }
+// `shelf` has the bricks that the runs reach, along x.
+pub data Block { runs: List<Run>, shelf: Shelf }
 
 pub spec fn Run.has(self, picture: Int, row: Int, i: Int) -> Bool {
   @picture == picture and @row == row and @first <= i < @end
@@ -57,7 +59,10 @@ pub fn divide(pictures: [List<Line>], width: Count, size: [Extent; 3]) -> List<B
         (z, z_end) = block_at(line.z, first, z_bits)
         end = min(min(x_end, y_end), min(z_end, inside.end))
         index = indexes.get_or_insert(Corner { x, y, z }, blocks.size)
-        if index == blocks.size { blocks.push(Block { runs: [] }) }
+        shelf =
+          Shelf.of_one(brick_at(line.x, first)).joined(Shelf.of_one(brick_at(line.x, end - 1)))
+        if index == blocks.size { blocks.push(Block { runs: [], shelf }) }
+        blocks[index].shelf = blocks[index].shelf.joined(shelf)
         blocks[index].runs.push(Run {
           picture: u32(picture),
           row: u32(row),
@@ -71,6 +76,11 @@ pub fn divide(pictures: [List<Line>], width: Count, size: [Extent; 3]) -> List<B
   }
 
   blocks
+}
+
+// The place along x of a sample's brick, counted in bricks.
+inline fn brick_at(walk: Walk, sample: Count) -> Int {
+  walk.at(sample) >> (fraction_bits + bricks.x_bits)
 }
 
 // Along one axis, returns the first voxel of a sample's block, and the first sample that's past it.

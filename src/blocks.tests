@@ -4,7 +4,7 @@ fn scaled(parts: [i8; 3], scale: F64) -> Vec3<F64> {
   vec3(F64(parts[0]), F64(parts[1]), F64(parts[2])).scale(scale)
 }
 
-fn brick_at(line: Line, i: Count) -> Corner {
+fn corner_at(line: Line, i: Count) -> Corner {
   Corner {
     x: line.x.at(i) >> (fraction_bits + bricks.x_bits),
     y: line.y.at(i) >> (fraction_bits + bricks.y_bits),
@@ -27,11 +27,13 @@ test "each sample in the scan is in one run, and each brick is in one block that
     for run in block.runs {
       for i in Int(run.first)..Int(run.end) {
         visits[Int(run.picture) * 200 + i] += 1
-        needed.add(brick_at(lines[run.picture], i))
+        needed.add(corner_at(lines[run.picture], i))
       }
     }
 
     expect needed.size <= bricks_per_block and not earlier.has_any(needed)
+    places = needed.map(brick => brick.x)
+    expect (places.min(), places.max()) == (block.shelf.first, block.shelf.last)
     earlier.add_all(needed)
   }
 

@@ -27,9 +27,28 @@ pub type Brick = List<Level> where it.size == brick_size
 // The coordinates of a brick's first voxel.
 pub data Corner { x: Int, y: Int, z: Int }
 
+fn Corner.along_x(self, bricks: Int) -> Corner { Corner { ..self, x: @x + (bricks << x_bits) } }
+
+// Bricks that are side by side along x can share their reads, up to this many bits' worth of them.
+pub const shelf_bits = 4
+
+// Some bricks that are side by side. It gives their places along x, counted in bricks.
+pub data Shelf { first: Int, last: Int } where first <= last < first + (1 << shelf_bits)
+
+pub fn Shelf.of_one(place: Int) -> Shelf { Shelf { first: place, last: place } }
+
+pub fn Shelf.joined(self, other: Shelf) -> Shelf {
+  Shelf { first: min(@first, other.first), last: max(@last, other.last) }
+}
+
 pub type Capacity = Int where 1 <= it <= 1 << 20
 
-pub type Bricks { pub readonly scan: Scan, loaded: lru.Lru<Corner, Brick>, stored: List<u8> }
+pub type Bricks {
+  pub readonly scan: Scan,
+  loaded: lru.Lru<Corner, Brick>,
+  stored: List<u8>,
+  shelf: Shelf,
+}
   // However many bricks are asked for, no more than the capacity are kept.
   claim lru.is_within_limits(@loaded) and @loaded.entries.size <= @loaded.max_entries
   claim lru.is_well_formed(@loaded)
@@ -51,26 +70,39 @@ pub spec fn reads_agree_with(file: [u8]) -> Bool {
 
 // Whether the part of a brick that's inside the scan has the scan's voxels.
 pub spec fn has_voxels(brick: [Level], corner: Corner, scan: Scan, file: [u8]) -> Bool {
-  has_voxels_before(brick_size, brick, corner, scan, file)
+  has_voxels_before(brick_size, brick, corner, 0, scan, file)
 }
 
-// The same, for just the rows that begin before the index `end`.
+// The same, for just the rows that begin before the index `end`, of the brick that's `i` bricks
+// along x from `corner`.
 spec fn has_voxels_before(
   end: Int,
   brick: [Level],
   corner: Corner,
+  i: Int,
   scan: Scan,
   file: [u8],
 ) -> Bool {
+  x = corner.x + i * (1 << x_bits)
   every layer in 0..min(layers, scan.size[2] - corner.z) {
     every row in 0..min(rows_per_layer, scan.size[1] - corner.y) {
       at = layer * layer_size + row * row_size
-      at >= end or every column in 0..min(row_size, scan.size[0] - corner.x) {
+      at >= end or every column in 0..min(row_size, scan.size[0] - x) {
         brick.get(at + column) is some(level)
-          and level == scan.level_in(file, corner.x + column, corner.y + row, corner.z + layer)
+          and level == scan.level_in(file, x + column, corner.y + row, corner.z + layer)
       }
     }
   }
+}
+
+spec fn have_voxels_before(
+  end: Int,
+  bricks: [Brick],
+  corner: Corner,
+  scan: Scan,
+  file: [u8],
+) -> Bool {
+  every i in 0..bricks.size { has_voxels_before(end, bricks[i], corner, i, scan, file) }
 }
 
 pub spec fn Bricks.agree_with(self, file: [u8]) -> Bool {
@@ -81,7 +113,14 @@ pub fn Bricks.new(scan: Scan, capacity: Capacity) -> Bricks {
   claim result.loaded.max_entries == capacity
   claim identical(result.scan, scan) and every file: List<u8> { result.agree_with(file) }
 
-  Bricks { scan, loaded: lru.Lru.new(capacity, capacity), stored: [] }
+  Bricks { scan, loaded: lru.Lru.new(capacity, capacity), stored: [], shelf: Shelf.of_one(0) }
+}
+
+// From now on, a brick that's on this shelf is loaded along with the rest of it, at any y and z.
+pub fn Bricks.read_together(edit self, shelf: Shelf) {
+  require shelf.last - shelf.first < @loaded.max_entries
+
+  @shelf = shelf
 }
 
 // Passes a brick to `use`. If it isn't loaded, it takes the place of the one that has gone unused
@@ -101,27 +140,48 @@ fn Bricks.load<E>(edit self, corner: Corner, read: fn(Int, edit [u8]) fails E) -
     0 <= result < @loaded.entries.size and @loaded.entries[result].key == corner
   }
 
-  var brick = @spare_brick()
-  read_brick(@scan, corner, read, edit @stored, edit brick)
-  _ = @loaded.put(corner, brick, 1)
+  place = corner.x >> x_bits
+  shelf = if @shelf.first <= place <= @shelf.last { @shelf } else { Shelf.of_one(place) }
+  first = corner.along_x(shelf.first - place)
+  var bricks = List<Brick>()
+  for taken in 0..=shelf.last - shelf.first {
+    invariant every file: List<u8> {
+      if (old self).agree_with(file) { @agree_with(file) }
+    }
+
+    bricks.push(@spare_brick(taken))
+  }
+
+  read_bricks(@scan, first, read, edit @stored, edit bricks)
+  for i, brick in take bricks {
+    invariant every file: List<u8> {
+      if reads_agree_with(file) and (old self).agree_with(file) { @agree_with(file) }
+    }
+
+    _ = @loaded.put(first.along_x(i), brick, 1)
+  }
+
   @loaded.peek_index(corner) else panic("a brick that was just loaded is there")
 }
 
-// `stored` is scratch space, for the bytes as they're stored.
-fn read_brick<E>(
+// Reads bricks that are side by side, from `corner` on. `stored` is scratch space, for the bytes as
+// they're stored.
+fn read_bricks<E>(
   scan: Scan,
   corner: Corner,
   read: fn(Int, edit [u8]) fails E,
   edit stored: List<u8>,
-  edit brick: [Level],
+  edit bricks: [Brick],
 ) {
-  require brick.size == brick_size
+  require 1 <= bricks.size <= 1 << shelf_bits
   claim stored.size <= max(old stored.size, 200_000)
   claim every file: List<u8> {
-    if succeeds and reads_agree_with(file) { has_voxels(brick, corner, scan, file) }
+    if succeeds and reads_agree_with(file) {
+      have_voxels_before(brick_size, bricks, corner, scan, file)
+    }
   }
 
-  width = min(row_size, scan.size[0] - corner.x)
+  width = min((bricks.size << x_bits) + 1, scan.size[0] - corner.x)
   rows = min(rows_per_layer, scan.size[1] - corner.y)
   stride = scan.row_bytes()
   rows_per_read = if stride <= max_bytes_to_read_through { rows } else { 1 }
@@ -131,7 +191,7 @@ fn read_brick<E>(
   for layer in 0..min(layers, scan.size[2] - corner.z) {
     invariant every file: List<u8> {
       if reads_agree_with(file) {
-        has_voxels_before(layer * layer_size, brick, corner, scan, file)
+        have_voxels_before(layer * layer_size, bricks, corner, scan, file)
       }
     }
 
@@ -139,7 +199,7 @@ fn read_brick<E>(
       invariant stored.size >= read_size
       invariant every file: List<u8> {
         if reads_agree_with(file) {
-          has_voxels_before(layer * layer_size + row * row_size, brick, corner, scan, file)
+          have_voxels_before(layer * layer_size + row * row_size, bricks, corner, scan, file)
         }
       }
 
@@ -158,7 +218,47 @@ fn read_brick<E>(
       }
 
       at = layer * layer_size + row * row_size
-      scan.decode(stored[row_in_read * stride..], edit brick[at..at + width])
+      decode_row(scan, stored[row_in_read * stride..], width, at, edit bricks)
+    }
+  }
+}
+
+// Shares out `width` stored voxels among the bricks' rows that begin at the index `at`.
+inline fn decode_row(scan: Scan, stored: [u8], width: Int, at: Int, edit bricks: [Brick]) {
+  claim every i in 0..bricks.size {
+    is_decoded(scan, stored, width, at, i, (old bricks)[i], bricks[i])
+  }
+
+  for i in 0..bricks.size {
+    invariant every other in 0..bricks.size {
+      if other < i {
+        is_decoded(scan, stored, width, at, other, (old bricks)[other], bricks[other])
+      } else {
+        bricks[other] == (old bricks)[other]
+      }
+    }
+
+    x = i << x_bits
+    end = at + min(row_size, width - x)
+    scan.decode(stored[x * scan.format.bytes..], edit bricks[i][at..end])
+  }
+}
+
+spec fn is_decoded(
+  scan: Scan,
+  stored: [u8],
+  width: Int,
+  at: Int,
+  i: Int,
+  before: Brick,
+  after: Brick,
+) -> Bool {
+  x = i * (1 << x_bits)
+  every k in 0..brick_size {
+    if at <= k < at + min(row_size, width - x) {
+      scan.format.density(after[k]) == scan.density_at(stored, (x + k - at) * scan.format.bytes)
+    } else {
+      after[k] == before[k]
     }
   }
 }
@@ -166,8 +266,9 @@ fn read_brick<E>(
 // Every read goes through here, since a claim can't name the calls of a closure.
 fn fetch<E>(at: Int, edit buffer: [u8], read: fn(Int, edit [u8]) fails E) { read(at, edit buffer) }
 
-fn Bricks.spare_brick(edit self) -> Brick {
-  if @loaded.size() < @loaded.max_entries { return List.filled(brick_size, u16(0)) }
+// `taken` is how many spares are already out, which count toward the capacity.
+fn Bricks.spare_brick(edit self, taken: Size) -> Brick {
+  if @loaded.size() + taken < @loaded.max_entries { return List.filled(brick_size, u16(0)) }
   (_, oldest) = @loaded.pop_oldest() else panic("a full set of bricks isn't empty")
   oldest
 }

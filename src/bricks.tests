@@ -2,26 +2,49 @@ import ./fixtures { noise_at, noise_scan, read_noise }
 
 type Unreadable {}
 
+fn expect_voxels(brick: [Level], corner: Corner, size: [scan.Extent; 3]) {
+  for z in corner.z..min(corner.z + 17, size[2]) {
+    for y in corner.y..min(corner.y + 17, size[1]) {
+      for x in corner.x..min(corner.x + 65, size[0]) {
+        at = ((z - corner.z) * 17 + y - corner.y) * 65 + x - corner.x
+        expect brick[at] == noise_at(size, x, y, z)
+      }
+    }
+  }
+}
+
 test "a brick has the scan's voxels, whether its rows are read together or singly" {
   size: [scan.Extent; 3] = [each(70, 6200), 20, 18]
   corner = Corner { x: each(0, 64), y: each(0, 16), z: each(0, 16) }
   var bricks = Bricks.new(noise_scan(size), 1)
-  _ = bricks.with_brick(
+  bricks.with_brick(
     corner,
     (at, edit buffer) => read_noise(size, at, edit buffer),
-    brick => {
-      for z in corner.z..min(corner.z + 17, size[2]) {
-        for y in corner.y..min(corner.y + 17, size[1]) {
-          for x in corner.x..min(corner.x + 65, size[0]) {
-            at = ((z - corner.z) * 17 + y - corner.y) * 65 + x - corner.x
-            expect brick[at] == noise_at(size, x, y, z)
-          }
-        }
-      }
-
-      true
-    },
+    brick => expect_voxels(brick, corner, size),
   )
+}
+
+test "bricks that are read together have their own voxels, and take no more reads than one" {
+  // The shelf ends with a whole brick, or at the scan's edge.
+  size: [scan.Extent; 3] = [each(1089, 6200, 1025, 1030), 20, 18]
+  var bricks = Bricks.new(noise_scan(size), 16), reads = 0
+  bricks.read_together(Shelf { first: 1, last: 16 })
+  for (y, rows) in [(0, 17), (16, 4)] {
+    reads = 0
+    for place in reverse 1..=16 {
+      corner = Corner { x: 64 * place, y, z: 16 }
+      bricks.with_brick(
+        corner,
+        (at, edit buffer) => {
+          reads += 1
+          read_noise(size, at, edit buffer)
+        },
+        brick => expect_voxels(brick, corner, size),
+      )
+    }
+
+    expect reads == if size[0] == 6200 { 2 * rows } else { 2 }
+  }
 }
 
 type BrickNumber = Int where 0 <= it < 6

@@ -17,7 +17,7 @@ const min_band = 48
 // Sections that are cut together are in memory together. So unless there's only one, there are at
 // most `max_batch`, and their rows add up to at most this many voxels, and this many pixels.
 const max_batch_length = 1 << 23
-const max_batch = 64
+const max_batch = 128
 
 // The samples of a picture, a row at a time from the top left.
 pub data Cut { width: Size, height: Size, samples: List<Sample> }
@@ -168,6 +168,7 @@ fn sample_band<E>(
   var samples = pictures.map(rows => List.filled(rows.size * width, Sample.missing))
   divided = blocks.divide(lines, width, scan.size)
   for b, block in divided {
+    loaded.read_together(block.shelf)
     for r, run in block.runs {
       invariant identical(loaded.scan, scan) and has_room(samples, lines, width)
       invariant every file: List<u8> {

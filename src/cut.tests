@@ -160,7 +160,7 @@ test "sections that are cut together are the same as those that are cut singly" 
 test "sections are only cut together while they're few and small" {
   scan = noise_scan([9, 9, 9])
   for (pitch, reach, count) in [
-    (1.0, 0, 64),
+    (1.0, 0, 128),
     (0.1, 450, 10),
     (1.0, 450, 10),
     (5.0, 450, 2),

@@ -40,6 +40,9 @@ along_x = [(0, 50, 50), (5999, 50, 50)]
 close, apart = (bytes_read(along_x, f"--radius 4 --pixel 1 --every {gap}") for gap in (1, 6))
 assert close < 2 * apart, f"{close / apart:.1f} times as much was read"
 
+# A brick's rows are read with the gaps between them, so 94 bricks that didn't share would read it all 94 times.
+assert close < 25 * os.path.getsize("scan"), f"the scan was read {close / os.path.getsize('scan'):.0f} times over"
+
 # No brick is thinner than 1.6 mm, so the same goes for that distance however the tusk lies and bends.
 make_scan(700, 700, 700)
 draw = random.Random(1)
