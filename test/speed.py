@@ -1,6 +1,8 @@
 #!/usr/bin/env python3
 """Compares the processor time that the built program takes for some cuts, on whatever machine this is."""
+import math
 import os
+import random
 import resource
 import subprocess
 import tempfile
@@ -29,3 +31,13 @@ def check_profile(points, options, radius, core):
 
 subprocess.run([os.environ["PROGRAM"], "sample", "-o", "demo"], check=True)
 check_profile("demo/core.txt", "--pixel 0.12 --every 1000", radius=150, core=3)
+
+# Coils inside the sample, with radii that fall short of the bend's center, pass it, and reach the far side.
+draw = random.Random(1)
+for share in [0.5, 1.1, 1.3, 1.5, 1.8, 2.5]:
+    bend, sweep, rise = draw.uniform(60, 130), draw.uniform(3, 6), draw.uniform(-10, 10)
+    with open("coil.txt", "w") as coil:
+        for angle in (sweep * i / 12 for i in range(13)):
+            print(200 + bend * math.cos(angle), 160 + bend * math.sin(angle), 80 + rise * angle, file=coil)
+    options = f"--pixel {bend / 700} --every 1000 --roll {draw.uniform(0, 360)}"
+    check_profile("coil.txt", options, radius=share * bend, core=draw.uniform(0.01, 0.05) * bend)
