@@ -5,7 +5,7 @@
 // if it's past the center of a bend, where the sweep runs backward. Curvature alone would miss the
 // first kind, as where the straight legs of a hairpin reach into each other.
 import vectors { Vec3 }
-import ./plan { Plan, Row }
+import ./plan { Plan, Reach, Row }
 import ./stepping { Span }
 import ./track { Frame }
 
@@ -15,8 +15,7 @@ pub type Suspects { pub readonly station: Size, slabs: List<Int> }
 pub fn Suspects.new(plan: Plan, station: Size) -> Suspects {
   own = plan.track.station(station)
   own_index = plan.track.stations[station]
-  (right, down) = (own.right.scale(half_side(plan)), own.down.scale(half_side(plan)))
-  corners = [right + down, right - down, down - right, -right - down].map(to => own.center + to)
+  corners = corners_of(own, half_side(plan))
   furthest = 2.0 * half_diagonal(plan) + 2.0 * plan.pitch
 
   var slabs = List<Int>(), slab = -1
@@ -37,6 +36,13 @@ pub fn Suspects.new(plan: Plan, station: Size) -> Suspects {
   }
 
   Suspects { station, slabs }
+}
+
+// Drops the slabs that can't mark any pixel that's within `reach` of the square's middle. Past the
+// center of a bend, thousands may cross the square, and few or none of them come near a core.
+pub fn Suspects.narrow_to(edit self, plan: Plan, reach: Reach) {
+  corners = corners_of(plan.track.station(@station), F64(reach) * plan.pitch)
+  @slabs.retain(slab => not is_beside(plan, face(plan, slab), face(plan, slab + 1), corners))
 }
 
 // Calls `mark`, at least once, with the index of each of the row's pixels that shows twice.
@@ -84,6 +90,31 @@ fn face(plan: Plan, index: Int) -> Frame {
 // The square goes out to the far edges of its outermost pixels.
 fn half_side(plan: Plan) -> F64 { (F64(plan.reach) + 0.5) * plan.pitch }
 fn half_diagonal(plan: Plan) -> F64 { half_side(plan) * (2.0).sqrt() }
+
+inline fn corners_of(frame: Frame, half: F64) -> List<Vec3<F64>> {
+  (right, down) = (frame.right.scale(half), frame.down.scale(half))
+  [right + down, right - down, down - right, -right - down].map(to => frame.center + to)
+}
+
+// Whether the points are all off the same one of a slab's six sides. The margin allows for the
+// square's move from one face to the other, and for rounding.
+fn is_beside(plan: Plan, from: Frame, to: Frame, points: [Vec3<F64>]) -> Bool {
+  margin = (to.center - from.center).length() + plan.pitch
+  sides = [
+    (from.forward, to.forward, margin),
+    (from.right, to.right, half_side(plan) + margin),
+    (from.down, to.down, half_side(plan) + margin),
+  ]
+
+  sides.any(((from_axis, to_axis, limit)) => {
+    [1.0, -1.0].any(sign => {
+      points.all(point => {
+        sign * (point - from.center).dot(from_axis) > limit
+          and sign * (point - to.center).dot(to_axis) > limit
+      })
+    })
+  })
+}
 
 // How far a point is ahead of a frame's plane.
 fn lead(frame: Frame, point: Vec3<F64>) -> F64 { (point - frame.center).dot(frame.forward) }

@@ -258,6 +258,42 @@ test "on a tangled path, skipping slabs loses no mark" (seed: u64, power: PitchP
   }
 }
 
+test "nor does narrowing them to a core, in a cut of any width" (seed: u64, power: PitchPower) {
+  var rng = random.new(seed)
+  pitch = (2.0).powi(power)
+  points = List.filled_by(6, _ => vec3(rng.float(), rng.float(), 0.3 * rng.float()))
+  traced = track.trace(
+    points.map(point => point.scale(60.0 * pitch)),
+    pitch,
+    360.0 * rng.float(),
+  ) catch :turns_back {
+    return
+  }
+
+  layout = Plan.new(traced, pitch, F64(rng.below(40)) * pitch)
+  reach = rng.below(min(layout.reach, 5) + 1)
+  (first, last) = (layout.reach - reach, layout.reach + reach)
+  for station in 0..layout.station_count() by 3 {
+    all = Suspects.new(layout, station)
+    var narrowed = copy all
+    narrowed.narrow_to(layout, reach)
+    for index in [first, layout.reach, last] {
+      row = layout.row(:section(station), index)
+      expect marks_by(narrowed, layout, row)[first..=last]
+        == marks_by(all, layout, row)[first..=last]
+    }
+  }
+}
+
+test "a core has few suspects, though the square is crossed by the whole bend" {
+  // The square reaches past the bend's center, but not to its far side.
+  layout = plan_for(arc(100.0, 300), 150.0)
+  var suspects = Suspects.new(layout, 100)
+  expect suspects.slabs.size > 400
+  suspects.narrow_to(layout, 10)
+  expect suspects.slabs.size <= 4
+}
+
 // Nor does this use the rule. The path loops round and passes over itself, at a slant.
 test "wherever two sections have a pixel in the same place, it's marked" {
   (rise, roll) = each((5.0, 0.0), (9.0, 30.0), (13.5, 45.0))

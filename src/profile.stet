@@ -122,7 +122,8 @@ pub fn mean(total: Int, count: Int) -> Level {
 }
 
 fn is_hatched(plan: Plan, core: [Chord], station: Size) -> Bool {
-  suspects = Suspects.new(plan, station)
+  var suspects = Suspects.new(plan, station)
+  suspects.narrow_to(plan, core.size / 2)
   core.any(chord => {
     var is_marked = false
     row = plan.row(:section(station), chord.row)
