@@ -29,10 +29,10 @@ pub data Corner { x: Int, y: Int, z: Int }
 
 fn Corner.along_x(self, bricks: Int) -> Corner { Corner { ..self, x: @x + (bricks << x_bits) } }
 
-// Bricks that are side by side along x can share their reads, up to this many bits' worth of them.
 pub const shelf_bits = 4
 
-// Some bricks that are side by side. It gives their places along x, counted in bricks.
+// Up to 16 bricks that are side by side, which can share their reads. It gives the places of the
+// first and last along x, counted in bricks.
 pub data Shelf { first: Int, last: Int } where first <= last < first + (1 << shelf_bits)
 
 pub fn Shelf.of_one(place: Int) -> Shelf { Shelf { first: place, last: place } }

@@ -10,8 +10,8 @@ import ./stepping { Count, Line, Span }
 
 pub const bricks_per_core = blocks.bricks_per_block
 
-// The bricks where two bands meet are read twice, so a band isn't worth a core if it has fewer than
-// this many voxels, and this many rows.
+// The bricks where two bands meet are read twice, so a band is only worth a core if it's this many
+// rows or this many voxels thick.
 const min_band = 48
 
 // Sections that are cut together are in memory together. So unless there's only one, there are at
