@@ -153,13 +153,7 @@ fn Bricks.load<E>(edit self, corner: Corner, read: fn(Int, edit [u8]) fails E) -
   }
 
   read_bricks(@scan, first, read, edit @stored, edit bricks)
-  for i, brick in take bricks {
-    invariant every file: List<u8> {
-      if reads_agree_with(file) and (old self).agree_with(file) { @agree_with(file) }
-    }
-
-    _ = @loaded.put(first.along_x(i), brick, 1)
-  }
+  for i, brick in take bricks { _ = @loaded.put(first.along_x(i), brick, 1) }
 
   @loaded.peek_index(corner) else panic("a brick that was just loaded is there")
 }
@@ -189,14 +183,7 @@ fn read_bricks<E>(
   stored.grow_to(read_size, 0)
 
   for layer in 0..min(layers, scan.size[2] - corner.z) {
-    invariant every file: List<u8> {
-      if reads_agree_with(file) {
-        have_voxels_before(layer * layer_size, bricks, corner, scan, file)
-      }
-    }
-
     for row in 0..rows {
-      invariant stored.size >= read_size
       invariant every file: List<u8> {
         if reads_agree_with(file) {
           have_voxels_before(layer * layer_size + row * row_size, bricks, corner, scan, file)
@@ -230,14 +217,6 @@ inline fn decode_row(scan: Scan, stored: [u8], width: Int, at: Int, edit bricks:
   }
 
   for i in 0..bricks.size {
-    invariant every other in 0..bricks.size {
-      if other < i {
-        is_decoded(scan, stored, width, at, other, (old bricks)[other], bricks[other])
-      } else {
-        bricks[other] == (old bricks)[other]
-      }
-    }
-
     x = i << x_bits
     end = at + min(row_size, width - x)
     scan.decode(stored[x * scan.format.bytes..], edit bricks[i][at..end])
