@@ -1,5 +1,4 @@
 // These tests run the real main on a simulated machine.
-import arrays
 import random
 import server/scenarios {
   CommandResult, check_all_or_nothing, check_concurrent, read_file, read_file_bytes, run_command,
@@ -192,8 +191,8 @@ fn noise_file(size: [scan.Extent; 3], lengths_field: Str) -> List<u8> {
 
 // Cuts along the middle of a scan of noise that's 3 voxels wide, and checks that each pixel of the
 // lengthwise picture is its voxel, with no warning.
-fn expect_exact_cut(axis: Axis, length: Size, directions: Str, options: Str) {
-  size: [scan.Extent; 3] = arrays.map([0, 1, 2], i => if i == axis { length } else { 3 })
+fn expect_exact_cut(axis: Axis, length: scan.Extent, directions: Str, options: Str) {
+  size: [scan.Extent; 3] = [[length, 3, 3], [3, length, 3], [3, 3, length]][axis]
   write_file("noise", noise_file(size, "space directions: {directions}"))
   ends = [0, length - 1].map(end => [0, 1, 2].map(i => if i == axis { "{end}" } else { "1" }))
   write_file("core", ends.map(end => end.join(" ")).join("\n"))
