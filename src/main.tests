@@ -7,23 +7,13 @@ import server/scenarios {
 import sim
 import vectors { Vec3, vec3 }
 import ./canvas { Canvas, Color }
-import ./fixtures { noise_at, read_noise }
+import ./command/inputs {
+  Axis, letters_scan, loop_points, noise_file, nrrd_file, one_dip, ramp, ramp_scan, scan_of_rows,
+  small_scan, spacings, striped_scan,
+}
+import ./fixtures { noise_at }
 import ./graph
 import ./reading { decode_png, phrases_in }
-
-// The voxel at x, y, z has the density 100 z + 10 y + x - 111.
-fn small_scan() -> List<u8> {
-  var file = concat([
-    "NRRD0004\ntype: int16\ndimension: 3\nsizes: 3 3 3\nspacings: 0.5 0.5 0.5\n",
-    "endian: big\nencoding: raw\n\n",
-  ])
-
-  for i in 0..27 {
-    file.put_be16(u16.wrap(100 * (i / 9) + 10 * (i / 3 % 3) + i % 3 - 111))
-  }
-
-  file
-}
 
 fn with_tool(scene: fn()) {
   scan = small_scan()
@@ -56,25 +46,6 @@ test "a cut along the grid saves the stored densities, and NaN outside" with sce
     expect saved_densities("out/section-02.nrrd").1 == "99 100 101 109 110 111 NaN NaN NaN"
     expect read_file_bytes("out/section-03.nrrd") is none
   })
-}
-
-// A density that's linear in a voxel's coordinates, so interpolation gives it exactly.
-fn ramp(voxel: Vec3<F64>) -> F64 {
-  500.0 + 100.0 * voxel.x + 1100.0 * voxel.y + 3700.0 * voxel.z
-}
-
-fn ramp_scan(spacing: Vec3<F64>) -> List<u8> {
-  var file = concat([
-    "NRRD0004\ntype: uint16\ndimension: 3\nsizes: 9 9 9\nendian: little\nencoding: raw\n",
-    "spacings: {spacing.x} {spacing.y} {spacing.z}\n\n",
-  ])
-
-  for i in 0..9 * 9 * 9 {
-    density = ramp(vec3(F64(i % 9), F64(i / 9 % 9), F64(i / 81)))
-    file.put_le16(u16(density.to_int() else panic("it's small")))
-  }
-
-  file
 }
 
 // Checks a picture of the ramp, given the voxel that each of its pixels should be at.
@@ -120,29 +91,15 @@ test "where voxels aren't cubes, each pixel is at its true place in millimeters"
   })
 }
 
-// A scan that's one line of voxels along an axis. They're in turn as low and as high as can be, so
-// a pixel that's off its voxel by the least amount has another density.
-fn striped_scan(axis: Int, length: Size, lengths_field: Str) -> List<u8> {
-  sizes = List.filled_by(3, i => if i == axis { "{length}" } else { "1" }).join(" ")
-  var file = concat([
-    "NRRD0004\ntype: uint16\ndimension: 3\nsizes: {sizes}\nendian: little\nencoding: raw\n",
-    "{lengths_field}\n\n",
-  ])
-
-  for i in 0..length { file.put_le16(u16(i % 2 * 65535)) }
-  file
-}
-
 test "a cut along the grid is exact though the header's spacings were rounded" with scenarios {
   with_tool(() => {
-    write_file("stripes", striped_scan(2, 100, "spacings: 0.0999999 0.0999999 0.1"))
+    write_file("stripes", striped_scan(2, 100, spacings(0.0999999, 0.0999999, 0.1)))
     write_file("core", "0 0 0\n0 0 99")
     expect run_command("cut stripes core -o out -r 0.01 --every 99").exit_code == 0
     expect saved_densities("out/lengthwise.nrrd").1 == "0 65535 ".repeat(50).trim()
   })
 }
 
-type Axis = Int where 0 <= it <= 2
 type Doublings = Int where 0 <= it <= 2
 
 test "however its lengths were rounded, a cut along the grid stays on the voxels" (
@@ -158,15 +115,15 @@ test "however its lengths were rounded, a cut along the grid stays on the voxels
   pixel_tenths = pixel.map(times => 1 << times) else tenths.min() else panic("there are 3")
   [x, y, z] = List.filled_by(3, i => F64(tenths[i]) / 10.0 * (1.0 + 3e-8 * F64(errors[i])))
     else panic("there are 3")
-  lengths_field = if has_directions {
+  lengths = if has_directions {
     "space directions: ({x},0,0) (0,{y},0) (0,0,{z})"
   } else {
-    "spacings: {x} {y} {z}"
+    spacings(x, y, z)
   }
 
   option = if pixel is none { "" } else { "--pixel {F64(pixel_tenths) / 10.0}" }
   with_tool(() => {
-    write_file("stripes", striped_scan(axis, 101, lengths_field))
+    write_file("stripes", striped_scan(axis, 101, lengths))
     write_file("core", "0 0 0\n" + ["100 0 0", "0 100 0", "0 0 100"][axis])
     expect run_command("cut stripes core -o out -r 0.01 --every 999 {option}").exit_code == 0
     columns = saved_densities("out/lengthwise.nrrd").1
@@ -177,16 +134,6 @@ test "however its lengths were rounded, a cut along the grid stays on the voxels
       }
     }
   })
-}
-
-fn noise_file(size: [scan.Extent; 3], lengths_field: Str) -> List<u8> {
-  var voxels = List.filled(2 * size[0] * size[1] * size[2], u8(0))
-  read_noise(size, 0, edit voxels)
-  concat([
-    "NRRD0004\ntype: uint16\ndimension: 3\nsizes: {size[0]} {size[1]} {size[2]}\n",
-    "{lengths_field}\nendian: little\nencoding: raw\n\n",
-    voxels,
-  ])
 }
 
 // Cuts along the middle of a scan of noise that's 3 voxels wide, and checks that each pixel of the
@@ -234,12 +181,6 @@ test "and so it does however the grid is turned, and along any axis" (
   with_tool(() => expect_exact_cut(axis, 100, directions.join(" "), options))
 }
 
-// A scan of uint8s, with `space directions` in place of `spacings`.
-fn directed_scan(sizes: Str, directions: Str, voxels: Str) -> Text {
-  "NRRD0004\ntype: uint8\ndimension: 3\nsizes: {sizes}\nspace directions: {directions}\n"
-    + "encoding: raw\n\n{voxels}"
-}
-
 test "a thin layer keeps its depth in a turned scan, and no other scan gets that allowance"
     with scenarios {
   (directions, length, counted) = each(
@@ -247,7 +188,8 @@ test "a thin layer keeps its depth in a turned scan, and no other scan gets that
     ("(0.49995,0,0) (0,0.49995,0) (0,0,0.5)", "99.49", "layers: 0"),
   )
   with_tool(() => {
-    write_file("scan", directed_scan("1 1 200", directions, "~".repeat(190) + " " + "~".repeat(9)))
+    voxels = "~".repeat(190) + " " + "~".repeat(9)
+    write_file("scan", nrrd_file(:uint8, [1, 1, 200], "space directions: {directions}", voxels))
     write_file("core", "0 0 0\n0 0 199\n")
     expect run_command("cut scan core -o out -r 0.1 --every 100 --core 0 --layers 94")
       == printed(
@@ -260,7 +202,7 @@ test "a thin layer keeps its depth in a turned scan, and no other scan gets that
 
 test "a core that just fits in a turned scan is clear" with scenarios {
   with_tool(() => {
-    write_file("scan", directed_scan("3 3 5", turned_cubes, "d".repeat(45)))
+    write_file("scan", scan_of_rows("ddd", 3, 5, "space directions: {turned_cubes}"))
     write_file("core", "1 1 0\n1 1 4\n")
     expect run_command("cut scan core -o out -r 0.5 --every 100 --pixel 0.5 --core 0.5")
       == printed("2 mm of path, with 1 cross-section", "5 by 3 pixels, 0 missing, 0 hatched", [
@@ -303,7 +245,7 @@ test "each section's title and its mark say where it was cut" with scenarios {
 
 test "of many sections, each has its own number and its own voxels" with scenarios {
   with_tool(() => {
-    write_file("noise", noise_file([3, 3, 130], "spacings: 1 1 1"))
+    write_file("noise", noise_file([3, 3, 130]))
     write_file("core", "1 1 0\n1 1 129")
     expect run_command("cut noise core -o out -r 1 --every 1").exit_code == 0
     for z in 0..130 {
@@ -374,13 +316,6 @@ test "a tight bend is hatched in the saved pictures" with scenarios {
   })
 }
 
-// A scan of letters, which repeat too seldom to hide a pixel that's out of place.
-fn letters_scan(size: [Size; 3], spacings: Str = "1 1 1") -> List<u8> {
-  header = "NRRD0004\ntype: uint8\ndimension: 3\nsizes: {size[0]} {size[1]} {size[2]}\n"
-  letters = List.filled_by(size[0] * size[1] * size[2], i => u8(97 + 7 * i % 26))
-  concat([header, "spacings: {spacings}\nencoding: raw\n\n", letters])
-}
-
 // What's printed for a straight path through the letters, with a radius of 1 and three sections.
 fn straight_summary(length: Int, last_lines: Str) -> CommandResult {
   CommandResult {
@@ -427,16 +362,16 @@ test "a tenth of the usual gap is far enough, and less isn't" with scenarios {
 
 test "double clicks are measured in millimeters, and not in voxels" with scenarios {
   with_tool(() => {
-    write_file("scan", letters_scan([11, 3, 3], "10 1 1"))
+    write_file("scan", letters_scan([11, 3, 3], spacings(10.0, 1.0, 1.0)))
     write_file("core", "0 1 1\n5 1 1\n5 2 1\n10 1 1\n")
     expect run_command("cut scan core -o out -r 1 --every 50")
       == straight_summary(100, "double clicks: 1 skipped, the first on line 3\n")
   })
 }
 
-// Cuts a flat scan, which has 100 for every density, with the given spacings, points and options.
-fn cut_flat(spacings: Str, core: Str, options: Str) -> CommandResult {
-  write_file("scan", scan_of_rows("d".repeat(41), 15, 1).replace("1 1 1", spacings))
+// Cuts a flat scan, which has 100 for every density, with the given lengths, points and options.
+fn cut_flat(lengths: Str, core: Str, options: Str) -> CommandResult {
+  write_file("scan", scan_of_rows("d".repeat(41), 15, 1, lengths))
   write_file("core", core)
   run_command("cut scan core -o out --every 100 {options}")
 }
@@ -444,7 +379,7 @@ fn cut_flat(spacings: Str, core: Str, options: Str) -> CommandResult {
 test "a stray click makes sharp turns, which are reported after the double clicks" with scenarios {
   with_tool(() => {
     core = "# base to tip\n0 4 0\n0 4.5 0\n20 4 0\n20 4 0\n20 8 0\n40 4 0\n"
-    expect cut_flat("1 1 1", core, "-r 0.5")
+    expect cut_flat(spacings(1.0, 1.0, 1.0), core, "-r 0.5")
       == printed("51 mm of path, with 1 cross-section", "52 by 1 pixels, 8 missing, 0 hatched", [
         "double clicks: 1 skipped, the first on line 3",
         "sharp turns: 2, the first on line 4",
@@ -454,7 +389,7 @@ test "a stray click makes sharp turns, which are reported after the double click
 
 test "a turn of exactly 45 degrees isn't sharp" with scenarios {
   with_tool(() => {
-    expect cut_flat("0.1 0.1 0.1", "2 2 0\n13 2 0\n23 12 0\n", "-r 0.05")
+    expect cut_flat(spacings(0.1, 0.1, 0.1), "2 2 0\n13 2 0\n23 12 0\n", "-r 0.05")
       == printed("2.5 mm of path, with 1 cross-section", "26 by 1 pixels, 0 missing, 0 hatched", [])
   })
 }
@@ -491,7 +426,7 @@ test "along any path, just the turns of over 45 degrees are reported" (seed: u64
     sharp.first().map(line => "sharp turns: {sharp.size}, the first on line {line}"),
   ]
   with_tool(() => {
-    result = cut_flat("{spacing.x} {spacing.y} {spacing.z}", lines.join("\n"), "-r 0.01")
+    result = cut_flat(spacings(spacing.x, spacing.y, spacing.z), lines.join("\n"), "-r 0.01")
     expect result.exit_code == 0
     expect result.stdout.lines()[3..].join("\n") == warnings.filter_map(line => line).join("\n")
   })
@@ -503,8 +438,8 @@ const coarse_pixels =
 test "pixels that step over most of the layers are warned of" with scenarios {
   with_tool(() => {
     // There's a dip each 0.9 mm, so 22 in all.
-    header = "NRRD0004\ntype: uint8\ndimension: 3\nsizes: 1 1 200\nspacings: 0.1 0.1 0.1\n"
-    write_file("scan", "{header}encoding: raw\n\n{"dddd(dddd".repeat(22)}dd")
+    voxels = "dddd(dddd".repeat(22) + "dd"
+    write_file("scan", nrrd_file(:uint8, [1, 1, 200], spacings(0.1, 0.1, 0.1), voxels))
     write_file("core", "0 0 0\n0 0 199\n")
     counting = "cut scan core -r 0.5 --every 100 --core 0 --layers 30"
     expect run_command("{counting} -o fine").stdout.ends_with("layers: 22, from 0.4 to 19.3 mm\n")
@@ -519,7 +454,7 @@ test "pixels that step over most of the layers are warned of" with scenarios {
 
 test "coarse pixels come last, and are warned of though nothing is counted" with scenarios {
   with_tool(() => {
-    expect cut_flat("1 2 2", "2 2 0\n13 2 0\n23 8 0\n", "-r 0.5 --pixel 2")
+    expect cut_flat(spacings(1.0, 2.0, 2.0), "2 2 0\n13 2 0\n23 8 0\n", "-r 0.5 --pixel 2")
       == printed("26 mm of path, with 1 cross-section", "14 by 1 pixels, 0 missing, 0 hatched", [
         "sharp turns: 1, the first on line 2",
         coarse_pixels,
@@ -535,7 +470,7 @@ test "whichever axis is finest, just the pixels that are larger than it are warn
   [x, y, z] =
     List.filled_by(3, i => finest * [1.0, 2.0, 3.3][(i + axis) % 3]) else panic("there are 3")
   with_tool(() => {
-    write_file("scan", striped_scan(2, 3, "spacings: {x} {y} {z}"))
+    write_file("scan", striped_scan(2, 3, spacings(x, y, z)))
     write_file("core", "0 0 0\n0 0 2")
     command = "cut scan core -r 1e-6 --every 999"
     expect not run_command("{command} -o usual").stdout.contains("coarse")
@@ -735,8 +670,8 @@ test "a scan that's cut short during a run isn't sampled"
 
 // A scan of the same size as the small one, with another spacing, and 257 for every density.
 fn other_scan() -> List<u8> {
-  var file = small_scan().replace("0.5 0.5 0.5", "0.5 0.5 1.0")
-  file[file.size - 54..].fill(1)
+  file = nrrd_file(:int16, [3, 3, 3], "spacings: 0.5 0.5 1.0", [u8(1); 54], endian: "big")
+  expect file.size == small_scan().size
   file
 }
 
@@ -846,15 +781,6 @@ test "two cuts into one folder don't mix their pictures" with scenarios {
   ]))
 }
 
-// A scan of uint8s whose rows along x are all the same.
-fn scan_of_rows(row: Str, height: Size, depth: Size) -> Text {
-  "NRRD0004\ntype: uint8\ndimension: 3\nsizes: {row.size} {height} {depth}\nspacings: 1 1 1\n"
-    + "encoding: raw\n\n{row.repeat(height * depth)}"
-}
-
-// These are 70, 100, 100, 75, 100, 100, 100, 95 and 60.
-const one_dip = "FddKddd_<"
-
 // What's printed for a scan of uint8s.
 fn printed(path: Str, lengthwise: Str, last_lines: [Str]) -> CommandResult {
   CommandResult {
@@ -905,9 +831,6 @@ fn saved_rows(name: Str) -> List<List<Text>> {
   text = read_file("out/{name}.csv") else panic("it was saved")
   text.lines()[1..].map(line => line.split(',').map(field => "{field}"))
 }
-
-// It crosses itself, in a scan of 25 by 25 by 3 voxels.
-const loop_points = "2 3 1\n17 18 1\n22 12 1\n17 6 1\n2 21 1\n"
 
 test "each row of the profile agrees with the files of that column's section" with scenarios {
   with_tool(() => {
@@ -1006,14 +929,14 @@ test "flat and rough bottoms count once, and the dips at the ends don't count" w
 
 test "a core is round, and is rounded down to whole pixels" with scenarios {
   with_tool(() => {
-    write_file("scan", concat([
-      "NRRD0004\ntype: uint8\ndimension: 3\nsizes: 13 5 5\nspacings: 0.5 0.5 0.5\nencoding: raw\n\n",
+    voxels = concat([
       "dddddddPddd(ddddddddPddd(ddddddddPddd(ddddddddPddd(ddddddddPddd(d",
       "dddddddPddd(ddddddddPddd(dddddPddPddddddddddddPddd(ddddddddPddd(d",
       "dddddddPddd(dddddPddPdddddd4dddddPd5dddddddPddPddddddddddddPddd(d",
       "dddddddPddd(ddddddddPddd(dddddPddPddddddddddddPddd(ddddddddPddd(d",
       "dddddddPddd(ddddddddPddd(ddddddddPddd(ddddddddPddd(ddddddddPddd(d",
-    ]))
+    ])
+    write_file("scan", nrrd_file(:uint8, [13, 5, 5], spacings(0.5, 0.5, 0.5), voxels))
     write_file("core", "0 2 2\n12 2 2\n")
     expect run_command("cut scan core -o out -r 1 --every 5 --core 0.9 --layers 10")
       == printed("6 mm of path, with 2 cross-sections", "13 by 5 pixels, 0 missing, 0 hatched", [
@@ -1179,7 +1102,7 @@ test "the profile gains the smoothed densities, and each layer has its own" with
 
 test "the smoothing is in millimeters, and is rounded down to whole pixels" with scenarios {
   with_tool(() => {
-    write_file("scan", scan_of_rows("ddddd2d2dddddddd(ddddd", 3, 3).replace("1 1 1", "0.5 0.5 0.5"))
+    write_file("scan", scan_of_rows("ddddd2d2dddddddd(ddddd", 3, 3, spacings(0.5, 0.5, 0.5)))
     write_file("core", "0 1 1\n21 1 1\n")
     expect run_command("cut scan core -o out -r 0.5 --every 10 --core 0 --smooth 1.2 --layers 12")
       == printed("10.5 mm of path, with 2 cross-sections", "22 by 3 pixels, 0 missing, 0 hatched", [
@@ -1218,7 +1141,7 @@ test "material that's only seen in hatched columns makes no layer, however it's 
     with scenarios {
   with_tool(() => {
     // The scan is even, but for a dark voxel and a bright one where the path crosses itself.
-    var scan = scan_of_rows("d".repeat(25), 25, 3).into_bytes()
+    var scan = scan_of_rows("d".repeat(25), 25, 3)
     crossing = scan.size - 2 * 25 * 25 + 12 * 25 + 5
     (scan[crossing], scan[crossing + 25]) = (0, 255)
     write_file("scan", scan)
