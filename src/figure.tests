@@ -1,5 +1,5 @@
 import vectors { Vec3, vec3 }
-import ./reading { Phrase, phrases_in }
+import ./reading { Phrase, hatch_orange, phrases_in }
 import ./shading { Window }
 import ./smoothing
 import ./track
@@ -111,7 +111,7 @@ test "the key names each color" {
   [.., missing, twice, _] = figure.phrases(ink) else panic("there's a key")
   expect missing.text == "missing" and twice.text == "shown twice"
   blue = figure.columns_in(figure.top + missing.y, shading.missing_color)
-  orange = figure.columns_in(figure.top + twice.y, [255, 140, 0])
+  orange = figure.columns_in(figure.top + twice.y, hatch_orange)
   expect blue.size > 0 and blue.all(x => x < missing.x)
   expect orange.size > 0 and orange.all(x => missing.x < x < twice.x)
 }

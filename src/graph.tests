@@ -1,3 +1,5 @@
+import ./reading { hatch_orange }
+
 fn marks_for(levels: [u16], format: Format) -> List<Int> {
   Graph.fitting(levels.map(level => Sample.found(level)) + [Sample.missing], format).marks()
 }
@@ -20,7 +22,7 @@ fn drawn(columns: [Sample]) -> Text {
       symbols: [(Color, Str); 5] = [
         (line_color, "#"),
         (shading.missing_color, "m"),
-        ([255, 140, 0], "h"),
+        (hatch_orange, "h"),
         ([64, 36, 0], "h"),
         ([0, 0, 0], "."),
       ]

@@ -11,9 +11,12 @@ import ./command/inputs {
   Axis, letters_scan, loop_points, noise_file, nrrd_file, one_dip, ramp, ramp_scan, scan_of_rows,
   small_scan, spacings, striped_scan,
 }
+import ./command/outputs {
+  files_in, printed, refusal, saved_bytes, saved_densities, saved_nrrd, saved_picture, saved_rows,
+}
 import ./fixtures { noise_at }
 import ./graph
-import ./reading { decode_png, phrases_in }
+import ./reading { hatch_orange, ink, layer_pink, paper, phrases_in, section_green }
 
 fn with_tool(scene: fn()) {
   scan = small_scan()
@@ -21,13 +24,6 @@ fn with_tool(scene: fn()) {
 }
 
 const usual = "cut scan core -o out -r 0.5 --every 1"
-
-// Returns the header, and the densities as text.
-fn saved_densities(path: Str) -> (Text, Text) {
-  file = read_file_bytes(path) else panic("it was saved")
-  (header, some(floats)) = file.cut_bytes("\n\n") else panic("it has a header")
-  (header.utf8_lossy(), floats.load_le32s(bits => "{F32.from_bits(bits)}").join(" "))
-}
 
 test "a cut along the grid saves the stored densities, and NaN outside" with scenarios {
   with_tool(() => {
@@ -37,20 +33,20 @@ test "a cut along the grid saves the stored densities, and NaN outside" with sce
       densities: -100 is black and 110 is white
       """
     expect run_command(usual) == CommandResult { stdout: summary + "\n" }
-    (header, lengthwise) = saved_densities("out/lengthwise.nrrd")
+    (header, lengthwise) = saved_densities("lengthwise")
     expect header
       == "NRRD0004\ntype: float\ndimension: 2\nsizes: 3 3\nspacings: 0.5 0.5\n"
         + "units: \"mm\" \"mm\"\nendian: little\nencoding: raw"
     expect lengthwise == "-100 0 100 -90 10 110 NaN NaN NaN"
-    expect saved_densities("out/section-01.nrrd").1 == "-101 -100 -99 -91 -90 -89 NaN NaN NaN"
-    expect saved_densities("out/section-02.nrrd").1 == "99 100 101 109 110 111 NaN NaN NaN"
+    expect saved_densities("section-01").1 == "-101 -100 -99 -91 -90 -89 NaN NaN NaN"
+    expect saved_densities("section-02").1 == "99 100 101 109 110 111 NaN NaN NaN"
     expect read_file_bytes("out/section-03.nrrd") is none
   })
 }
 
 // Checks a picture of the ramp, given the voxel that each of its pixels should be at.
 fn expect_ramp(name: Str, width: Int, height: Int, voxel_at: fn(F64, F64) -> Vec3<F64>) {
-  (header, densities) = saved_densities("out/{name}.nrrd")
+  (header, densities) = saved_densities(name)
   expect header.contains("sizes: {width} {height}\nspacings: 0.25 0.25\n")
   for i, word in densities.words().list() {
     voxel = voxel_at(F64(i % width), F64(i / width))
@@ -96,7 +92,7 @@ test "a cut along the grid is exact though the header's spacings were rounded" w
     write_file("stripes", striped_scan(2, 100, spacings(0.0999999, 0.0999999, 0.1)))
     write_file("core", "0 0 0\n0 0 99")
     expect run_command("cut stripes core -o out -r 0.01 --every 99").exit_code == 0
-    expect saved_densities("out/lengthwise.nrrd").1 == "0 65535 ".repeat(50).trim()
+    expect saved_densities("lengthwise").1 == "0 65535 ".repeat(50).trim()
   })
 }
 
@@ -126,7 +122,7 @@ test "however its lengths were rounded, a cut along the grid stays on the voxels
     write_file("stripes", striped_scan(axis, 101, lengths))
     write_file("core", "0 0 0\n" + ["100 0 0", "0 100 0", "0 0 100"][axis])
     expect run_command("cut stripes core -o out -r 0.01 --every 999 {option}").exit_code == 0
-    columns = saved_densities("out/lengthwise.nrrd").1
+    columns = saved_densities("lengthwise").1
     expect columns.words().count() == 100 * tenths[axis] / pixel_tenths + 1
     for i, density in columns.words().list() {
       if i * pixel_tenths % tenths[axis] == 0 {
@@ -151,7 +147,7 @@ fn expect_exact_cut(axis: Axis, length: scan.Extent, directions: Str, options: S
     "{noise_at(size, x, y, z)}"
   })
 
-  is_exact = saved_densities("out/lengthwise.nrrd").1 == stored.join(" ")
+  is_exact = saved_densities("lengthwise").1 == stored.join(" ")
   expect is_exact
 }
 
@@ -211,10 +207,6 @@ test "a core that just fits in a turned scan is clear" with scenarios {
   })
 }
 
-fn saved_picture(name: Str) -> Canvas {
-  decode_png(read_file_bytes("out/{name}.png") else panic("it was saved"))
-}
-
 test "each section's title and its mark say where it was cut" with scenarios {
   with_tool(() => {
     write_file("ramp", ramp_scan(vec3(1.0, 1.0, 2.0)))
@@ -224,14 +216,13 @@ test "each section's title and its mark say where it was cut" with scenarios {
     expect run_command("cut ramp core -o out -r 0.1 --pixel 0.25 --every 5.1").exit_code == 0
     for i, distance in [0.0, 5.0, 10.25, 15.25] {
       name = "section-0{i + 1}"
-      title = phrases_in(saved_picture(name), [225, 225, 215])[0].text
+      title = phrases_in(saved_picture(name), ink)[0].text
       expect title == "section {i + 1} at {distance} mm"
-      expect saved_densities("out/{name}.nrrd").1
-        == "{ramp(vec3(4.0, 4.0, distance / 2.0)).round()}"
+      expect saved_densities(name).1 == "{ramp(vec3(4.0, 4.0, distance / 2.0)).round()}"
     }
 
-    marks = phrases_in(saved_picture("lengthwise"), [110, 210, 150])
-    zero = phrases_in(saved_picture("lengthwise"), [225, 225, 215])
+    marks = phrases_in(saved_picture("lengthwise"), section_green)
+    zero = phrases_in(saved_picture("lengthwise"), ink)
         .first_where(p => p.text == "0" and p.x >= marks[0].x)
       else panic("the ruler has a zero")
     expect marks.map(mark => "{mark.text} at {mark.x - zero.x}").join(", ")
@@ -250,11 +241,10 @@ test "of many sections, each has its own number and its own voxels" with scenari
     expect run_command("cut noise core -o out -r 1 --every 1").exit_code == 0
     for z in 0..130 {
       stored = List.filled_by(9, i => "{noise_at([3, 3, 130], i % 3, i / 3, z)}")
-      expect saved_densities("out/section-{(z + 1).zero_pad(3)}.nrrd").1 == stored.join(" ")
+      expect saved_densities("section-{(z + 1).zero_pad(3)}").1 == stored.join(" ")
     }
 
-    expect phrases_in(saved_picture("section-130"), [225, 225, 215])[0].text
-      == "section 130 at 129 mm"
+    expect phrases_in(saved_picture("section-130"), ink)[0].text == "section 130 at 129 mm"
   })
 }
 
@@ -264,7 +254,7 @@ test "a density has the same gray in every picture" with scenarios {
 
     // These are -91, -90 and -89, and then 99, 100 and 101, where -100 is black and 110 is white.
     for (name, grays) in [("section-01", [11, 12, 13]), ("section-02", [242, 243, 244])] {
-      picture = read_file_bytes("out/{name}.png") else panic("it was saved")
+      picture = saved_bytes("out/{name}.png")
       expect picture.contains(grays.flat_map(gray => [u8(gray); 3]))
     }
   })
@@ -274,7 +264,7 @@ test "--roll and --pixel" with scenarios {
   with_tool(() => {
     expect run_command("cut scan core -o out -r 0.3 --every 9 --pixel 0.25 --roll 90").exit_code
       == 0
-    expect saved_densities("out/section-01.nrrd").1 == "-94 -89 NaN -95 -90 NaN -95 -90 NaN"
+    expect saved_densities("section-01").1 == "-94 -89 NaN -95 -90 NaN -95 -90 NaN"
   })
 }
 
@@ -282,7 +272,7 @@ test "--window" with scenarios {
   with_tool(() => {
     expect run_command("{usual} --window 0 -1").exit_code == 2
     expect run_command("{usual} --window -110 145").exit_code == 0
-    picture = read_file_bytes("out/section-01.png") else panic("it was saved")
+    picture = saved_bytes("out/section-01.png")
     expect picture.contains([9, 9, 9, 10, 10, 10, 11, 11, 11])
   })
 }
@@ -293,7 +283,7 @@ test "the sample's points follow its tusk, which comes out straight" with scenar
     expect run_command("cut demo/tusk.nrrd demo/core.txt -o out -r 8 --every 900").exit_code == 0
 
     // The middle row of three is ivory, from past the pulp cavity until near the tip.
-    densities = saved_densities("out/lengthwise.nrrd").1.words().map(word => word.to_int())
+    densities = saved_densities("lengthwise").1.words().map(word => word.to_int())
     columns = densities.size / 3
     expect columns == 73
     expect densities[columns + 18..2 * columns - 3].all(d => d is some(n) and n > 20000)
@@ -303,26 +293,17 @@ test "the sample's points follow its tusk, which comes out straight" with scenar
 test "a tight bend is hatched in the saved pictures" with scenarios {
   with_tool(() => {
     write_file("bend", "0 0 1\n1.7 1 1\n0 2 1")
-    hatch: [u8; 3] = [255, 140, 0]
     for (radius, is_hatched) in [("0.1", false), ("0.5", true)] {
       summary = run_command("cut scan bend -o r{radius} -r {radius} --pixel 0.02").stdout
-      picture = read_file_bytes("r{radius}/lengthwise.png") else panic("it was saved")
+      picture = saved_bytes("r{radius}/lengthwise.png")
 
       // The key has 30 pixels of hatching.
-      hatched = List.filled_by(picture.size, at => picture[at..].starts_with(hatch)).count(b => b)
+      hatched =
+        List.filled_by(picture.size, at => picture[at..].starts_with(hatch_orange)).count(b => b)
       expect (hatched > 40) == is_hatched
       expect summary.contains(" 0 hatched") == not is_hatched
     }
   })
-}
-
-// What's printed for a straight path through the letters, with a radius of 1 and three sections.
-fn straight_summary(length: Int, last_lines: Str) -> CommandResult {
-  CommandResult {
-    stdout: "{length} mm of path, with 3 cross-sections\n"
-      + "lengthwise: {length + 1} by 3 pixels, 0 missing, 0 hatched\n"
-      + "densities: 0 is black and 255 is white\n{last_lines}",
-  }
 }
 
 test "a double click doesn't bend a straight path" with scenarios {
@@ -330,7 +311,9 @@ test "a double click doesn't bend a straight path" with scenarios {
     write_file("scan", letters_scan([101, 3, 3]))
     write_file("core", "0 1 1\n50 1 1\n50 2 1\n100 1 1\n")
     expect run_command("cut scan core -o out -r 1 --every 50")
-      == straight_summary(100, "double clicks: 1 skipped, the first on line 3\n")
+      == printed("100 mm of path, with 3 cross-sections", "101 by 3 pixels, 0 missing, 0 hatched", [
+        "double clicks: 1 skipped, the first on line 3",
+      ])
   })
 }
 
@@ -342,21 +325,35 @@ test "double clicks at the ends and in a row are skipped, and every line counts"
       "# tip to base\n0 1 1\n0 1 1\n0 2 1\n\n50 1 1\n49 1 1\n50 1 2\n99 0 1\n100 1 1\n",
     )
     expect run_command("cut scan core -o out -r 1 --every 50")
-      == straight_summary(100, "double clicks: 4 skipped, the first on line 4\n")
+      == printed("100 mm of path, with 3 cross-sections", "101 by 3 pixels, 0 missing, 0 hatched", [
+        "double clicks: 4 skipped, the first on line 4",
+      ])
 
     // Line 3 is skipped before line 2 is.
     write_file("core", "0 1 1\n99 1 1\n99 2 1\n100 1 1\n")
     expect run_command("cut scan core -o end -r 1 --every 50")
-      == straight_summary(100, "double clicks: 2 skipped, the first on line 2\n")
+      == printed("100 mm of path, with 3 cross-sections", "101 by 3 pixels, 0 missing, 0 hatched", [
+        "double clicks: 2 skipped, the first on line 2",
+      ])
   })
 }
 
 test "a tenth of the usual gap is far enough, and less isn't" with scenarios {
-  (length, warning) = each((40, ""), (41, "double clicks: 1 skipped, the first on line 2\n"))
+  length = each(40, 41)
+  warnings: List<Str> = if length == 40 {
+    []
+  } else {
+    ["double clicks: 1 skipped, the first on line 2"]
+  }
+
   with_tool(() => {
     write_file("scan", letters_scan([42, 3, 3]))
     write_file("core", "0 1 1\n2 1 1\n2 1 1\n{length} 1 1\n")
-    expect run_command("cut scan core -o out -r 1 --every 20") == straight_summary(length, warning)
+    expect run_command("cut scan core -o out -r 1 --every 20") == printed(
+      "{length} mm of path, with 3 cross-sections",
+      "{length + 1} by 3 pixels, 0 missing, 0 hatched",
+      warnings,
+    )
   })
 }
 
@@ -365,7 +362,9 @@ test "double clicks are measured in millimeters, and not in voxels" with scenari
     write_file("scan", letters_scan([11, 3, 3], spacings(10.0, 1.0, 1.0)))
     write_file("core", "0 1 1\n5 1 1\n5 2 1\n10 1 1\n")
     expect run_command("cut scan core -o out -r 1 --every 50")
-      == straight_summary(100, "double clicks: 1 skipped, the first on line 3\n")
+      == printed("100 mm of path, with 3 cross-sections", "101 by 3 pixels, 0 missing, 0 hatched", [
+        "double clicks: 1 skipped, the first on line 3",
+      ])
   })
 }
 
@@ -481,32 +480,19 @@ test "whichever axis is finest, just the pixels that are larger than it are warn
   })
 }
 
-// Every file in a folder, by name.
-fn files_in(folder: Str) -> Map<Text, List<u8>> {
-  var found = Map<Text, List<u8>>()
-  scenarios.main_host().edit_disk(disk => {
-    for path, contents in disk.files {
-      if path.strip_prefix("{folder}/") is some(name) { found[name] = contents }
-    }
-  })
-
-  found
-}
-
 const bend = "2 2 1\n12 4 1\n18 12 1\n18 12.5 1\n12 20 1\n2 22 1\n"
 
 // Checks a picture's three files in out/ against each other, and returns how many pixels are
 // hatched.
 fn hatched_pixels(name: Str) -> Int {
-  (header, densities) = saved_densities("out/{name}.nrrd")
-  file = read_file_bytes("out/hatching-{name}.nrrd") else panic("it was saved")
-  (own_header, some(flags)) = file.cut_bytes("\n\n") else panic("it has a header")
-  expect own_header.utf8_lossy() == header.replace("type: float", "type: uint8")
+  (header, densities) = saved_densities(name)
+  (own_header, flags) = saved_nrrd("hatching-{name}")
+  expect own_header == header.replace("type: float", "type: uint8")
   expect flags.size == densities.words().count()
 
   // Without the margins' colors, which none of the letters has, the cut's pixels come first.
   picture = saved_picture(name)
-  margins: [Color; 3] = [[24, 24, 28], [225, 225, 215], [110, 210, 150]]
+  margins: [Color; 3] = [paper, ink, section_green]
   colors = List
     .filled_by(picture.width * picture.height, i => {
       picture.color_at(i % picture.width, i / picture.width)
@@ -555,16 +541,16 @@ test "the summary warns of hatched sections, though the lengthwise picture has n
   with_tool(() => {
     write_file("scan", letters_scan([25, 25, 3]))
     write_file("core", bend)
-    summary = """
-      41 mm of path, with 9 cross-sections
-      lengthwise: 42 by 17 pixels, 588 missing, 0 hatched
-      densities: 0 is black and 255 is white
-      hatched cross-sections: 3 of 9
-      double clicks: 1 skipped, the first on line 4
-      sharp turns: 1, the first on line 3
-      """
     expect run_command("cut scan core -o out -r 8 --every 5 --roll 90")
-      == CommandResult { stdout: summary + "\n" }
+      == printed(
+        "41 mm of path, with 9 cross-sections",
+        "42 by 17 pixels, 588 missing, 0 hatched",
+        [
+          "hatched cross-sections: 3 of 9",
+          "double clicks: 1 skipped, the first on line 4",
+          "sharp turns: 1, the first on line 3",
+        ],
+      )
   })
 }
 
@@ -614,10 +600,6 @@ test "wherever double clicks fall, the files are those of the path that was mean
     has_same_files = files_in("of-clicked") == files_in("of-meant")
     expect has_same_files
   })
-}
-
-fn refusal(message: Str) -> CommandResult {
-  CommandResult { exit_code: 1, stderr: "tusk: {message}\n" }
 }
 
 test "bad input is refused, with a reason" with scenarios {
@@ -781,14 +763,6 @@ test "two cuts into one folder don't mix their pictures" with scenarios {
   ]))
 }
 
-// What's printed for a scan of uint8s.
-fn printed(path: Str, lengthwise: Str, last_lines: [Str]) -> CommandResult {
-  CommandResult {
-    stdout: "{path}\nlengthwise: {lengthwise}\ndensities: 0 is black and 255 is white\n"
-      + last_lines.map(line => "{line}\n").join(""),
-  }
-}
-
 test "the profile has a row for each column, in millimeters, voxels and densities" with scenarios {
   with_tool(() => {
     write_file("core", "1 1 -1\n1 1 2")
@@ -826,12 +800,6 @@ test "a core that's wider than the scan is missing all the way" with scenarios {
   })
 }
 
-// The fields of each row of a table in out/, after its header.
-fn saved_rows(name: Str) -> List<List<Text>> {
-  text = read_file("out/{name}.csv") else panic("it was saved")
-  text.lines()[1..].map(line => line.split(',').map(field => "{field}"))
-}
-
 test "each row of the profile agrees with the files of that column's section" with scenarios {
   with_tool(() => {
     write_file("scan", letters_scan([22, 25, 3]))
@@ -841,9 +809,8 @@ test "each row of the profile agrees with the files of that column's section" wi
     expect rows.size == 66 and Set.of(rows.map(row => row[5])).size == 3
     for i, row in rows {
       name = "section-{(i + 1).zero_pad(2)}"
-      densities = saved_densities("out/{name}.nrrd").1.words().list()
-      flags =
-        (read_file_bytes("out/hatching-{name}.nrrd") else panic("it was saved")).last_items(49)
+      densities = saved_densities(name).1.words().list()
+      (_, flags) = saved_nrrd("hatching-{name}")
       core = [17, 23, 24, 25, 31]
       inside = core.filter_map(at => densities[at].to_float())
       if inside.size < 5 {
@@ -887,14 +854,14 @@ test "the saved graph has the colors of the table's states, and no line where it
     picture = saved_picture("profile")
 
     // Section 1 is at the first column, and the graph runs from its first label to its last.
-    left = phrases_in(picture, [110, 210, 150])[0].x
-    labels = phrases_in(picture, [225, 225, 215]).filter(p => p.x < left).map(p => (p.text, p.y))
+    left = phrases_in(picture, section_green)[0].x
+    labels = phrases_in(picture, ink).filter(p => p.x < left).map(p => (p.text, p.y))
     heading = labels.find_where(label => label.0 == "density") else panic("the scale has a name")
     (top, bottom) = (labels[heading + 1].1, labels[labels.size - 1].1)
     for x, row in saved_rows("profile") {
       colors = List.filled_by(bottom - top + 1, y => picture.color_at(left + x, top + y))
       expect colors.all(color => color == shading.missing_color) == (row[5] == "missing")
-      expect colors.has([255, 140, 0]) == (row[5] == "hatched")
+      expect colors.has(hatch_orange) == (row[5] == "hatched")
       expect colors.has(graph.line_color) == (row[5] != "missing")
     }
   })
@@ -917,12 +884,11 @@ test "flat and rough bottoms count once, and the dips at the ends don't count" w
 
     // Section 1 is at the first column. There's no room for the numbers of the other two layers.
     picture = saved_picture("profile")
-    left = phrases_in(picture, [110, 210, 150])[0].x
-    [_, first] = phrases_in(picture, [240, 130, 220]) else panic("one layer is numbered")
+    left = phrases_in(picture, section_green)[0].x
+    [_, first] = phrases_in(picture, layer_pink) else panic("one layer is numbered")
     expect first.text == "1" and first.x == left + 2
-    marked = List
-      .filled_by(16, x => x)
-      .filter(x => picture.color_at(left + x, first.y + 9) == [240, 130, 220])
+    marked =
+      List.filled_by(16, x => x).filter(x => picture.color_at(left + x, first.y + 9) == layer_pink)
     expect marked == [2, 8, 10]
   })
 }
@@ -1181,7 +1147,7 @@ test "the saved graph is of the smoothed densities, and says how far they're smo
   with_tool(() => {
     // The measured densities go down to 70, and the smoothed ones to 82.
     _ = count_along(narrow_and_wide, "--core 0 --smooth 2.5 --layers 5")
-    written = phrases_in(saved_picture("profile"), [225, 225, 215]).map(phrase => phrase.text)
+    written = phrases_in(saved_picture("profile"), ink).map(phrase => phrase.text)
     expect written[0] == "profile of a 0 mm core smoothed 2 mm each way"
     heading = written.find("density") else panic("the scale has a name")
     expect written[heading + 1..heading + 6] == ["100", "95", "90", "85", "80"]

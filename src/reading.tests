@@ -2,6 +2,13 @@
 import ./canvas { Canvas, Color }
 import ./font
 
+// The tests have their own copy of each color, so that they notice if the program's changes.
+pub const paper: Color = [24, 24, 28]
+pub const ink: Color = [225, 225, 215]
+pub const section_green: Color = [110, 210, 150]
+pub const layer_pink: Color = [240, 130, 220]
+pub const hatch_orange: Color = [255, 140, 0]
+
 // Takes a PNG file whose pixels aren't compressed. test/pictures.py checks the format itself.
 pub fn decode_png(file: [u8]) -> Canvas {
   (width, height) = (Int(file.load_be32(16)), Int(file.load_be32(20)))
