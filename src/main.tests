@@ -1,281 +1,29 @@
-// These tests run the real main on a simulated machine.
+// These tests run the real main on a simulated machine. Those of the command line and of bad input
+// are here, and the rest are in command/, with a file for each topic.
 import random
+import sim
+import vectors { Vec3, vec3 }
 import server/scenarios {
   CommandResult, check_all_or_nothing, check_concurrent, read_file, read_file_bytes, run_command,
   write_file,
 }
-import sim
-import vectors { Vec3, vec3 }
-import ./canvas { Canvas, Color }
+import ./canvas { Color }
 import ./command/inputs {
-  Axis, letters_scan, loop_points, noise_file, nrrd_file, one_dip, ramp, ramp_scan, scan_of_rows,
-  small_scan, spacings, striped_scan,
+  letters_scan, loop_points, nrrd_file, one_dip, ramp_scan, scan_of_rows, small_scan, spacings,
 }
 import ./command/outputs {
   files_in, printed, refusal, saved_bytes, saved_densities, saved_nrrd, saved_picture, saved_rows,
 }
-import ./fixtures { noise_at }
 import ./graph
 import ./reading { hatch_orange, ink, layer_pink, paper, phrases_in, section_green }
 
-fn with_tool(scene: fn()) {
+// The machine starts with the small scan, and two points along its z axis.
+pub fn with_tool(scene: fn()) {
   scan = small_scan()
   scenarios.run(main, autostart: false, files: [("scan", scan), ("core", "1 2 0\n1 2 2\n")], scene)
 }
 
-const usual = "cut scan core -o out -r 0.5 --every 1"
-
-test "a cut along the grid saves the stored densities, and NaN outside" with scenarios {
-  with_tool(() => {
-    summary = """
-      1 mm of path, with 2 cross-sections
-      lengthwise: 3 by 3 pixels, 3 missing, 0 hatched
-      densities: -100 is black and 110 is white
-      """
-    expect run_command(usual) == CommandResult { stdout: summary + "\n" }
-    (header, lengthwise) = saved_densities("lengthwise")
-    expect header
-      == "NRRD0004\ntype: float\ndimension: 2\nsizes: 3 3\nspacings: 0.5 0.5\n"
-        + "units: \"mm\" \"mm\"\nendian: little\nencoding: raw"
-    expect lengthwise == "-100 0 100 -90 10 110 NaN NaN NaN"
-    expect saved_densities("section-01").1 == "-101 -100 -99 -91 -90 -89 NaN NaN NaN"
-    expect saved_densities("section-02").1 == "99 100 101 109 110 111 NaN NaN NaN"
-    expect read_file_bytes("out/section-03.nrrd") is none
-  })
-}
-
-// Checks a picture of the ramp, given the voxel that each of its pixels should be at.
-fn expect_ramp(name: Str, width: Int, height: Int, voxel_at: fn(F64, F64) -> Vec3<F64>) {
-  (header, densities) = saved_densities(name)
-  expect header.contains("sizes: {width} {height}\nspacings: 0.25 0.25\n")
-  for i, word in densities.words().list() {
-    voxel = voxel_at(F64(i % width), F64(i / width))
-    if [voxel.x, voxel.y, voxel.z].all(part => -1e-9 <= part <= 8.0 + 1e-9) {
-      // Rounding the position moves a density by less than 0.1.
-      expect word.to_float() is some(density) and (density - ramp(voxel)).abs() < 0.6
-    } else {
-      expect word == "NaN"
-    }
-  }
-}
-
-test "where voxels aren't cubes, each pixel is at its true place in millimeters" with scenarios {
-  // Each axis has a turn at being the finest, which makes the pixels 0.25 mm.
-  spacing = each(vec3(0.25, 0.5, 1.5), vec3(1.5, 0.25, 0.5), vec3(0.5, 1.5, 0.25))
-  from = vec3(2.0, 1.0, 3.0)
-  move = each(vec3(6.0, 0.0, 0.0), vec3(0.0, 6.0, 0.0), vec3(0.0, 0.0, 5.0), vec3(5.0, 1.0, 4.0))
-  to = from + move
-
-  length = move.times(spacing).length()
-  forward = move.times(spacing).scale(1.0 / length)
-  axis = if move.y == 6.0 { vec3(0.0, 0.0, 1.0) } else { vec3(0.0, 1.0, 0.0) }
-  down = (axis - forward.scale(axis.dot(forward))).normalize() else panic("it's across the path")
-  right = down.cross(forward)
-  columns = 1 + ((4.0 * length).to_int() else panic("it's short"))
-  with_tool(() => {
-    write_file("ramp", ramp_scan(spacing))
-    write_file("core", "{from.x} {from.y} {from.z}\n{to.x} {to.y} {to.z}")
-    summary = run_command("cut ramp core -o out -r 2 --every 1").stdout
-    expect summary.starts_with("{F64(columns - 1) / 4.0} mm of path")
-    expect_ramp("lengthwise", columns, 17, (x, y) => {
-      from + (forward.scale(x) + down.scale(y - 8.0)).scale(0.25).over(spacing)
-    })
-
-    expect_ramp("section-02", 17, 17, (x, y) => {
-      from + (forward + (right.scale(x - 8.0) + down.scale(y - 8.0)).scale(0.25)).over(spacing)
-    })
-  })
-}
-
-test "a cut along the grid is exact though the header's spacings were rounded" with scenarios {
-  with_tool(() => {
-    write_file("stripes", striped_scan(2, 100, spacings(0.0999999, 0.0999999, 0.1)))
-    write_file("core", "0 0 0\n0 0 99")
-    expect run_command("cut stripes core -o out -r 0.01 --every 99").exit_code == 0
-    expect saved_densities("lengthwise").1 == "0 65535 ".repeat(50).trim()
-  })
-}
-
-type Doublings = Int where 0 <= it <= 2
-
-test "however its lengths were rounded, a cut along the grid stays on the voxels" (
-  axis: Axis,
-  doublings: [Doublings; 3],
-  errors: [i8; 3],
-  pixel: Doublings?,
-  has_directions: Bool,
-) with scenarios {
-  // Each length is meant to be a whole number of tenths, and is off by up to 4 parts in a million.
-  // A pixel is a voxel of the path's axis, or a whole part of one, or a whole number of them.
-  tenths = List.filled_by(3, i => 1 << doublings[i])
-  pixel_tenths = pixel.map(times => 1 << times) else tenths.min() else panic("there are 3")
-  [x, y, z] = List.filled_by(3, i => F64(tenths[i]) / 10.0 * (1.0 + 3e-8 * F64(errors[i])))
-    else panic("there are 3")
-  lengths = if has_directions {
-    "space directions: ({x},0,0) (0,{y},0) (0,0,{z})"
-  } else {
-    spacings(x, y, z)
-  }
-
-  option = if pixel is none { "" } else { "--pixel {F64(pixel_tenths) / 10.0}" }
-  with_tool(() => {
-    write_file("stripes", striped_scan(axis, 101, lengths))
-    write_file("core", "0 0 0\n" + ["100 0 0", "0 100 0", "0 0 100"][axis])
-    expect run_command("cut stripes core -o out -r 0.01 --every 999 {option}").exit_code == 0
-    columns = saved_densities("lengthwise").1
-    expect columns.words().count() == 100 * tenths[axis] / pixel_tenths + 1
-    for i, density in columns.words().list() {
-      if i * pixel_tenths % tenths[axis] == 0 {
-        expect density == "{i * pixel_tenths / tenths[axis] % 2 * 65535}"
-      }
-    }
-  })
-}
-
-// Cuts along the middle of a scan of noise that's 3 voxels wide, and checks that each pixel of the
-// lengthwise picture is its voxel, with no warning.
-fn expect_exact_cut(axis: Axis, length: scan.Extent, directions: Str, options: Str) {
-  size: [scan.Extent; 3] = [[length, 3, 3], [3, length, 3], [3, 3, length]][axis]
-  write_file("noise", noise_file(size, "space directions: {directions}"))
-  ends = [0, length - 1].map(end => [0, 1, 2].map(i => if i == axis { "{end}" } else { "1" }))
-  write_file("core", ends.map(end => end.join(" ")).join("\n"))
-  expect run_command("cut noise core -o out --every 9999 {options}").stdout.lines().size == 3
-
-  stored = List.filled_by(3 * length, i => {
-    (along, down) = (i % length, i / length)
-    [x, y, z] = [[along, down, 1], [1, along, down], [1, down, along]][axis]
-    "{noise_at(size, x, y, z)}"
-  })
-
-  is_exact = saved_densities("lengthwise").1 == stored.join(" ")
-  expect is_exact
-}
-
-// Cubes of 0.5 mm, turned by 20 degrees and written to four places.
-const turned_cubes = "(0.4698,0.1710,0) (-0.1710,0.4698,0) (0,0,0.5000)"
-
-test "a cut along a turned grid has the stored values, right up to its edges" with scenarios {
-  with_tool(() => expect_exact_cut(2, 2000, turned_cubes, each("-r 0.5", "-r 0.5 --pixel 0.5")))
-}
-
-test "and so it does however the grid is turned, and along any axis" (
-  seed: u64,
-  axis: Axis,
-  has_pixel: Bool,
-) with scenarios {
-  // Four places give a side of 0.2 mm or more to within a part in 2,000.
-  var rng = random.new(seed)
-  side = F64.from_decimal(20 + rng.below(100), -2)
-  x = Vec3<F64>.zero().map(_ => rng.float() - 0.5).normalize_or_zero()
-  y = x.cross(Vec3<F64>.zero().map(_ => rng.float() - 0.5)).normalize_or_zero()
-  directions = [x, y, x.cross(y)].map(unit => {
-    step = unit.scale(side)
-    "({step.x.to_fixed(4)},{step.y.to_fixed(4)},{step.z.to_fixed(4)})"
-  })
-
-  options = "-r {1.5 * side} {if has_pixel { "--pixel {side}" } else { "" }}"
-  with_tool(() => expect_exact_cut(axis, 100, directions.join(" "), options))
-}
-
-test "a thin layer keeps its depth in a turned scan, and no other scan gets that allowance"
-    with scenarios {
-  (directions, length, counted) = each(
-    (turned_cubes, "99.4907", "layers: 1, from 94.9911 to 94.9911 mm"),
-    ("(0.49995,0,0) (0,0.49995,0) (0,0,0.5)", "99.49", "layers: 0"),
-  )
-  with_tool(() => {
-    voxels = "~".repeat(190) + " " + "~".repeat(9)
-    write_file("scan", nrrd_file(:uint8, [1, 1, 200], "space directions: {directions}", voxels))
-    write_file("core", "0 0 0\n0 0 199\n")
-    expect run_command("cut scan core -o out -r 0.1 --every 100 --core 0 --layers 94")
-      == printed(
-        "{length} mm of path, with 1 cross-section",
-        "200 by 1 pixels, 0 missing, 0 hatched",
-        ["profile: 200 clear, 0 missing, 0 hatched", counted],
-      )
-  })
-}
-
-test "a core that just fits in a turned scan is clear" with scenarios {
-  with_tool(() => {
-    write_file("scan", scan_of_rows("ddd", 3, 5, "space directions: {turned_cubes}"))
-    write_file("core", "1 1 0\n1 1 4\n")
-    expect run_command("cut scan core -o out -r 0.5 --every 100 --pixel 0.5 --core 0.5")
-      == printed("2 mm of path, with 1 cross-section", "5 by 3 pixels, 0 missing, 0 hatched", [
-        "profile: 5 clear, 0 missing, 0 hatched",
-      ])
-  })
-}
-
-test "each section's title and its mark say where it was cut" with scenarios {
-  with_tool(() => {
-    write_file("ramp", ramp_scan(vec3(1.0, 1.0, 2.0)))
-    write_file("core", "4 4 0\n4 4 8")
-
-    // The columns that are nearest to 5.1, 10.2 and 15.3 mm are 20, 41 and 61.
-    expect run_command("cut ramp core -o out -r 0.1 --pixel 0.25 --every 5.1").exit_code == 0
-    for i, distance in [0.0, 5.0, 10.25, 15.25] {
-      name = "section-0{i + 1}"
-      title = phrases_in(saved_picture(name), ink)[0].text
-      expect title == "section {i + 1} at {distance} mm"
-      expect saved_densities(name).1 == "{ramp(vec3(4.0, 4.0, distance / 2.0)).round()}"
-    }
-
-    marks = phrases_in(saved_picture("lengthwise"), section_green)
-    zero = phrases_in(saved_picture("lengthwise"), ink)
-        .first_where(p => p.text == "0" and p.x >= marks[0].x)
-      else panic("the ruler has a zero")
-    expect marks.map(mark => "{mark.text} at {mark.x - zero.x}").join(", ")
-      == "1 at 0, 2 at 20, 3 at 41, 4 at 61"
-
-    // With no --every, they're a round distance apart.
-    expect run_command("cut ramp core -o usual -r 1").stdout
-      .starts_with("16 mm of path, with 9 cross-sections")
-  })
-}
-
-test "of many sections, each has its own number and its own voxels" with scenarios {
-  with_tool(() => {
-    write_file("noise", noise_file([3, 3, 130]))
-    write_file("core", "1 1 0\n1 1 129")
-    expect run_command("cut noise core -o out -r 1 --every 1").exit_code == 0
-    for z in 0..130 {
-      stored = List.filled_by(9, i => "{noise_at([3, 3, 130], i % 3, i / 3, z)}")
-      expect saved_densities("section-{(z + 1).zero_pad(3)}").1 == stored.join(" ")
-    }
-
-    expect phrases_in(saved_picture("section-130"), ink)[0].text == "section 130 at 129 mm"
-  })
-}
-
-test "a density has the same gray in every picture" with scenarios {
-  with_tool(() => {
-    expect run_command(usual).exit_code == 0
-
-    // These are -91, -90 and -89, and then 99, 100 and 101, where -100 is black and 110 is white.
-    for (name, grays) in [("section-01", [11, 12, 13]), ("section-02", [242, 243, 244])] {
-      picture = saved_bytes("out/{name}.png")
-      expect picture.contains(grays.flat_map(gray => [u8(gray); 3]))
-    }
-  })
-}
-
-test "--roll and --pixel" with scenarios {
-  with_tool(() => {
-    expect run_command("cut scan core -o out -r 0.3 --every 9 --pixel 0.25 --roll 90").exit_code
-      == 0
-    expect saved_densities("section-01").1 == "-94 -89 NaN -95 -90 NaN -95 -90 NaN"
-  })
-}
-
-test "--window" with scenarios {
-  with_tool(() => {
-    expect run_command("{usual} --window 0 -1").exit_code == 2
-    expect run_command("{usual} --window -110 145").exit_code == 0
-    picture = saved_bytes("out/section-01.png")
-    expect picture.contains([9, 9, 9, 10, 10, 10, 11, 11, 11])
-  })
-}
+pub const usual = "cut scan core -o out -r 0.5 --every 1"
 
 test "the sample's points follow its tusk, which comes out straight" with scenarios {
   with_tool(() => {
@@ -428,55 +176,6 @@ test "along any path, just the turns of over 45 degrees are reported" (seed: u64
     result = cut_flat(spacings(spacing.x, spacing.y, spacing.z), lines.join("\n"), "-r 0.01")
     expect result.exit_code == 0
     expect result.stdout.lines()[3..].join("\n") == warnings.filter_map(line => line).join("\n")
-  })
-}
-
-const coarse_pixels =
-  "coarse pixels: larger than the scan's finest spacing, so close layers can be miscounted"
-
-test "pixels that step over most of the layers are warned of" with scenarios {
-  with_tool(() => {
-    // There's a dip each 0.9 mm, so 22 in all.
-    voxels = "dddd(dddd".repeat(22) + "dd"
-    write_file("scan", nrrd_file(:uint8, [1, 1, 200], spacings(0.1, 0.1, 0.1), voxels))
-    write_file("core", "0 0 0\n0 0 199\n")
-    counting = "cut scan core -r 0.5 --every 100 --core 0 --layers 30"
-    expect run_command("{counting} -o fine").stdout.ends_with("layers: 22, from 0.4 to 19.3 mm\n")
-    expect run_command("{counting} -o out --pixel 1")
-      == printed("19 mm of path, with 1 cross-section", "20 by 1 pixels, 0 missing, 0 hatched", [
-        "profile: 20 clear, 0 missing, 0 hatched",
-        "layers: 2, from 4 to 13 mm",
-        coarse_pixels,
-      ])
-  })
-}
-
-test "coarse pixels come last, and are warned of though nothing is counted" with scenarios {
-  with_tool(() => {
-    expect cut_flat(spacings(1.0, 2.0, 2.0), "2 2 0\n13 2 0\n23 8 0\n", "-r 0.5 --pixel 2")
-      == printed("26 mm of path, with 1 cross-section", "14 by 1 pixels, 0 missing, 0 hatched", [
-        "sharp turns: 1, the first on line 2",
-        coarse_pixels,
-      ])
-  })
-}
-
-test "whichever axis is finest, just the pixels that are larger than it are warned of" (
-  digits: u16,
-  axis: Axis,
-) with scenarios {
-  finest = F64.from_decimal(Int(digits) + 1, -3)
-  [x, y, z] =
-    List.filled_by(3, i => finest * [1.0, 2.0, 3.3][(i + axis) % 3]) else panic("there are 3")
-  with_tool(() => {
-    write_file("scan", striped_scan(2, 3, spacings(x, y, z)))
-    write_file("core", "0 0 0\n0 0 2")
-    command = "cut scan core -r 1e-6 --every 999"
-    expect not run_command("{command} -o usual").stdout.contains("coarse")
-    for times in [0.37, 0.5, 0.99998, 1.0, 1.000009, 1.000011, 1.5, 2.0, 10.0] {
-      summary = run_command("{command} -o {times} --pixel {times * finest}").stdout
-      expect summary.lines()[3..].join("\n") == if times > 1.00001 { coarse_pixels } else { "" }
-    }
   })
 }
 
