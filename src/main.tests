@@ -1,21 +1,19 @@
 // These tests run the real main on a simulated machine. Those of the command line and of bad input
 // are here, and the rest are in command/, with a file for each topic.
-import random
 import sim
 import vectors { Vec3, vec3 }
 import server/scenarios {
   CommandResult, check_all_or_nothing, check_concurrent, read_file, read_file_bytes, run_command,
   write_file,
 }
-import ./canvas { Color }
 import ./command/inputs {
   letters_scan, loop_points, nrrd_file, one_dip, ramp_scan, scan_of_rows, small_scan, spacings,
 }
 import ./command/outputs {
-  files_in, printed, refusal, saved_bytes, saved_densities, saved_nrrd, saved_picture, saved_rows,
+  files_in, printed, refusal, saved_densities, saved_nrrd, saved_picture, saved_rows,
 }
 import ./graph
-import ./reading { hatch_orange, ink, layer_pink, paper, phrases_in, section_green }
+import ./reading { hatch_orange, ink, layer_pink, phrases_in, section_green }
 
 // The machine starts with the small scan, and two points along its z axis.
 pub fn with_tool(scene: fn()) {
@@ -38,221 +36,6 @@ test "the sample's points follow its tusk, which comes out straight" with scenar
   })
 }
 
-test "a tight bend is hatched in the saved pictures" with scenarios {
-  with_tool(() => {
-    write_file("bend", "0 0 1\n1.7 1 1\n0 2 1")
-    for (radius, is_hatched) in [("0.1", false), ("0.5", true)] {
-      summary = run_command("cut scan bend -o r{radius} -r {radius} --pixel 0.02").stdout
-      picture = saved_bytes("r{radius}/lengthwise.png")
-
-      // The key has 30 pixels of hatching.
-      hatched =
-        List.filled_by(picture.size, at => picture[at..].starts_with(hatch_orange)).count(b => b)
-      expect (hatched > 40) == is_hatched
-      expect summary.contains(" 0 hatched") == not is_hatched
-    }
-  })
-}
-
-test "a double click doesn't bend a straight path" with scenarios {
-  with_tool(() => {
-    write_file("scan", letters_scan([101, 3, 3]))
-    write_file("core", "0 1 1\n50 1 1\n50 2 1\n100 1 1\n")
-    expect run_command("cut scan core -o out -r 1 --every 50")
-      == printed("100 mm of path, with 3 cross-sections", "101 by 3 pixels, 0 missing, 0 hatched", [
-        "double clicks: 1 skipped, the first on line 3",
-      ])
-  })
-}
-
-test "double clicks at the ends and in a row are skipped, and every line counts" with scenarios {
-  with_tool(() => {
-    write_file("scan", letters_scan([101, 3, 3]))
-    write_file(
-      "core",
-      "# tip to base\n0 1 1\n0 1 1\n0 2 1\n\n50 1 1\n49 1 1\n50 1 2\n99 0 1\n100 1 1\n",
-    )
-    expect run_command("cut scan core -o out -r 1 --every 50")
-      == printed("100 mm of path, with 3 cross-sections", "101 by 3 pixels, 0 missing, 0 hatched", [
-        "double clicks: 4 skipped, the first on line 4",
-      ])
-
-    // Line 3 is skipped before line 2 is.
-    write_file("core", "0 1 1\n99 1 1\n99 2 1\n100 1 1\n")
-    expect run_command("cut scan core -o end -r 1 --every 50")
-      == printed("100 mm of path, with 3 cross-sections", "101 by 3 pixels, 0 missing, 0 hatched", [
-        "double clicks: 2 skipped, the first on line 2",
-      ])
-  })
-}
-
-test "a tenth of the usual gap is far enough, and less isn't" with scenarios {
-  length = each(40, 41)
-  warnings: List<Str> = if length == 40 {
-    []
-  } else {
-    ["double clicks: 1 skipped, the first on line 2"]
-  }
-
-  with_tool(() => {
-    write_file("scan", letters_scan([42, 3, 3]))
-    write_file("core", "0 1 1\n2 1 1\n2 1 1\n{length} 1 1\n")
-    expect run_command("cut scan core -o out -r 1 --every 20") == printed(
-      "{length} mm of path, with 3 cross-sections",
-      "{length + 1} by 3 pixels, 0 missing, 0 hatched",
-      warnings,
-    )
-  })
-}
-
-test "double clicks are measured in millimeters, and not in voxels" with scenarios {
-  with_tool(() => {
-    write_file("scan", letters_scan([11, 3, 3], spacings(10.0, 1.0, 1.0)))
-    write_file("core", "0 1 1\n5 1 1\n5 2 1\n10 1 1\n")
-    expect run_command("cut scan core -o out -r 1 --every 50")
-      == printed("100 mm of path, with 3 cross-sections", "101 by 3 pixels, 0 missing, 0 hatched", [
-        "double clicks: 1 skipped, the first on line 3",
-      ])
-  })
-}
-
-// Cuts a flat scan, which has 100 for every density, with the given lengths, points and options.
-fn cut_flat(lengths: Str, core: Str, options: Str) -> CommandResult {
-  write_file("scan", scan_of_rows("d".repeat(41), 15, 1, lengths))
-  write_file("core", core)
-  run_command("cut scan core -o out --every 100 {options}")
-}
-
-test "a stray click makes sharp turns, which are reported after the double clicks" with scenarios {
-  with_tool(() => {
-    core = "# base to tip\n0 4 0\n0 4.5 0\n20 4 0\n20 4 0\n20 8 0\n40 4 0\n"
-    expect cut_flat(spacings(1.0, 1.0, 1.0), core, "-r 0.5")
-      == printed("51 mm of path, with 1 cross-section", "52 by 1 pixels, 8 missing, 0 hatched", [
-        "double clicks: 1 skipped, the first on line 3",
-        "sharp turns: 2, the first on line 4",
-      ])
-  })
-}
-
-test "a turn of exactly 45 degrees isn't sharp" with scenarios {
-  with_tool(() => {
-    expect cut_flat(spacings(0.1, 0.1, 0.1), "2 2 0\n13 2 0\n23 12 0\n", "-r 0.05")
-      == printed("2.5 mm of path, with 1 cross-section", "26 by 1 pixels, 0 missing, 0 hatched", [])
-  })
-}
-
-// The path is laid out in millimeters from the angles, so the test never has to measure one.
-test "along any path, just the turns of over 45 degrees are reported" (seed: u64) with scenarios {
-  var rng = random.new(seed), lines = List<Text>(), slips = List<Int>(), sharp = List<Int>()
-  spacing = [vec3(0.3, 0.3, 0.3), vec3(0.7, 2.1, 5.0), vec3(9.0, 0.4, 1.0)][rng.below(3)]
-  var place = vec3(900.0 * rng.float(), 3.0, 70.0), heading = vec3(0.8, 0.36, 0.48)
-  count = 2 + rng.below(6)
-  for i in 0..count {
-    if rng.below(3) == 0 { lines.push(["", "# a note"][rng.below(2)]) }
-    voxel = place.over(spacing)
-    lines.push("{voxel.x} {voxel.y} {voxel.z}")
-    if i == count - 1 { break }
-
-    degrees = [0.0, 44.999, 45.0, 45.001, 110.0 * rng.float()][rng.below(5)]
-    if i > 0 and degrees > 45.0 { sharp.push(lines.size) }
-    aside = heading.cross(Vec3<F64>.zero().map(_ => rng.float() - 0.5)).normalize_or_zero()
-    heading = heading.scale(degrees.to_radians().cos()) + aside.scale(degrees.to_radians().sin())
-
-    // Neither an exact repeat nor a double click is a turn, or hides one.
-    if rng.below(3) == 0 { lines.push("{voxel.x} {voxel.y} {voxel.z}") }
-    if rng.below(3) == 0 {
-      lines.push("{voxel.x} {voxel.y + 0.01} {voxel.z}")
-      slips.push(lines.size)
-    }
-
-    place = place + heading.scale(3.0 + 3.0 * rng.float())
-  }
-
-  warnings = [
-    slips.first().map(line => "double clicks: {slips.size} skipped, the first on line {line}"),
-    sharp.first().map(line => "sharp turns: {sharp.size}, the first on line {line}"),
-  ]
-  with_tool(() => {
-    result = cut_flat(spacings(spacing.x, spacing.y, spacing.z), lines.join("\n"), "-r 0.01")
-    expect result.exit_code == 0
-    expect result.stdout.lines()[3..].join("\n") == warnings.filter_map(line => line).join("\n")
-  })
-}
-
-const bend = "2 2 1\n12 4 1\n18 12 1\n18 12.5 1\n12 20 1\n2 22 1\n"
-
-// Checks a picture's three files in out/ against each other, and returns how many pixels are
-// hatched.
-fn hatched_pixels(name: Str) -> Int {
-  (header, densities) = saved_densities(name)
-  (own_header, flags) = saved_nrrd("hatching-{name}")
-  expect own_header == header.replace("type: float", "type: uint8")
-  expect flags.size == densities.words().count()
-
-  // Without the margins' colors, which none of the letters has, the cut's pixels come first.
-  picture = saved_picture(name)
-  margins: [Color; 3] = [paper, ink, section_green]
-  colors = List
-    .filled_by(picture.width * picture.height, i => {
-      picture.color_at(i % picture.width, i / picture.width)
-    })
-    .filter(color => not margins.has(color))
-
-  for i, density in densities.words().list() {
-    is_gray = colors[i][0] == colors[i][2]
-    expect (colors[i] == shading.missing_color) == (density == "NaN")
-    expect flags[i] == if is_gray or density == "NaN" { 0 } else { 1 }
-  }
-
-  flags.count(flag => flag == 1)
-}
-
-test "each picture's hatching file agrees with its .png, and with the summary" with scenarios {
-  // These hatch nothing, some of the sections, and the lengthwise picture too.
-  (options, is_lengthwise_hatched, hatched_sections) =
-    each(("-r 2", false, 0), ("-r 8 --roll 90", false, 3), ("-r 8", true, 3))
-
-  with_tool(() => {
-    write_file("scan", letters_scan([25, 25, 3]))
-    write_file("core", bend)
-    summary =
-      run_command("cut scan core -o out --every 5 {options}").stdout.lines().map(line => "{line}")
-    expect files_in("out").size == 3 * 10
-    lengthwise = hatched_pixels("lengthwise")
-    expect (lengthwise > 0) == is_lengthwise_hatched
-    expect summary[1].ends_with(" missing, {lengthwise} hatched")
-    sections = List.filled_by(9, i => hatched_pixels("section-0{i + 1}"))
-    expect sections.count(pixels => pixels > 0) == hatched_sections
-    counted: List<Text> = if hatched_sections > 0 {
-      ["hatched cross-sections: {hatched_sections} of 9"]
-    } else {
-      []
-    }
-
-    expect summary[3..]
-      == counted
-        + ["double clicks: 1 skipped, the first on line 4", "sharp turns: 1, the first on line 3"]
-  })
-}
-
-test "the summary warns of hatched sections, though the lengthwise picture has no hatching"
-    with scenarios {
-  with_tool(() => {
-    write_file("scan", letters_scan([25, 25, 3]))
-    write_file("core", bend)
-    expect run_command("cut scan core -o out -r 8 --every 5 --roll 90")
-      == printed(
-        "41 mm of path, with 9 cross-sections",
-        "42 by 17 pixels, 588 missing, 0 hatched",
-        [
-          "hatched cross-sections: 3 of 9",
-          "double clicks: 1 skipped, the first on line 4",
-          "sharp turns: 1, the first on line 3",
-        ],
-      )
-  })
-}
-
 test "a hatching file that's given as the scan is refused" with scenarios {
   with_tool(() => {
     expect run_command(usual).exit_code == 0
@@ -260,44 +43,6 @@ test "a hatching file that's given as the scan is refused" with scenarios {
     expect result == refusal(
       "out/hatching-section-01.nrrd: expected `dimension: 3` and three sizes from 1 to 1,048,576"
     )
-  })
-}
-
-test "wherever double clicks fall, the files are those of the path that was meant" (seed: u64)
-    with scenarios {
-  // The points that are meant are 8 mm apart or more, and each has up to two slips within 0.1 mm.
-  var rng = random.new(seed), clicked = List<Text>(), slips = List<Int>()
-  spacing = [vec3(4.0, 1.0, 0.5), vec3(4.0, 4.0, 4.0), vec3(5.0, 0.25, 2.0)][rng.below(3)]
-  count = 2 + rng.below(4)
-  for i in 0..count {
-    point = vec3(2.0 * F64(i), 3.0 + 2.0 * rng.float(), 3.0 + 2.0 * rng.float())
-    line = "{point.x} {point.y} {point.z}"
-    if i < count - 1 { clicked.push(line) }
-    for _ in 0..rng.below(3) {
-      if rng.below(2) == 0 { clicked.push(["", "# again"][rng.below(2)]) }
-      slip = point + Vec3<F64>.zero().map(_ => 0.1 * rng.float() - 0.05).over(spacing)
-      clicked.push("{slip.x} {slip.y} {slip.z}")
-      slips.push(clicked.size)
-    }
-
-    if i == count - 1 { clicked.push(line) }
-  }
-
-  // With the slips left blank, each point that's meant is on the same line in both files.
-  meant = List.filled_by(clicked.size, i => if slips.has(i + 1) { "" } else { clicked[i] })
-  warning =
-    slips.first().map(line => "double clicks: {slips.size} skipped, the first on line {line}\n")
-  with_tool(() => {
-    write_file("ramp", ramp_scan(spacing))
-    write_file("meant", meant.join("\n"))
-    write_file("clicked", clicked.join("\n"))
-    clean = run_command("cut ramp meant -o of-meant -r 1 --pixel 1 --every 20").stdout
-    at = clean.find_bytes("sharp turns") else clean.find_bytes("coarse pixels") else clean.size
-    expect run_command("cut ramp clicked -o of-clicked -r 1 --pixel 1 --every 20")
-      == CommandResult { stdout: clean[..at] + (warning else "") + clean[at..] }
-    expect files_in("of-meant").has("section-01.png")
-    has_same_files = files_in("of-clicked") == files_in("of-meant")
-    expect has_same_files
   })
 }
 
