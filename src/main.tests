@@ -1,19 +1,12 @@
 // These tests run the real main on a simulated machine. Those of the command line and of bad input
 // are here, and the rest are in command/, with a file for each topic.
 import sim
-import vectors { Vec3, vec3 }
+import vectors { Vec3 }
 import server/scenarios {
-  CommandResult, check_all_or_nothing, check_concurrent, read_file, read_file_bytes, run_command,
-  write_file,
+  CommandResult, check_all_or_nothing, check_concurrent, read_file_bytes, run_command, write_file,
 }
-import ./command/inputs {
-  letters_scan, loop_points, nrrd_file, one_dip, ramp_scan, scan_of_rows, small_scan, spacings,
-}
-import ./command/outputs {
-  files_in, printed, refusal, saved_densities, saved_nrrd, saved_picture, saved_rows,
-}
-import ./graph
-import ./reading { hatch_orange, ink, layer_pink, phrases_in, section_green }
+import ./command/inputs { nrrd_file, small_scan }
+import ./command/outputs { files_in, refusal, saved_densities }
 
 // The machine starts with the small scan, and two points along its z axis.
 pub fn with_tool(scene: fn()) {
@@ -207,66 +200,6 @@ test "two cuts into one folder don't mix their pictures" with scenarios {
   ]))
 }
 
-test "the profile has a row for each column, in millimeters, voxels and densities" with scenarios {
-  with_tool(() => {
-    write_file("core", "1 1 -1\n1 1 2")
-    expect run_command("{usual} --core 0.5").stdout
-      .ends_with("is white\nprofile: 3 clear, 1 missing, 0 hatched\n")
-    expect read_file("out/profile.csv") == """
-      mm,x,y,z,density,state
-      0,1.00,1.00,-1.00,,missing
-      0.5,1.00,1.00,0.00,-100,clear
-      1,1.00,1.00,1.00,0,clear
-      1.5,1.00,1.00,2.00,100,clear
-
-      """
-  })
-}
-
-test "a place is in voxels that needn't be cubes, and is never -0.00" with scenarios {
-  with_tool(() => {
-    write_file("ramp", ramp_scan(vec3(1.0, 2.0, 3.0)))
-    write_file("core", "-0.001 2.126 1\n-0.001 2.126 1.5")
-    expect run_command("cut ramp core -o out -r 1 --core 0").exit_code == 0
-    expect read_file("out/profile.csv")
-      == "mm,x,y,z,density,state\n0,0.00,2.13,1.00,,missing\n1,0.00,2.13,1.33,,missing\n"
-  })
-}
-
-test "a core that's wider than the scan is missing all the way" with scenarios {
-  with_tool(() => {
-    write_file("scan", scan_of_rows(one_dip, 3, 3))
-    write_file("core", "0 1 1\n8 1 1\n")
-    expect run_command("cut scan core -o out -r 2 --every 10 --core 2")
-      == printed("8 mm of path, with 1 cross-section", "9 by 5 pixels, 18 missing, 0 hatched", [
-        "profile: 0 clear, 9 missing, 0 hatched",
-      ])
-  })
-}
-
-test "each row of the profile agrees with the files of that column's section" with scenarios {
-  with_tool(() => {
-    write_file("scan", letters_scan([22, 25, 3]))
-    write_file("core", loop_points)
-    expect run_command("cut scan core -o out -r 3 --roll 90 --every 1 --core 1.9").exit_code == 0
-    rows = saved_rows("profile")
-    expect rows.size == 66 and Set.of(rows.map(row => row[5])).size == 3
-    for i, row in rows {
-      name = "section-{(i + 1).zero_pad(2)}"
-      densities = saved_densities(name).1.words().list()
-      (_, flags) = saved_nrrd("hatching-{name}")
-      core = [17, 23, 24, 25, 31]
-      inside = core.filter_map(at => densities[at].to_float())
-      if inside.size < 5 {
-        expect row[4] == "" and row[5] == "missing"
-      } else {
-        expect row[4] == "{(inside.sum() / 5.0).round()}"
-        expect row[5] == if core.any(at => flags[at] == 1) { "hatched" } else { "clear" }
-      }
-    }
-  })
-}
-
 fn expect_wrong_option(options: Str, name: Str) {
   result = run_command("{usual} {options}")
   expect result.exit_code == 2 and result.stdout == ""
@@ -289,247 +222,9 @@ test "a core or a depth that's out of range, or a depth with no core, is a wrong
   })
 }
 
-test "the saved graph has the colors of the table's states, and no line where it's missing"
-    with scenarios {
-  with_tool(() => {
-    write_file("scan", letters_scan([22, 25, 3]))
-    write_file("core", loop_points)
-    expect run_command("cut scan core -o out -r 3 --roll 90 --core 1").exit_code == 0
-    picture = saved_picture("profile")
-
-    // Section 1 is at the first column, and the graph runs from its first label to its last.
-    left = phrases_in(picture, section_green)[0].x
-    labels = phrases_in(picture, ink).filter(p => p.x < left).map(p => (p.text, p.y))
-    heading = labels.find_where(label => label.0 == "density") else panic("the scale has a name")
-    (top, bottom) = (labels[heading + 1].1, labels[labels.size - 1].1)
-    for x, row in saved_rows("profile") {
-      colors = List.filled_by(bottom - top + 1, y => picture.color_at(left + x, top + y))
-      expect colors.all(color => color == shading.missing_color) == (row[5] == "missing")
-      expect colors.has(hatch_orange) == (row[5] == "hatched")
-      expect colors.has(graph.line_color) == (row[5] != "missing")
-    }
-  })
-}
-
-const layers_header = "layer,mm,x,y,z,density,gap_mm\n"
-
-test "flat and rough bottoms count once, and the dips at the ends don't count" with scenarios {
-  with_tool(() => {
-    write_file("scan", scan_of_rows("<dPPPd[dZdFOFd2;", 3, 3))
-    write_file("core", "0 1 1\n15 1 1\n")
-    expect run_command("cut scan core -o out -r 1 --every 10 --core 0 --layers 10")
-      == printed("15 mm of path, with 2 cross-sections", "16 by 3 pixels, 0 missing, 0 hatched", [
-        "profile: 16 clear, 0 missing, 0 hatched",
-        "layers: 3, from 2 to 10 mm",
-      ])
-    expect read_file("out/layers.csv")
-      == layers_header
-        + "1,2,2.00,1.00,1.00,80,\n2,8,8.00,1.00,1.00,90,6\n3,10,10.00,1.00,1.00,70,2\n"
-
-    // Section 1 is at the first column. There's no room for the numbers of the other two layers.
-    picture = saved_picture("profile")
-    left = phrases_in(picture, section_green)[0].x
-    [_, first] = phrases_in(picture, layer_pink) else panic("one layer is numbered")
-    expect first.text == "1" and first.x == left + 2
-    marked =
-      List.filled_by(16, x => x).filter(x => picture.color_at(left + x, first.y + 9) == layer_pink)
-    expect marked == [2, 8, 10]
-  })
-}
-
-test "a core is round, and is rounded down to whole pixels" with scenarios {
-  with_tool(() => {
-    voxels = concat([
-      "dddddddPddd(ddddddddPddd(ddddddddPddd(ddddddddPddd(ddddddddPddd(d",
-      "dddddddPddd(ddddddddPddd(dddddPddPddddddddddddPddd(ddddddddPddd(d",
-      "dddddddPddd(dddddPddPdddddd4dddddPd5dddddddPddPddddddddddddPddd(d",
-      "dddddddPddd(ddddddddPddd(dddddPddPddddddddddddPddd(ddddddddPddd(d",
-      "dddddddPddd(ddddddddPddd(ddddddddPddd(ddddddddPddd(ddddddddPddd(d",
-    ])
-    write_file("scan", nrrd_file(:uint8, [13, 5, 5], spacings(0.5, 0.5, 0.5), voxels))
-    write_file("core", "0 2 2\n12 2 2\n")
-    expect run_command("cut scan core -o out -r 1 --every 5 --core 0.9 --layers 10")
-      == printed("6 mm of path, with 2 cross-sections", "13 by 5 pixels, 0 missing, 0 hatched", [
-        "profile: 13 clear, 0 missing, 0 hatched",
-        "layers: 3, from 0.5 to 3.5 mm",
-      ])
-    expect saved_rows("layers").map(row => row[6]) == ["", "1.5", "1.5"]
-  })
-}
-
-test "a dip beside a missing column doesn't count, and double clicks come last" with scenarios {
-  with_tool(() => {
-    write_file("scan", scan_of_rows(one_dip, 3, 3))
-    write_file("core", "-3 1 1\n-2.8 1 1\n10 1 1\n")
-    expect run_command("cut scan core -o out -r 1 --every 10 --core 1 --layers 20")
-      == printed("13 mm of path, with 2 cross-sections", "14 by 3 pixels, 15 missing, 0 hatched", [
-        "profile: 9 clear, 5 missing, 0 hatched",
-        "layers: 1, from 6 to 6 mm",
-        "double clicks: 1 skipped, the first on line 2",
-      ])
-  })
-}
-
-test "no gap is given across the place where the core leaves the scan" with scenarios {
-  with_tool(() => {
-    write_file("scan", scan_of_rows("nnn<<nnnn<<nnnn<<nnnn<<nnnn<<nn", 8, 3))
-    write_file("core", "1 2 1\n15 6.4 1\n29 2 1\n")
-    expect run_command("cut scan core -o out -r 1 --every 10 --core 1 --layers 20")
-      == printed("29 mm of path, with 3 cross-sections", "30 by 3 pixels, 9 missing, 0 hatched", [
-        "profile: 21 clear, 9 missing, 0 hatched",
-        "layers: 3, from 3 to 28 mm",
-      ])
-    expect saved_rows("layers").map(row => row[6] == "") == [true, true, false]
-  })
-}
-
-const banded = "nnnn<<nnnn<<nnnn<<nnnn<<n"
-
-test "no layer is counted where the path crosses itself" with scenarios {
-  with_tool(() => {
-    write_file("scan", scan_of_rows(banded, 25, 3))
-    write_file("core", loop_points)
-    expect run_command("cut scan core -o out -r 3 --roll 90 --every 10 --core 1 --layers 20")
-      == printed(
-        "65 mm of path, with 7 cross-sections",
-        "66 by 7 pixels, 12 missing, 120 hatched",
-        [
-          "hatched cross-sections: 2 of 7",
-          "profile: 46 clear, 0 missing, 20 hatched",
-          "layers: 5, from 18 to 48 mm",
-          "sharp turns: 3, the first on line 2",
-        ],
-      )
-    columns = saved_rows("profile")
-    for layer in saved_rows("layers") { expect columns.has(layer[1..6] + ["clear"]) }
-  })
-}
-
-test "with no layers, their table is just its header" with scenarios {
-  with_tool(() => {
-    write_file("scan", scan_of_rows(one_dip, 3, 3))
-    write_file("core", "0 1 1\n8 1 1\n")
-    depth = each(26, 65535)
-    expect run_command("cut scan core -o out -r 2 --every 10 --core 1 --layers {depth}")
-      == printed("8 mm of path, with 1 cross-section", "9 by 5 pixels, 18 missing, 0 hatched", [
-        "profile: 9 clear, 0 missing, 0 hatched",
-        "layers: 0",
-      ])
-    expect read_file("out/layers.csv") == layers_header
-  })
-}
-
-test "the new options change no other file, and --every and --window change neither table"
-    with scenarios {
-  with_tool(() => {
-    write_file("scan", scan_of_rows(banded, 25, 3))
-    write_file("core", loop_points)
-    for (out, options) in [
-      ("plain", ""),
-      ("measured", "--core 1"),
-      ("counted", "--core 1 --layers 20"),
-      ("other", "--core 1 --layers 20 --every 99 --window 70 80"),
-    ] {
-      expect run_command("cut scan core -o {out} -r 3 --roll 90 {options}").exit_code == 0
-    }
-
-    plain = files_in("plain")
-    for (out, added) in [
-      ("measured", "profile.csv profile.png"),
-      ("counted", "layers.csv profile.csv profile.png"),
-    ] {
-      saved = files_in(out)
-      expect plain.all((name, contents) => saved.get(name) == contents)
-      expect saved.keys().filter(name => not plain.has(name)).sorted().join(" ") == added
-    }
-
-    for name in ["profile.csv", "layers.csv"] {
-      expect read_file("other/{name}") == read_file("counted/{name}")
-    }
-  })
-}
-
 test "whatever fails, the profile and its layers are saved with the rest or not at all"
     with scenarios {
   with_tool(() => check_all_or_nothing("cut scan core -o out -r 0.5 --every 9 --core 0 --layers 1"))
-}
-
-// Counts along a scan of 3 by 3 rows, checks the whole summary, and returns its line on layers.
-fn count_along(row: Str, options: Str) -> Text {
-  write_file("scan", scan_of_rows(row, 3, 3))
-  write_file("core", "0 1 1\n{row.size - 1} 1 1\n")
-  result = run_command("cut scan core -o out -r 1 --every 10 {options}")
-  counted = result.stdout.lines().last() else panic("there's a summary")
-  sections = if row.size > 10 { "2 cross-sections" } else { "1 cross-section" }
-  expect result
-    == printed(
-      "{row.size - 1} mm of path, with {sections}",
-      "{row.size} by 3 pixels, 0 missing, 0 hatched",
-      ["profile: {row.size} clear, 0 missing, 0 hatched", counted],
-    )
-  counted
-}
-
-// On a ground of 100, there's one column of 85, and then three of 70.
-const narrow_and_wide = "dddUdddFFFdddd"
-
-test "smoothing hides a narrow dip, unless it's less than a pixel, and can hide them all"
-    with scenarios {
-  (options, counted) = each(
-    ("--core 1 --smooth 1 --layers 10", "layers: 1, from 8 to 8 mm"),
-    ("--core 1 --smooth 0.9 --layers 10", "layers: 2, from 3 to 7 mm"),
-    ("--core 1 --smooth 0 --layers 10", "layers: 2, from 3 to 7 mm"),
-    ("--core 0 --smooth 100000 --layers 1", "layers: 0"),
-    ("--core 0 --smooth 1.7e308 --layers 1", "layers: 0"),
-  )
-  with_tool(() => { expect count_along(narrow_and_wide, options) == counted })
-}
-
-test "a dip's depth is measured in the rounded means" with scenarios {
-  (depth, counted) = each((25, "layers: 1, from 3 to 3 mm"), (26, "layers: 0"))
-  with_tool(() => {
-    expect count_along("dYFFFddd", "--core 0 --smooth 1 --layers {depth}") == counted
-  })
-}
-
-test "the profile gains the smoothed densities, and each layer has its own" with scenarios {
-  with_tool(() => {
-    _ = count_along("dYFFddd", "--core 0 --smooth 1 --layers 10")
-    expect read_file("out/profile.csv") == """
-      mm,x,y,z,density,state,smoothed
-      0,0.00,1.00,1.00,100,clear,95
-      1,1.00,1.00,1.00,89,clear,86
-      2,2.00,1.00,1.00,70,clear,76
-      3,3.00,1.00,1.00,70,clear,80
-      4,4.00,1.00,1.00,100,clear,90
-      5,5.00,1.00,1.00,100,clear,100
-      6,6.00,1.00,1.00,100,clear,100
-
-      """
-    expect read_file("out/layers.csv") == layers_header + "1,2,2.00,1.00,1.00,76,\n"
-  })
-}
-
-test "the smoothing is in millimeters, and is rounded down to whole pixels" with scenarios {
-  with_tool(() => {
-    write_file("scan", scan_of_rows("ddddd2d2dddddddd(ddddd", 3, 3, spacings(0.5, 0.5, 0.5)))
-    write_file("core", "0 1 1\n21 1 1\n")
-    expect run_command("cut scan core -o out -r 0.5 --every 10 --core 0 --smooth 1.2 --layers 12")
-      == printed("10.5 mm of path, with 2 cross-sections", "22 by 3 pixels, 0 missing, 0 hatched", [
-        "profile: 22 clear, 0 missing, 0 hatched",
-        "layers: 2, from 2.5 to 7 mm",
-      ])
-  })
-}
-
-test "below zero a half still goes up, and a missing column has no smoothed density"
-    with scenarios {
-  with_tool(() => {
-    write_file("core", "-1 0 0\n2 0 0")
-    expect run_command("{usual} --core 0 --smooth 0.5").exit_code == 0
-    expect saved_rows("profile").map(row => row[4..].join(","))
-      == [",missing,", "-111,clear,-110", "-110,clear,-110", "-109,clear,-109"]
-  })
 }
 
 test "a smoothing that's negative, isn't a number or has no core is a wrong command line"
@@ -544,57 +239,5 @@ test "a smoothing that's negative, isn't a number or has no core is a wrong comm
     }
 
     expect files_in("out").is_empty()
-  })
-}
-
-test "material that's only seen in hatched columns makes no layer, however it's smoothed"
-    with scenarios {
-  with_tool(() => {
-    // The scan is even, but for a dark voxel and a bright one where the path crosses itself.
-    var scan = scan_of_rows("d".repeat(25), 25, 3)
-    crossing = scan.size - 2 * 25 * 25 + 12 * 25 + 5
-    (scan[crossing], scan[crossing + 25]) = (0, 255)
-    write_file("scan", scan)
-    write_file("core", loop_points)
-    options = "-r 3 --roll 90 --core 1 --smooth {each(2, 6, 9, 40)} --layers 1"
-    expect run_command("cut scan core -o out {options}").stdout
-      .ends_with("\nlayers: 0\nsharp turns: 3, the first on line 2\n")
-    rows = saved_rows("profile")
-    expect rows.any(row => row[5] == "hatched" and row[4] != "100")
-    expect rows.all(row => row[5] == "hatched" or (row[4] == "100" and row[6] == "100"))
-  })
-}
-
-test "smoothing changes no other field or picture, and under a pixel it changes no layer"
-    with scenarios {
-  with_tool(() => {
-    write_file("scan", letters_scan([22, 25, 3]))
-    write_file("core", loop_points)
-    counting = "cut scan core -r 3 --roll 90 --core 1 --layers 2"
-    summary = run_command("{counting} -o plain")
-    plain = files_in("plain")
-    expect run_command("{counting} -o slight --smooth 0.99") == summary
-    expect read_file("slight/layers.csv") == read_file("plain/layers.csv")
-
-    expect run_command("{counting} -o out --smooth 3").exit_code == 0
-    saved = files_in("out")
-    expect saved.size == plain.size
-    expect plain.keys().filter(name => saved.get(name) != plain.get(name)).sorted()
-      == ["layers.csv", "profile.csv", "profile.png"]
-    rows = (read_file("out/profile.csv") else panic("it was saved")).lines()
-    expect read_file("plain/profile.csv") == rows.map(row => "{row.cut_last(',').0}\n").join("")
-  })
-}
-
-test "the saved graph is of the smoothed densities, and says how far they're smoothed"
-    with scenarios {
-  with_tool(() => {
-    // The measured densities go down to 70, and the smoothed ones to 82.
-    _ = count_along(narrow_and_wide, "--core 0 --smooth 2.5 --layers 5")
-    written = phrases_in(saved_picture("profile"), ink).map(phrase => phrase.text)
-    expect written[0] == "profile of a 0 mm core smoothed 2 mm each way"
-    heading = written.find("density") else panic("the scale has a name")
-    expect written[heading + 1..heading + 6] == ["100", "95", "90", "85", "80"]
-    expect not written.has("75")
   })
 }

@@ -15,6 +15,8 @@ pub fn refusal(message: Str) -> CommandResult {
   CommandResult { exit_code: 1, stderr: "tusk: {message}\n" }
 }
 
+pub const layers_header = "layer,mm,x,y,z,density,gap_mm\n"
+
 // Every file in a folder, by name.
 pub fn files_in(folder: Str) -> Map<Text, List<u8>> {
   var files = Map<Text, List<u8>>()
