@@ -1,11 +1,8 @@
 // These tests run the real main on a simulated machine. Those of the command line and of bad input
 // are here, and the rest are in command/, with a file for each topic.
-import sim
 import vectors { Vec3 }
-import server/scenarios {
-  CommandResult, check_all_or_nothing, check_concurrent, read_file_bytes, run_command, write_file,
-}
-import ./command/inputs { nrrd_file, small_scan }
+import server/scenarios { CommandResult, read_file_bytes, run_command, write_file }
+import ./command/inputs { small_scan }
 import ./command/outputs { files_in, refusal, saved_densities }
 
 // The machine starts with the small scan, and two points along its z axis.
@@ -29,13 +26,40 @@ test "the sample's points follow its tusk, which comes out straight" with scenar
   })
 }
 
-test "a hatching file that's given as the scan is refused" with scenarios {
+fn expect_wrong_option(options: Str, name: Str) {
+  result = run_command("{usual} {options}")
+  expect result.exit_code == 2 and result.stdout == ""
+  expect result.stderr.lines()[0].contains(name)
+}
+
+test "a core or a depth that's out of range, or a depth with no core, is a wrong command line"
+    with scenarios {
   with_tool(() => {
-    expect run_command(usual).exit_code == 0
-    result = run_command("cut out/hatching-section-01.nrrd core -o again -r 1")
-    expect result == refusal(
-      "out/hatching-section-01.nrrd: expected `dimension: 3` and three sizes from 1 to 1,048,576"
-    )
+    for core in ["-0.1", "0.51", "NaN", "Infinity", "wide"] {
+      expect_wrong_option("--core {core}", "--core")
+    }
+
+    for depth in ["0", "-1", "65536", "1.5", "deep"] {
+      expect_wrong_option("--core 0 --layers {depth}", "--layers")
+    }
+
+    expect_wrong_option("--layers 10", "--layers")
+    expect files_in("out").is_empty()
+  })
+}
+
+test "a smoothing that's negative, isn't a number or has no core is a wrong command line"
+    with scenarios {
+  with_tool(() => {
+    for distance in ["-1", "-0.001", "NaN", "Infinity", "far"] {
+      expect_wrong_option("--core 0 --smooth {distance}", "--smooth")
+    }
+
+    for options in ["--smooth 2", "--smooth 0", "--smooth 2 --layers 10"] {
+      expect_wrong_option(options, "--smooth")
+    }
+
+    expect files_in("out").is_empty()
   })
 }
 
@@ -68,6 +92,16 @@ test "bad input is refused, with a reason" with scenarios {
   })
 }
 
+test "a hatching file that's given as the scan is refused" with scenarios {
+  with_tool(() => {
+    expect run_command(usual).exit_code == 0
+    result = run_command("cut out/hatching-section-01.nrrd core -o again -r 1")
+    expect result == refusal(
+      "out/hatching-section-01.nrrd: expected `dimension: 3` and three sizes from 1 to 1,048,576"
+    )
+  })
+}
+
 test "a scan that's cut short during a run isn't sampled"
     with Fs, Disk, FileInfo, FileControl = system.FakeDisk.new() {
   io.save("scan", small_scan())
@@ -85,159 +119,4 @@ test "a scan that's cut short during a run isn't sampled"
   }
 
   expect profile_from_file(file, opened, scan, layout, 0) fails io.Error { reason: :changed, .. }
-}
-
-// A scan of the same size as the small one, with another spacing, and 257 for every density.
-fn other_scan() -> List<u8> {
-  file = nrrd_file(:int16, [3, 3, 3], "spacings: 0.5 0.5 1.0", [u8(1); 54], endian: "big")
-  expect file.size == small_scan().size
-  file
-}
-
-// Cuts the small scan into out-N, and rewrites it just before the run's Nth use of a file. Also
-// returns whether the run got that far.
-fn cut_during_rewrite(n: Int) -> (CommandResult, Bool) {
-  write_file("scan", small_scan())
-  (result, rewrite) = sim.pause_at_file_operation(
-    n,
-    1m,
-    () => run_command("cut scan core -o out-{n} -r 0.5 --every 1"),
-    _ => write_file("scan", other_scan()),
-  )
-
-  (result, rewrite is not none)
-}
-
-test "a scan that's rewritten after the lengthwise picture is cut gives no pictures"
-    with scenarios {
-  with_tool(() => {
-    expect cut_during_rewrite(20).0.exit_code == 1
-    expect read_file_bytes("out-20/lengthwise.nrrd") is none
-  })
-}
-
-fn pictures_in(folder: Str) -> List<List<u8>?> {
-  ["lengthwise", "section-01", "section-02", "section-03"].map(name => {
-    read_file_bytes("{folder}/{name}.nrrd")
-  })
-}
-
-test "whenever the scan is rewritten, any pictures that are saved are all of one scan"
-    with scenarios {
-  with_tool(() => {
-    write_file("other", other_scan())
-    for name in ["scan", "other"] {
-      expect run_command("cut {name} core -o of-{name} -r 0.5 --every 1").exit_code == 0
-    }
-
-    var operation = 1
-    loop {
-      (result, was_rewritten) = cut_during_rewrite(operation)
-      saved = pictures_in("out-{operation}")
-      if result.exit_code == 0 {
-        is_of_one_scan = saved == pictures_in("of-scan") or saved == pictures_in("of-other")
-        expect is_of_one_scan
-      } else {
-        expect was_rewritten and result == refusal("\"scan\": it has changed since it was read")
-        expect saved.all(picture => picture is none)
-      }
-
-      if not was_rewritten { break }
-      operation += 1
-    }
-
-    expect operation > 100
-  })
-}
-
-test "an empty folder is used" with scenarios {
-  with_tool(() => {
-    write_file("out/placeholder", "")
-    scenarios.remove_file("out/placeholder")
-    expect run_command(usual).exit_code == 0
-    expect read_file_bytes("out/section-02.png") is not none
-  })
-}
-
-test "nothing that's there is replaced" with scenarios {
-  with_tool(() => {
-    expect run_command(usual).exit_code == 0
-    before = read_file_bytes("out/lengthwise.nrrd")
-    for out in ["out", "scan"] {
-      expect run_command("cut scan core -o {out} -r 1 --every 1")
-        == refusal("{out}: it already exists")
-    }
-
-    expect read_file_bytes("out/lengthwise.nrrd") == before
-    expect read_file_bytes("scan") == small_scan()
-  })
-}
-
-test "a folder that has other files, such as the scan, is left alone" with scenarios {
-  with_tool(() => {
-    write_file("specimen/scan", small_scan())
-    for command in ["cut specimen/scan core -o specimen -r 1", "sample -o specimen --width 16"] {
-      expect run_command(command) == refusal("specimen: it already exists")
-    }
-
-    expect read_file_bytes("specimen/scan") == small_scan()
-    expect read_file_bytes("specimen/lengthwise.png") is none
-    expect read_file_bytes("specimen/tusk.nrrd") is none
-  })
-}
-
-test "whatever fails, the folder is whole or isn't there" with scenarios {
-  with_tool(() => check_all_or_nothing(usual))
-}
-
-test "whatever fails, the sample's folder is whole or isn't there" with scenarios {
-  with_tool(() => check_all_or_nothing("sample -o demo --width 16"))
-}
-
-test "two cuts into one folder don't mix their pictures" with scenarios {
-  with_tool(() => check_concurrent(usual, "cut scan core -o out -r 1 --every 9", busy: [
-    "in progress",
-  ]))
-}
-
-fn expect_wrong_option(options: Str, name: Str) {
-  result = run_command("{usual} {options}")
-  expect result.exit_code == 2 and result.stdout == ""
-  expect result.stderr.lines()[0].contains(name)
-}
-
-test "a core or a depth that's out of range, or a depth with no core, is a wrong command line"
-    with scenarios {
-  with_tool(() => {
-    for core in ["-0.1", "0.51", "NaN", "Infinity", "wide"] {
-      expect_wrong_option("--core {core}", "--core")
-    }
-
-    for depth in ["0", "-1", "65536", "1.5", "deep"] {
-      expect_wrong_option("--core 0 --layers {depth}", "--layers")
-    }
-
-    expect_wrong_option("--layers 10", "--layers")
-    expect files_in("out").is_empty()
-  })
-}
-
-test "whatever fails, the profile and its layers are saved with the rest or not at all"
-    with scenarios {
-  with_tool(() => check_all_or_nothing("cut scan core -o out -r 0.5 --every 9 --core 0 --layers 1"))
-}
-
-test "a smoothing that's negative, isn't a number or has no core is a wrong command line"
-    with scenarios {
-  with_tool(() => {
-    for distance in ["-1", "-0.001", "NaN", "Infinity", "far"] {
-      expect_wrong_option("--core 0 --smooth {distance}", "--smooth")
-    }
-
-    for options in ["--smooth 2", "--smooth 0", "--smooth 2 --layers 10"] {
-      expect_wrong_option(options, "--smooth")
-    }
-
-    expect files_in("out").is_empty()
-  })
 }
