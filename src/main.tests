@@ -2,7 +2,7 @@
 // are here, and the rest are in command/, with a file for each topic.
 import vectors { Vec3 }
 import server/scenarios { CommandResult, read_file_bytes, run_command, write_file }
-import ./command/inputs { small_scan }
+import ./command/inputs { scan_of_rows, small_scan }
 import ./command/outputs { files_in, refusal, saved_densities }
 
 // The machine starts with the small scan, and two points along its z axis.
@@ -89,6 +89,23 @@ test "bad input is refused, with a reason" with scenarios {
       == refusal("long: it has {size + 1} bytes, but its header calls for {size}")
     expect run_command("cut scan core -o out -r 0 --every 1").exit_code == 2
     expect read_file_bytes("out/lengthwise.nrrd") is none
+  })
+}
+
+test "so is a compressed scan, a spare byte, or points that are out of order" with scenarios {
+  with_tool(() => {
+    write_file("gzipped", scan_of_rows("ddd", 1, 1).replace("encoding: raw", "encoding: gzip"))
+    write_file("long", scan_of_rows("ddd", 1, 1) + ['d'])
+    write_file("scan", scan_of_rows("d".repeat(9), 1, 1))
+    write_file("core", "0 0 0\n2 0 0\n")
+    write_file("back", "0 0 0\n8 0 0\n4 0 0\n")
+    for (files, message) in [
+      ("gzipped core", "gzipped: the encoding has to be raw, so save the scan without compression"),
+      ("long core", "long: it has 82 bytes, but its header calls for 81"),
+      ("scan back", "the path turns straight back on itself, so check the order of its points"),
+    ] {
+      expect run_command("cut {files} -o out -r 1") == refusal(message)
+    }
   })
 }
 

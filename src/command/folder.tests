@@ -1,10 +1,10 @@
 // The folder is saved whole or not at all, and replaces no file.
 import server/scenarios {
-  check_all_or_nothing, check_concurrent, read_file_bytes, run_command, write_file,
+  check_all_or_nothing, check_concurrent, read_file, read_file_bytes, run_command, write_file,
 }
 import ../main { usual, with_tool }
-import ./inputs { small_scan }
-import ./outputs { refusal }
+import ./inputs { scan_of_rows, small_scan }
+import ./outputs { files_in, refusal }
 
 test "an empty folder is used" with scenarios {
   with_tool(() => {
@@ -39,6 +39,16 @@ test "a folder that has other files, such as the scan, is left alone" with scena
     expect read_file_bytes("specimen/scan") == small_scan()
     expect read_file_bytes("specimen/lengthwise.png") is none
     expect read_file_bytes("specimen/tusk.nrrd") is none
+  })
+}
+
+test "and so is one that has only a note in it" with scenarios {
+  with_tool(() => {
+    write_file("scan", scan_of_rows("ddd", 1, 1))
+    write_file("core", "0 0 0\n2 0 0\n")
+    write_file("out/notes.txt", "keep this\n")
+    expect run_command("cut scan core -o out -r 1") == refusal("out: it already exists")
+    expect files_in("out").size == 1 and read_file("out/notes.txt") == "keep this\n"
   })
 }
 

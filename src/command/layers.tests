@@ -63,6 +63,37 @@ test "a core is round, and is rounded down to whole pixels" with scenarios {
   })
 }
 
+test "a layer's distance is in millimeters, though the header is in centimeters" with scenarios {
+  with_tool(() => {
+    lengths = spacings(0.1, 0.1, 0.2) + "\nunits: \"cm\" \"cm\" \"cm\""
+    write_file("scan", nrrd_file(:uint8, [1, 1, 5], lengths, "d<ddd"))
+    write_file("core", "0,0,0\n0, 0, 4  # the tip\n")
+    expect run_command("cut scan core -o out -r 0.5 --every 100 --core 0 --layers 40")
+      == printed("8 mm of path, with 1 cross-section", "9 by 1 pixels, 0 missing, 0 hatched", [
+        "profile: 9 clear, 0 missing, 0 hatched",
+        "layers: 1, from 2 to 2 mm",
+      ])
+  })
+}
+
+test "layers are found where two bricks meet, and where two blocks do" with scenarios {
+  with_tool(() => {
+    write_file("scan", scan_of_rows("{"d".repeat(64)}<{"d".repeat(959)}<{"d".repeat(75)}", 1, 1))
+    write_file("core", "0 0 0\n1099 0 0\n")
+    expect run_command("cut scan core -o out -r 0.5 --every 5 --core 0 --layers 40")
+      == printed(
+        "1099 mm of path, with 220 cross-sections",
+        "1100 by 1 pixels, 0 missing, 0 hatched",
+        ["profile: 1100 clear, 0 missing, 0 hatched", "layers: 2, from 64 to 1024 mm"],
+      )
+
+    // The sections take more than one batch, and their numbers run on from one to the next.
+    saved = files_in("out")
+    for number in 1..=220 { expect saved.has("section-{number.zero_pad(3)}.png") }
+    expect saved.keys().count(name => name.starts_with("section-")) == 2 * 220
+  })
+}
+
 test "a dip beside a missing column doesn't count, and the layers come before the double clicks"
     with scenarios {
   with_tool(() => {

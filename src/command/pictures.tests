@@ -4,7 +4,7 @@ import server/scenarios { CommandResult, read_file_bytes, run_command, write_fil
 import ../fixtures { noise_at }
 import ../main { usual, with_tool }
 import ../reading { ink, phrases_in, section_green }
-import ./inputs { noise_file, ramp, ramp_scan }
+import ./inputs { noise_file, nrrd_file, ramp, ramp_scan, scan_of_rows, spacings }
 import ./outputs { saved_bytes, saved_densities, saved_picture }
 
 test "a cut along the grid saves the stored densities, and NaN outside" with scenarios {
@@ -77,6 +77,22 @@ test "--roll and --pixel" with scenarios {
   })
 }
 
+test "the window is fitted to the densities, in the scan's own byte order" with scenarios {
+  with_tool(() => {
+    write_file(
+      "scan",
+      nrrd_file(:int16, [3, 1, 1], spacings(1.0, 1.0, 1.0), "ABCDBA", endian: "big"),
+    )
+    write_file("core", "0 0 0\n2 0 0\n")
+    summary = """
+      2 mm of path, with 3 cross-sections
+      lengthwise: 3 by 1 pixels, 0 missing, 0 hatched
+      densities: 16706 is black and 17220 is white
+      """
+    expect run_command(usual) == CommandResult { stdout: summary + "\n" }
+  })
+}
+
 test "a density has the same gray in every picture" with scenarios {
   with_tool(() => {
     expect run_command(usual).exit_code == 0
@@ -95,6 +111,20 @@ test "--window" with scenarios {
     expect run_command("{usual} --window -110 145").exit_code == 0
     picture = saved_bytes("out/section-01.png")
     expect picture.contains([9, 9, 9, 10, 10, 10, 11, 11, 11])
+  })
+}
+
+test "the summary gives the window that was chosen" with scenarios {
+  with_tool(() => {
+    write_file("scan", scan_of_rows("d".repeat(101), 1, 1))
+    write_file("core", "0 0 0\n100 0 0\n")
+    summary = """
+      100 mm of path, with 11 cross-sections
+      lengthwise: 101 by 3 pixels, 202 missing, 0 hatched
+      densities: 90 is black and 110 is white
+      """
+    expect run_command("cut scan core -o out -r 1 --window 90 110")
+      == CommandResult { stdout: summary + "\n" }
   })
 }
 
