@@ -1,4 +1,4 @@
-// The command line, and all of the program's use of files.
+// The command line, and the steps of each command.
 import cli
 import error
 import file_trees
@@ -8,14 +8,14 @@ import ./bricks
 import ./clicks { Clicks }
 import ./cut { Cut }
 import ./figure { Figure }
+import ./input { Refusal, ScanFile }
 import ./layers { Depth, Layer }
 import ./measures
-import ./nrrd
 import ./phantom
-import ./plan { Plan, Reach, View, whole_pixels }
+import ./plan { Plan, View, whole_pixels }
 import ./points { Point }
 import ./profile { Profile }
-import ./scan { Format, Length, Scan }
+import ./scan { Format, Length }
 import ./shading { Density, Shades, Window }
 import ./smoothing
 import ./tables
@@ -75,9 +75,6 @@ CutOptions is cli.Cli {
   layers as "--layers DEPTH"
 }
 
-// Input that can't be used, with the message for the user.
-type Refusal { message: Text }
-
 fn main() -> u8 {
   command = cli.read<Command>("tusk") catch e { return cli.report(e) }
   if command is :cut(_, _, options) and options.mistake() is some(message) {
@@ -114,20 +111,19 @@ fn save_sample(out: Path, width: phantom.Width) {
 }
 
 fn cut_pictures(scan_path: Path, points_path: Path, options: CutOptions) {
-  file = io.open(scan_path)
-  opened = file.stat()
-  as_written = read_header(file)
-  pitch = options.pixel else as_written.finest_spacing()
-  scan = as_written.fitted_to(pitch)
-  traced =
-    read_points(points_path).map(point => Point { ..point, place: point.place.times(scan.spacing) })
+  var source = ScanFile.open(scan_path)
+  pitch = options.pixel else source.scan.finest_spacing()
+  source.fit_to(pitch)
+  scan = source.scan
+  traced = input.read_points(points_path)
+    .map(point => Point { ..point, place: point.place.times(scan.spacing) })
   sifted = clicks.sift(traced)
   path = sifted.kept.map(point => point.place)
   plan = Plan.new(track.trace(path, pitch, options.roll), pitch, options.radius)
   sections = plan.section_stations(options.every else plan.usual_interval())
-  whole = cut_from_file(file, opened, scan, plan, [:lengthwise])[0]
+  whole = source.cut(plan, [:lengthwise])[0]
   measured = options.core.map(radius => {
-    var core = profile_from_file(file, opened, scan, plan, whole_pixels(radius, pitch))
+    var core = source.measure_profile(plan, whole_pixels(radius, pitch))
     core.smoothed = options.smooth.map(distance => smoothing.over(core.columns, distance, plan))
     core
   })
@@ -159,7 +155,7 @@ fn cut_pictures(scan_path: Path, points_path: Path, options: CutOptions) {
     var number = 0
     for stations in sections.chunks(cut.sections_at_once(scan, plan)) {
       views = stations.map(station => View.section(station))
-      for i, section in cut_from_file(file, opened, scan, plan, views) {
+      for i, section in source.cut(plan, views) {
         number += 1
         name = "section-{number.zero_pad(digits)}"
         labeled = figure.section(section, plan, shades, number, stations[i])
@@ -254,77 +250,6 @@ fn CutOptions.mistake(self) -> LogLine? {
 
 fn CutOptions.chosen_window(self) -> Window? {
   @window.map(((black, white)) => Window { black, white })
-}
-
-fn cut_from_file(
-  file: io.File,
-  opened: io.Stat,
-  scan: Scan,
-  plan: Plan,
-  views: [View],
-) -> List<Cut> {
-  pictures = cut.make(scan, plan, views, (at, edit buffer) => read_exactly(file, at, edit buffer))
-  check_unchanged(file, opened)
-  pictures
-}
-
-fn profile_from_file(
-  file: io.File,
-  opened: io.Stat,
-  scan: Scan,
-  plan: Plan,
-  reach: Reach,
-) -> Profile {
-  core =
-    profile.measure(scan, plan, reach, (at, edit buffer) => read_exactly(file, at, edit buffer))
-  check_unchanged(file, opened)
-  core
-}
-
-// `opened` is from before the header was read, so a run's files are all of one scan.
-fn check_unchanged(file: io.File, opened: io.Stat) {
-  now = file.stat()
-  if now.size != opened.size or now.modified != opened.modified { fail file.error(:changed) }
-}
-
-fn read_exactly(file: io.File, at: Int, edit buffer: [u8]) {
-  // A buffer is never left with some of an earlier read's bytes, even if the file is cut short.
-  claim never uses files except [files.read]
-  claim every contents: List<u8> {
-    if succeeds and io.holds(file.name, contents) and buffer.size > 0 {
-      appears_at(contents, buffer, at)
-    }
-  }
-
-  if file.read_at(at, edit buffer) < buffer.size { fail file.error(:changed) }
-}
-
-fn read_header(file: io.File) -> Scan {
-  var head = List.filled(min(file.size(), nrrd.max_header_bytes), u8(0))
-  head.truncate(file.read_at(0, edit head))
-  scan = nrrd.parse_header(head) catch problem {
-    fail Refusal { message: "{file.name}: {problem.message}" }
-  }
-
-  // Spare bytes are as bad a sign as too few, since a wrong size or type would scramble the scan.
-  size = file.size()
-  if size != scan.file_size() {
-    fail Refusal {
-      message: "{file.name}: it has {size} bytes, but its header calls for {scan.file_size()}",
-    }
-  }
-
-  scan
-}
-
-fn read_points(path: Path) -> List<Point> {
-  text = io.read_text(path, max_bytes: points.max_bytes) catch io.Error { reason: :too_large, .. } {
-    fail Refusal { message: "{path}: it's too large to be a list of points" }
-  }
-
-  points.parse(text) catch line {
-    fail Refusal { message: "line {line.number} of the points isn't three numbers, x y z" }
-  }
 }
 
 // The folder appears whole or not at all, and never takes the place of one that has files in it.

@@ -1,6 +1,5 @@
 // These tests run the real main on a simulated machine. Those of the command line and of bad input
 // are here, and the rest are in command/, with a file for each topic.
-import vectors { Vec3 }
 import server/scenarios { CommandResult, read_file_bytes, run_command, write_file }
 import ./command/inputs { scan_of_rows, small_scan }
 import ./command/outputs { files_in, refusal, saved_densities }
@@ -117,23 +116,4 @@ test "a hatching file that's given as the scan is refused" with scenarios {
       "out/hatching-section-01.nrrd: expected `dimension: 3` and three sizes from 1 to 1,048,576"
     )
   })
-}
-
-test "a scan that's cut short during a run isn't sampled"
-    with Fs, Disk, FileInfo, FileControl = system.FakeDisk.new() {
-  io.save("scan", small_scan())
-  file = io.open("scan")
-  opened = file.stat()
-  scan = read_header(file)
-  layout = Plan.new(track.trace([Vec3.zero(), scan.spacing], 0.5, 0.0), 0.5, 1.0)
-  expect cut_from_file(file, opened, scan, layout, [:lengthwise]) succeeds
-  expect profile_from_file(file, opened, scan, layout, 0) succeeds
-
-  io.open_to_write("scan").resize(file.size() - 1)
-  expect cut_from_file(file, opened, scan, layout, [:lengthwise]) fails io.Error {
-    reason: :changed,
-    ..,
-  }
-
-  expect profile_from_file(file, opened, scan, layout, 0) fails io.Error { reason: :changed, .. }
 }
