@@ -3,7 +3,6 @@ import ./canvas { Canvas, Color }
 import ./cut { Cut }
 import ./font
 import ./graph { Graph }
-import ./layers { Layer }
 import ./plan { Plan }
 import ./profile { Profile }
 import ./sampler { Sample }
@@ -48,24 +47,23 @@ pub fn with_profile(
   plan: Plan,
   shades: Shades,
   sections: [Size],
-  core: Profile,
-  layers: [Layer]?,
+  profile: Profile,
   format: Format,
 ) -> Figure {
-  var figure = Figure.new(cut, plan, shades, profile_title(core, plan), 0, has_graph: true)
+  var figure = Figure.new(cut, plan, shades, profile_title(profile, plan), 0, has_graph: true)
   figure.mark_sections(sections)
   below_cut = figure.top + cut.height
-  if layers is some(found) {
-    figure.mark_layers(found.map(layer => layer.column), below_cut)
+  if profile.layers is some(layers) {
+    figure.mark_layers(layers.map(layer => layer.column), below_cut)
   }
 
-  figure.draw_graph(core.shown_columns(), format, below_cut + graph_gap * figure.scale)
+  figure.draw_graph(profile.shown_columns(), format, below_cut + graph_gap * figure.scale)
   figure
 }
 
-fn profile_title(core: Profile, plan: Plan) -> Text {
-  title = "profile of a {plan.distance_text(core.reach)} mm core"
-  distance = core.smoothed?.distance else return title
+fn profile_title(profile: Profile, plan: Plan) -> Text {
+  title = "profile of a {plan.distance_text(profile.reach)} mm core"
+  distance = profile.smoothed?.distance else return title
 
   // One that's longer than the path is written as it was given, since it may be huge.
   rounded = plan.columns_within(distance).map(columns => plan.distance_text(columns))

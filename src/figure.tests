@@ -1,4 +1,5 @@
 import vectors { Vec3, vec3 }
+import ./layers
 import ./reading { Phrase, hatch_orange, phrases_in }
 import ./shading { Window }
 import ./smoothing
@@ -165,9 +166,8 @@ test "the graph is under its columns, and its scales give each one's distance an
 
   // There are three terraces, with the densities -100, 0 and 150.
   columns = List.filled_by(210, x => Sample.found([u16(32668), 32768, 32918][x / 70]))
-  core = Profile { reach: 2, columns }
-  figure =
-    with_profile(cut, straight(210, reach, 0.25), plain_shades(), [0, 99], core, none, :int16)
+  profile = Profile { reach: 2, columns }
+  figure = with_profile(cut, straight(210, reach, 0.25), plain_shades(), [0, 99], profile, :int16)
   phrases = figure.phrases(ink)
   expect phrases[0].text == "profile of a 0.5 mm core"
   expect figure.columns_in(figure.top - 1, marker_ink) == [0, 99]
@@ -191,9 +191,9 @@ test "at any size, a graph, its scale and its layers fit, and hide no sample" {
   (columns, reach) = each((1, 0), (400, 1), (3, 60), (2, 260))
   layout = straight(columns, reach, each(1e-9, 1.0, 1e9))
   cut = white_cut(columns, layout.row_size())
-  core = Profile { reach, columns: List.filled_by(columns, x => Sample.found(u16(x % 2 * 65535))) }
-  found = layers.find(core.columns, 1)
-  figure = with_profile(cut, layout, plain_shades(), [0], core, found, :int16)
+  stripes = List.filled_by(columns, x => Sample.found(u16(x % 2 * 65535)))
+  profile = Profile { reach, columns: stripes, layers: layers.find(stripes, 1) }
+  figure = with_profile(cut, layout, plain_shades(), [0], profile, :int16)
   for y in 0..cut.height {
     expect figure.columns_in(figure.top + y, white).size == columns
   }
@@ -204,8 +204,9 @@ test "every layer is marked between the picture and the graph, and numbered if t
   cut = white_cut(300, 2 * reach + 1)
   dips = [2, 4, 6, 40, 100, 102, 298]
   columns = List.filled_by(300, x => Sample.found(if dips.has(x) { 0 } else { 9 }))
-  (layout, core) = (straight(300, reach, 1.0), Profile { reach, columns })
-  figure = with_profile(cut, layout, plain_shades(), [0], core, layers.find(columns, 9), :uint8)
+  (layout, profile) = (straight(300, reach, 1.0), Profile { reach, columns })
+  counted = Profile { ..profile, layers: layers.find(columns, 9) }
+  figure = with_profile(cut, layout, plain_shades(), [0], counted, :uint8)
   gap = (figure.top + cut.height, figure.top + cut.height + graph_gap * figure.scale)
   expect figure.columns_in(gap.0, layer_ink) == dips
   expect figure.columns_in(gap.1 - 1, layer_ink) == dips
@@ -217,7 +218,7 @@ test "every layer is marked between the picture and the graph, and numbered if t
     == [("1", 2), ("4", 40), ("5", 100), ("7", 298)]
 
   // The marks only ever take the place of blank paper.
-  unmarked = with_profile(cut, layout, plain_shades(), [0], core, none, :uint8).canvas
+  unmarked = with_profile(cut, layout, plain_shades(), [0], profile, :uint8).canvas
   for y in 0..unmarked.height {
     for x in 0..unmarked.width {
       (before, after) = (unmarked.color_at(x, y), figure.canvas.color_at(x, y))
@@ -230,8 +231,8 @@ test "a smoothed profile's title gives the distance, even where the picture is n
   (distance, written) =
     each((0.0, "0"), (1.2, "1"), (0.75, "0.75"), (300.1, "300.1"), (1e300, "1e+300"))
   (layout, columns) = (straight(9, 1, 0.25), List.filled(9, Sample.found(7)))
-  core = Profile { reach: 1, columns, smoothed: smoothing.over(columns, distance, layout) }
-  figure = with_profile(white_cut(9, 3), layout, plain_shades(), [0], core, none, :uint8)
+  profile = Profile { reach: 1, columns, smoothed: smoothing.over(columns, distance, layout) }
+  figure = with_profile(white_cut(9, 3), layout, plain_shades(), [0], profile, :uint8)
   expect figure.phrases(ink)[0].text == "profile of a 0.25 mm core smoothed {written} mm each way"
 }
 
@@ -240,10 +241,10 @@ test "below its title, it's drawn just as if the smoothed densities had been mea
   var columns = List.filled_by(400, x => Sample.found(u16(x / 50 * 10 + x % 2 * 5000)))
   (columns[100], columns[200]) = (:missing, :repeated(9))
   smoothed = smoothing.over(columns, 4.0, layout)
-  core = Profile { reach: 1, columns, smoothed }
+  profile = Profile { reach: 1, columns, smoothed }
   as_measured = Profile { reach: 1, columns: smoothed.columns }
-  shown = with_profile(cut, layout, plain_shades(), [0], core, none, :uint16).canvas
-  expected = with_profile(cut, layout, plain_shades(), [0], as_measured, none, :uint16).canvas
+  shown = with_profile(cut, layout, plain_shades(), [0], profile, :uint16).canvas
+  expected = with_profile(cut, layout, plain_shades(), [0], as_measured, :uint16).canvas
   expect (shown.width, shown.height) == (expected.width, expected.height)
   for y in padding + font.height..shown.height {
     for x in 0..shown.width { expect shown.color_at(x, y) == expected.color_at(x, y) }

@@ -122,15 +122,7 @@ fn cut_pictures(scan_path: Path, points_path: Path, options: CutOptions) {
   plan = Plan.new(track.trace(path, pitch, options.roll), pitch, options.radius)
   sections = plan.section_stations(options.every else plan.usual_interval())
   whole = source.cut(plan, [:lengthwise])[0]
-  measured = options.core.map(radius => {
-    var core = source.measure_profile(plan, whole_pixels(radius, pitch))
-    core.smoothed = options.smooth.map(distance => smoothing.over(core.columns, distance, plan))
-    core
-  })
-
-  counted = options.layers.map(depth => {
-    layers.find(measured?.shown_columns() else panic("--layers needs --core"), depth)
-  })
+  profile = options.core.map(radius => measure_core(source, plan, radius, options))
 
   // All the pictures have the same window, so that they can be compared.
   window = options.chosen_window() else Window.fitting(whole, scan.format)
@@ -140,13 +132,13 @@ fn cut_pictures(scan_path: Path, points_path: Path, options: CutOptions) {
   save_folder(options.out.path(), (edit folder) => {
     drawn = figure.lengthwise(whole, plan, shades, sections)
     save_picture(edit folder, "lengthwise", drawn, whole, scan.format, pitch)
-    if measured is some(core) {
-      folder.add_file("profile.csv", fill: add => add(tables.of_profile(core, plan, scan)))
-      graphed = figure.with_profile(whole, plan, shades, sections, core, counted, scan.format)
+    if profile is some(measured) {
+      folder.add_file("profile.csv", fill: add => add(tables.of_profile(measured, plan, scan)))
+      graphed = figure.with_profile(whole, plan, shades, sections, measured, scan.format)
       folder.add_file("profile.png", fill: add => graphed.canvas.write_png(add))
     }
 
-    if counted is some(found) {
+    if profile?.layers is some(found) {
       folder.add_file("layers.csv", fill: add => add(tables.of_layers(found, plan, scan)))
     }
 
@@ -166,14 +158,22 @@ fn cut_pictures(scan_path: Path, points_path: Path, options: CutOptions) {
   })
 
   print_summary(whole, plan, sections.size, hatched_sections, window)
-  if measured is some(core) { print_profile(core) }
-  if counted is some(found) { print_layers(found, plan) }
+  if profile is some(measured) { print_profile(measured) }
+  if profile?.layers is some(found) { print_layers(found, plan) }
   print_clicks(sifted)
   if pitch > scan.finest_spacing() {
     Console.print(
       "coarse pixels: larger than the scan's finest spacing, so close layers can be miscounted"
     )
   }
+}
+
+// Measures the profile, and then smooths it and counts its layers if the options ask for that.
+fn measure_core(source: ScanFile, plan: Plan, radius: F64, options: CutOptions) -> Profile {
+  var profile = source.measure_profile(plan, whole_pixels(radius, plan.pitch))
+  profile.smoothed = options.smooth.map(distance => smoothing.over(profile.columns, distance, plan))
+  profile.layers = options.layers.map(depth => layers.find(profile.shown_columns(), depth))
+  profile
 }
 
 fn print_summary(

@@ -5,6 +5,7 @@
 import cores
 import ./bricks { Bricks }
 import ./cut { line_in_voxels }
+import ./layers { Layer }
 import ./overlap { Suspects }
 import ./plan { Plan, Reach }
 import ./sampler { Sample }
@@ -17,8 +18,14 @@ import ./stepping { Span }
 const max_tile = 64
 
 // `reach` is the core's radius in pixels. There's a column for each station, which is `found` if
-// it's clear and `repeated` if it's hatched, and has the core's mean level.
-pub data Profile { reach: Reach, columns: List<Sample>, smoothed: Smoothed? = none }
+// it's clear and `repeated` if it's hatched, and has the core's mean level. The last two fields are
+// none unless the user asked for them.
+pub data Profile {
+  reach: Reach,
+  columns: List<Sample>,
+  smoothed: Smoothed? = none,
+  layers: List<Layer>? = none,
+}
 
 // The same columns, smoothed over `distance` millimeters each way.
 pub data Smoothed { distance: F64, columns: List<Sample> }
