@@ -5,11 +5,11 @@ import file_trees
 import io
 import system
 import ./bricks
-import ./clicks { Clicks }
+import ./clicks
 import ./cut { Cut }
 import ./figure { Figure }
 import ./input { Refusal, ScanFile }
-import ./layers { Depth, Layer }
+import ./layers { Depth }
 import ./measures
 import ./phantom
 import ./plan { Plan, View, whole_pixels }
@@ -18,6 +18,8 @@ import ./profile { Profile }
 import ./scan { Format, Length }
 import ./shading { Density, Shades, Window }
 import ./smoothing
+import ./straightened { Straightened }
+import ./summary
 import ./tables
 import ./track
 
@@ -157,15 +159,17 @@ fn cut_pictures(scan_path: Path, points_path: Path, options: CutOptions) {
     }
   })
 
-  print_summary(whole, plan, sections.size, hatched_sections, window)
-  if profile is some(measured) { print_profile(measured) }
-  if profile?.layers is some(found) { print_layers(found, plan) }
-  print_clicks(sifted)
-  if pitch > scan.finest_spacing() {
-    Console.print(
-      "coarse pixels: larger than the scan's finest spacing, so close layers can be miscounted"
-    )
+  tusk = Straightened {
+    scan,
+    clicks: sifted,
+    plan,
+    section_stations: sections,
+    window,
+    lengthwise: whole,
+    profile,
   }
+
+  for line in summary.lines(tusk, hatched_sections) { Console.print(line) }
 }
 
 // Measures the profile, and then smooths it and counts its layers if the options ask for that.
@@ -174,54 +178,6 @@ fn measure_core(source: ScanFile, plan: Plan, radius: F64, options: CutOptions) 
   profile.smoothed = options.smooth.map(distance => smoothing.over(profile.columns, distance, plan))
   profile.layers = options.layers.map(depth => layers.find(profile.shown_columns(), depth))
   profile
-}
-
-fn print_summary(
-  lengthwise: Cut,
-  plan: Plan,
-  section_count: Size,
-  hatched_sections: Size,
-  window: Window,
-) {
-  length = plan.distance_text(plan.station_count() - 1)
-  missing = lengthwise.samples.count(sample => sample is :missing)
-  repeated = lengthwise.samples.count(sample => sample is :repeated(_))
-  sections = section_count.with_noun("cross-section", "cross-sections")
-  Console.print("{length} mm of path, with {sections}")
-  Console.print(
-    "lengthwise: {lengthwise.width} by {lengthwise.height} pixels, {missing} missing, {repeated} hatched"
-  )
-  Console.print("densities: {window.black} is black and {window.white} is white")
-  if hatched_sections > 0 {
-    Console.print("hatched cross-sections: {hatched_sections} of {section_count}")
-  }
-}
-
-fn print_profile(core: Profile) {
-  clear = core.columns.count(column => column is :found(_))
-  missing = core.columns.count(column => column is :missing)
-  hatched = core.columns.count(column => column is :repeated(_))
-  Console.print("profile: {clear} clear, {missing} missing, {hatched} hatched")
-}
-
-fn print_layers(found: [Layer], plan: Plan) {
-  if found.first() is some(first) and found.last() is some(last) {
-    (from, to) = (plan.distance_text(first.column), plan.distance_text(last.column))
-    Console.print("layers: {found.size}, from {from} to {to} mm")
-  } else {
-    Console.print("layers: 0")
-  }
-}
-
-fn print_clicks(sifted: Clicks) {
-  if sifted.skipped_lines.min() is some(line) {
-    Console.print("double clicks: {sifted.skipped_lines.size} skipped, the first on line {line}")
-  }
-
-  sharp = sifted.sharp_turn_lines()
-  if sharp.first() is some(line) {
-    Console.print("sharp turns: {sharp.size}, the first on line {line}")
-  }
 }
 
 fn save_picture(
