@@ -66,12 +66,15 @@ fn read_header(file: io.File) -> Scan {
   scan
 }
 
-pub fn read_points(path: Path) -> List<Point> {
+// The file has them in voxels, and this returns them in millimeters.
+pub fn read_points(path: Path, scan: Scan) -> List<Point> {
   text = io.read_text(path, max_bytes: points.max_bytes) catch io.Error { reason: :too_large, .. } {
     fail Refusal { message: "{path}: it's too large to be a list of points" }
   }
 
-  points.parse(text) catch line {
+  in_voxels = points.parse(text) catch line {
     fail Refusal { message: "line {line.number} of the points isn't three numbers, x y z" }
   }
+
+  in_voxels.map(point => Point { ..point, place: point.place.times(scan.spacing) })
 }

@@ -5,22 +5,18 @@ import file_trees
 import io
 import system
 import ./bricks
-import ./clicks
-import ./cut { Cut }
-import ./figure { Figure }
+import ./clicks { Clicks }
 import ./input { Refusal, ScanFile }
 import ./layers { Depth }
-import ./measures
+import ./output
 import ./phantom
-import ./plan { Plan, View, whole_pixels }
-import ./points { Point }
+import ./plan { Plan, whole_pixels }
 import ./profile { Profile }
-import ./scan { Format, Length }
-import ./shading { Density, Shades, Window }
+import ./scan { Length }
+import ./shading { Density, Window }
 import ./smoothing
 import ./straightened { Straightened }
 import ./summary
-import ./tables
 import ./track
 
 // A run changes files only by making a whole new folder, which replaces nothing.
@@ -101,75 +97,35 @@ fn main() -> u8 {
 fn run(command: Command) {
   match command {
     :cut(scan, points, options) => cut_pictures(scan.path(), points.path(), options)
-    :sample(options) => save_sample(options.out.path(), options.width)
+    :sample(options) => output.save_sample(options.out.path(), options.width)
   }
-}
-
-fn save_sample(out: Path, width: phantom.Width) {
-  save_folder(out, (edit folder) => {
-    folder.add_file("tusk.nrrd", fill: add => phantom.write_scan(width, add))
-    folder.add_file("core.txt", fill: add => add(phantom.core_points(width)))
-  })
 }
 
 fn cut_pictures(scan_path: Path, points_path: Path, options: CutOptions) {
   var source = ScanFile.open(scan_path)
   pitch = options.pixel else source.scan.finest_spacing()
   source.fit_to(pitch)
-  scan = source.scan
-  traced = input.read_points(points_path)
-    .map(point => Point { ..point, place: point.place.times(scan.spacing) })
-  sifted = clicks.sift(traced)
-  path = sifted.kept.map(point => point.place)
-  plan = Plan.new(track.trace(path, pitch, options.roll), pitch, options.radius)
-  sections = plan.section_stations(options.every else plan.usual_interval())
-  whole = source.cut(plan, [:lengthwise])[0]
-  profile = options.core.map(radius => measure_core(source, plan, radius, options))
+  traced = input.read_points(points_path, source.scan)
 
-  // All the pictures have the same window, so that they can be compared.
-  window = options.chosen_window() else Window.fitting(whole, scan.format)
-  shades = Shades.new(window, scan.format)
-
-  var hatched_sections = 0
-  save_folder(options.out.path(), (edit folder) => {
-    drawn = figure.lengthwise(whole, plan, shades, sections)
-    save_picture(edit folder, "lengthwise", drawn, whole, scan.format, pitch)
-    if profile is some(measured) {
-      folder.add_file("profile.csv", fill: add => add(tables.of_profile(measured, plan, scan)))
-      graphed = figure.with_profile(whole, plan, shades, sections, measured, scan.format)
-      folder.add_file("profile.png", fill: add => graphed.canvas.write_png(add))
-    }
-
-    if profile?.layers is some(found) {
-      folder.add_file("layers.csv", fill: add => add(tables.of_layers(found, plan, scan)))
-    }
-
-    // The numbers all have the same width, so that the files sort in order.
-    digits = max("{sections.size}".size, 2)
-    var number = 0
-    for stations in sections.chunks(cut.sections_at_once(scan, plan)) {
-      views = stations.map(station => View.section(station))
-      for i, section in source.cut(plan, views) {
-        number += 1
-        name = "section-{number.zero_pad(digits)}"
-        labeled = figure.section(section, plan, shades, number, stations[i])
-        save_picture(edit folder, name, labeled, section, scan.format, pitch)
-        if section.samples.any(sample => sample is :repeated(_)) { hatched_sections += 1 }
-      }
-    }
-  })
-
-  tusk = Straightened {
-    scan,
-    clicks: sifted,
-    plan,
-    section_stations: sections,
-    window,
-    lengthwise: whole,
-    profile,
-  }
-
+  tusk = straighten(source, clicks.sift(traced), pitch, options)
+  hatched_sections = output.save_cut(options.out.path(), tusk, source)
   for line in summary.lines(tusk, hatched_sections) { Console.print(line) }
+}
+
+fn straighten(
+  source: ScanFile,
+  take clicks: Clicks,
+  pitch: F64,
+  options: CutOptions,
+) -> Straightened {
+  path = track.trace(clicks.kept.map(point => point.place), pitch, options.roll)
+  plan = Plan.new(path, pitch, options.radius)
+  section_stations = plan.section_stations(options.every else plan.usual_interval())
+  var cuts = source.cut(plan, [:lengthwise])
+  lengthwise = cuts.remove(0)
+  window = options.chosen_window() else Window.fitting(lengthwise, source.scan.format)
+  profile = options.core.map(radius => measure_core(source, plan, radius, options))
+  Straightened { scan: source.scan, clicks, plan, section_stations, window, lengthwise, profile }
 }
 
 // Measures the profile, and then smooths it and counts its layers if the options ask for that.
@@ -178,19 +134,6 @@ fn measure_core(source: ScanFile, plan: Plan, radius: F64, options: CutOptions) 
   profile.smoothed = options.smooth.map(distance => smoothing.over(profile.columns, distance, plan))
   profile.layers = options.layers.map(depth => layers.find(profile.shown_columns(), depth))
   profile
-}
-
-fn save_picture(
-  edit folder: file_trees.TreeWriter,
-  name: Str,
-  drawn: Figure,
-  picture: Cut,
-  format: Format,
-  pitch: F64,
-) {
-  folder.add_file("{name}.png", fill: add => drawn.canvas.write_png(add))
-  folder.add_file("{name}.nrrd", fill: add => measures.write_densities(picture, format, pitch, add))
-  folder.add_file("hatching-{name}.nrrd", fill: add => measures.write_hatching(picture, pitch, add))
 }
 
 // What's wrong with an option, given the others.
@@ -206,16 +149,4 @@ fn CutOptions.mistake(self) -> LogLine? {
 
 fn CutOptions.chosen_window(self) -> Window? {
   @window.map(((black, white)) => Window { black, white })
-}
-
-// The folder appears whole or not at all, and never takes the place of one that has files in it.
-fn save_folder<E>(path: Path, fill: fn(edit file_trees.TreeWriter) fails E | error.Error) {
-  options = system.TreeOptions {
-    max_total_bytes: Size.largest(),
-    max_entries: Size.largest(),
-    mode: 0o666,
-    allow_empty_target: true,
-  }
-
-  file_trees.save_tree_with(path, options, fill)
 }
