@@ -3,7 +3,7 @@ import cores
 import ./blocks
 import ./bricks { Bricks, reads_agree_with }
 import ./overlap { Suspects }
-import ./plan { Plan, Row, View }
+import ./plan { Plan, Row }
 import ./sampler { Sample }
 import ./scan { Scan }
 import ./stepping { Count, Line, Span }
@@ -29,64 +29,72 @@ pub spec fn is_pixel_of(sample: Sample, row: Row, i: Count, scan: Scan, file: [u
     and sample.is_from(line, i, scan, file)
 }
 
-// How many sections to give `make` at a time.
-pub fn sections_at_once(scan: Scan, plan: Plan) -> Size {
-  row_length = F64(plan.row_size()) * max(plan.pitch / scan.finest_spacing(), 1.0)
-  (F64(max_batch_length) / (F64(plan.row_size()) * row_length)).to_int_clamped(1, max_batch)
-}
-
-// Cuts a picture for each view. They're cut together, so that they share the bricks that are read.
 // `read` has to fill its buffer from the given offset in the scan's file, or fail.
-pub fn make<E: Copy>(
+pub fn lengthwise<E: Copy>(
   scan: Scan,
   plan: Plan,
-  views: [View],
+  read: concurrent fn(Int, edit [u8]) fails E,
+) -> Cut {
+  spec width = plan.station_count()
+  spec height = plan.row_size()
+  claim if succeeds { result.width == width and result.height == height }
+
+  // Every pixel is what the scan has at its place, or is missing if that's outside the scan.
+  claim every file: List<u8> {
+    if succeeds and reads_agree_with(file) {
+      every x in 0..width {
+        every y in 0..height {
+          is_pixel_of(result.samples[y * width + x], plan.row(:lengthwise, x), y, scan, file)
+        }
+      }
+    }
+  }
+
+  sample_rows(scan, plan, [plan.rows(:lengthwise)], read)[0].transposed()
+}
+
+// Cuts a cross-section at each station. They're cut together, so that they share the bricks that
+// are read. `read` is as for `lengthwise`.
+pub fn sections<E: Copy>(
+  scan: Scan,
+  plan: Plan,
+  stations: [Size],
   read: concurrent fn(Int, edit [u8]) fails E,
 ) -> List<Cut> {
-  require views.size > 0, views.all(view => plan.row_count(view) == plan.row_count(views[0]))
+  require stations.size > 0
 
-  spec size = plan.row_size()
-  spec count = plan.row_count(views[0])
+  spec side = plan.row_size()
   claim if succeeds {
-    result.size == views.size and every v in 0..views.size {
-      (result[v].width, result[v].height)
-        == if views[v] is :lengthwise { (count, size) } else { (size, count) }
-    }
+    result.size == stations.size
+      and every cut in result { cut.width == side and cut.height == side }
   }
 
   // Every pixel is what the scan has at its place, or is missing if that's outside the scan.
   claim every file: List<u8> {
     if succeeds and reads_agree_with(file) {
-      every v in 0..views.size {
-        every r in 0..count {
-          every i in 0..size {
-            at = if views[v] is :lengthwise { i * count + r } else { r * size + i }
-            is_pixel_of(result[v].samples[at], plan.row(views[v], r), i, scan, file)
+      every s in 0..stations.size {
+        every y in 0..side {
+          every x in 0..side {
+            is_pixel_of(
+              result[s].samples[y * side + x],
+              plan.row(:section(stations[s]), y),
+              x,
+              scan,
+              file,
+            )
           }
         }
       }
     }
   }
 
-  rows = List.filled_by(views.size, v => {
-    List.filled_by(plan.row_count(views[v]), index => plan.row(views[v], index))
-  })
+  sample_rows(scan, plan, stations.map(station => plan.rows(:section(station))), read)
+}
 
-  var cuts = sample_rows(scan, plan, rows, read)
-  spec by_rows = cuts
-  for v, view in views {
-    invariant cuts.size == views.size and every other in 0..views.size {
-      if other < v and views[other] is :lengthwise {
-        cuts[other].is_transpose_of(by_rows[other])
-      } else {
-        identical(cuts[other], by_rows[other])
-      }
-    }
-
-    if view is :lengthwise { cuts[v] = cuts[v].transposed() }
-  }
-
-  cuts
+// How many sections to give `sections` at a time.
+pub fn sections_at_once(scan: Scan, plan: Plan) -> Size {
+  row_length = F64(plan.row_size()) * max(plan.pitch / scan.finest_spacing(), 1.0)
+  (F64(max_batch_length) / (F64(plan.row_size()) * row_length)).to_int_clamped(1, max_batch)
 }
 
 // Each picture has to have as many rows as the others. A core takes the same band of them all.

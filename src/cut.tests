@@ -1,10 +1,19 @@
 import vectors { Vec3, vec3 }
 import ./fixtures { interpolate_noise, noise_at, noise_scan, read_noise }
+import ./plan { View }
 import ./scan { Extent }
 import ./track
 
 fn cut_noise(scan: Scan, layout: Plan, view: View) -> Cut {
-  make(scan, layout, [view], (at, edit buffer) => read_noise(scan.size, at, edit buffer))[0]
+  match view {
+    :lengthwise =>
+      lengthwise(scan, layout, (at, edit buffer) => read_noise(scan.size, at, edit buffer))
+    :section(station) => noise_sections(scan, layout, [station])[0]
+  }
+}
+
+fn noise_sections(scan: Scan, layout: Plan, stations: [Size]) -> List<Cut> {
+  sections(scan, layout, stations, (at, edit buffer) => read_noise(scan.size, at, edit buffer))
 }
 
 fn plan_for(scan: Scan, voxels: [Vec3<F64>], pitch: F64, radius: F64, roll: F64 = 0.0) -> Plan {
@@ -151,9 +160,9 @@ test "sections that are cut together are the same as those that are cut singly" 
   scan = noise_scan([90, 50, 40])
   flat = [(20.0, 30.0), (55.0, 30.0), (66.0, 45.0), (52.0, 56.0), (40.0, 40.0), (35.0, 15.0)]
   layout = plan_for(scan, flat.map(((x, y)) => vec3(x, y, 17.3)), 2.0, 30.0, 30.0)
-  views = List.filled_by(12, i => View.section(5 * i))
-  together = make(scan, layout, views, (at, edit buffer) => read_noise(scan.size, at, edit buffer))
-  is_same = together == views.map(view => cut_noise(scan, layout, view))
+  stations: List<Size> = List.filled_by(12, i => 5 * i)
+  singly = stations.map(station => cut_noise(scan, layout, :section(station)))
+  is_same = noise_sections(scan, layout, stations) == singly
   expect is_same
 }
 

@@ -2,7 +2,7 @@
 import io
 import ./cut { Cut }
 import ./nrrd
-import ./plan { Plan, Reach, View }
+import ./plan { Plan, Reach }
 import ./points { Point }
 import ./profile { Profile }
 import ./scan { Scan }
@@ -21,8 +21,12 @@ pub fn ScanFile.open(path: Path) -> ScanFile {
 
 pub fn ScanFile.fit_to(edit self, pitch: F64) { @scan = @scan.fitted_to(pitch) }
 
-pub fn ScanFile.cut(self, plan: Plan, views: [View]) -> List<Cut> {
-  @unless_changed(cut.make(@scan, plan, views, (at, edit buffer) => @read(at, edit buffer)))
+pub fn ScanFile.cut_lengthwise(self, plan: Plan) -> Cut {
+  @unless_changed(cut.lengthwise(@scan, plan, (at, edit buffer) => @read(at, edit buffer)))
+}
+
+pub fn ScanFile.cut_sections(self, plan: Plan, stations: [Size]) -> List<Cut> {
+  @unless_changed(cut.sections(@scan, plan, stations, (at, edit buffer) => @read(at, edit buffer)))
 }
 
 pub fn ScanFile.measure_profile(self, plan: Plan, reach: Reach) -> Profile {

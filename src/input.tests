@@ -8,10 +8,12 @@ test "a scan that's cut short during a run isn't sampled"
   io.save("scan", small_scan())
   source = ScanFile.open("scan")
   layout = Plan.new(track.trace([Vec3.zero(), source.scan.spacing], 0.5, 0.0), 0.5, 1.0)
-  expect source.cut(layout, [:lengthwise]) succeeds
+  expect source.cut_lengthwise(layout) succeeds
+  expect source.cut_sections(layout, [1]) succeeds
   expect source.measure_profile(layout, 0) succeeds
 
   io.open_to_write("scan").resize(small_scan().size - 1)
-  expect source.cut(layout, [:lengthwise]) fails io.Error { reason: :changed, .. }
+  expect source.cut_lengthwise(layout) fails io.Error { reason: :changed, .. }
+  expect source.cut_sections(layout, [1]) fails io.Error { reason: :changed, .. }
   expect source.measure_profile(layout, 0) fails io.Error { reason: :changed, .. }
 }

@@ -121,8 +121,7 @@ fn straighten(
   path = track.trace(clicks.kept.map(point => point.place), pitch, options.roll)
   plan = Plan.new(path, pitch, options.radius)
   section_stations = plan.section_stations(options.every else plan.usual_interval())
-  var cuts = source.cut(plan, [:lengthwise])
-  lengthwise = cuts.remove(0)
+  lengthwise = source.cut_lengthwise(plan)
   window = options.chosen_window() else Window.fitting(lengthwise, source.scan.format)
   profile = options.core.map(radius => measure_core(source, plan, radius, options))
   Straightened { scan: source.scan, clicks, plan, section_stations, window, lengthwise, profile }

@@ -7,7 +7,6 @@ import ./figure { Figure }
 import ./input { ScanFile }
 import ./measures
 import ./phantom
-import ./plan { View }
 import ./profile { Profile }
 import ./shading { Shades }
 import ./straightened { Straightened }
@@ -55,7 +54,7 @@ fn add_sections(
   digits = max("{tusk.section_stations.size}".size, 2)
   var number = 0, hatched = 0
   for batch in tusk.section_stations.chunks(cut.sections_at_once(tusk.scan, tusk.plan)) {
-    for i, section in source.cut(tusk.plan, batch.map(station => View.section(station))) {
+    for i, section in source.cut_sections(tusk.plan, batch) {
       number += 1
       drawn = figure.section(section, tusk.plan, shades, number, batch[i])
       add_picture(edit folder, "section-{number.zero_pad(digits)}", drawn, section, tusk)

@@ -73,6 +73,10 @@ pub fn Plan.row(self, view: View, index: Size) -> Row {
   }
 }
 
+pub fn Plan.rows(self, view: View) -> List<Row> {
+  List.filled_by(@row_count(view), index => @row(view, index))
+}
+
 pub fn Plan.distance_to(self, station: Int) -> F64 { F64(station) * @pitch }
 
 pub fn Plan.distance_text(self, station: Int) -> Text {

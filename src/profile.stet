@@ -38,7 +38,7 @@ pub fn Profile.shown_columns(self) -> [Sample] {
 // The part of one of a section's rows that's in the core.
 data Chord { row: Size, span: Span }
 
-// `read` is as for `cut.make`.
+// `read` is as for `cut.lengthwise`.
 pub fn measure<E: Copy>(
   scan: Scan,
   plan: Plan,

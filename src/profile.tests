@@ -15,7 +15,7 @@ fn measure_noise(scan: Scan, layout: Plan, reach: Reach) -> List<Sample> {
 // The plain version cuts each whole section, and picks out the pixels near its middle.
 fn from_sections(scan: Scan, layout: Plan, reach: Reach) -> List<Sample> {
   List.filled_by(layout.station_count(), station => {
-    section = cut.make(scan, layout, [:section(station)], (at, edit buffer) => {
+    section = cut.sections(scan, layout, [station], (at, edit buffer) => {
       read_noise(scan.size, at, edit buffer)
     })[0]
 
