@@ -27,6 +27,9 @@ pub type Brick = List<Level> where it.size == brick_size
 // The coordinates of a brick's first voxel.
 pub data Corner { x: Int, y: Int, z: Int }
 
+// Where the brick is along x, counted in bricks.
+fn Corner.place(self) -> Int { @x >> x_bits }
+
 fn Corner.along_x(self, bricks: Int) -> Corner { Corner { ..self, x: @x + (bricks << x_bits) } }
 
 pub const shelf_bits = 4
@@ -43,12 +46,7 @@ pub fn Shelf.joined(self, other: Shelf) -> Shelf {
 
 pub type Capacity = Int where 1 <= it <= 1 << 20
 
-pub type Bricks {
-  pub readonly scan: Scan,
-  loaded: lru.Lru<Corner, Brick>,
-  stored: List<u8>,
-  shelf: Shelf,
-}
+pub type Bricks { pub readonly scan: Scan, loaded: lru.Lru<Corner, Brick>, stored: List<u8> }
   // However many bricks are asked for, no more than the capacity are kept.
   claim lru.is_within_limits(@loaded) and @loaded.entries.size <= @loaded.max_entries
   claim lru.is_well_formed(@loaded)
@@ -113,36 +111,38 @@ pub fn Bricks.new(scan: Scan, capacity: Capacity) -> Bricks {
   claim result.loaded.max_entries == capacity
   claim identical(result.scan, scan) and every file: List<u8> { result.agree_with(file) }
 
-  Bricks { scan, loaded: lru.Lru.new(capacity, capacity), stored: [], shelf: Shelf.of_one(0) }
+  Bricks { scan, loaded: lru.Lru.new(capacity, capacity), stored: [] }
 }
 
-// From now on, a brick that's on this shelf is loaded along with the rest of it, at any y and z.
-pub fn Bricks.read_together(edit self, shelf: Shelf) {
-  require shelf.last - shelf.first < @loaded.max_entries
-
-  @shelf = shelf
-}
-
-// Passes a brick to `use`. If it isn't loaded, it takes the place of the one that has gone unused
-// longest. `read` has to fill its buffer from the given offset in the scan's file, or fail.
+// Passes a brick to `use`. If it isn't loaded, it's read along with the rest of `shelf`, which has
+// to have it, or alone if that's none. Those bricks take the places of the ones that have gone
+// unused longest. `read` has to fill its buffer from the given offset in the scan's file, or fail.
 pub inline fn Bricks.with_brick<T: Plain, E>(
   edit self,
   corner: Corner,
   read: fn(Int, edit [u8]) fails E,
   use: fn([Level]) -> T,
+  shelf: Shelf? = none,
 ) -> T {
-  index = @loaded.find_index(corner) else @load(corner, read)
+  index =
+    @loaded.find_index(corner) else @load(corner, shelf else Shelf.of_one(corner.place()), read)
   use(@loaded.value(index))
 }
 
-fn Bricks.load<E>(edit self, corner: Corner, read: fn(Int, edit [u8]) fails E) -> Int {
+// Loads the whole shelf at `corner`'s y and z, and returns the index of that corner's brick.
+fn Bricks.load<E>(
+  edit self,
+  corner: Corner,
+  shelf: Shelf,
+  read: fn(Int, edit [u8]) fails E,
+) -> Int {
+  require shelf.first <= corner.place() <= shelf.last,
+    shelf.last - shelf.first < @loaded.max_entries
   claim if succeeds {
     0 <= result < @loaded.entries.size and @loaded.entries[result].key == corner
   }
 
-  place = corner.x >> x_bits
-  shelf = if @shelf.first <= place <= @shelf.last { @shelf } else { Shelf.of_one(place) }
-  first = corner.along_x(shelf.first - place)
+  first = corner.along_x(shelf.first - corner.place())
   var bricks = List<Brick>()
   for taken in 0..=shelf.last - shelf.first {
     invariant every file: List<u8> {

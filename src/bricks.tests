@@ -28,7 +28,6 @@ test "bricks that are read together have their own voxels, and take no more read
   // The shelf ends with a whole brick, or at the scan's edge.
   size: [scan.Extent; 3] = [each(1089, 6200, 1025, 1030), 20, 18]
   var bricks = Bricks.new(noise_scan(size), 16), reads = 0
-  bricks.read_together(Shelf { first: 1, last: 16 })
   for (y, rows) in [(0, 17), (16, 4)] {
     reads = 0
     for place in reverse 1..=16 {
@@ -40,6 +39,7 @@ test "bricks that are read together have their own voxels, and take no more read
           read_noise(size, at, edit buffer)
         },
         brick => expect_voxels(brick, corner, size),
+        Shelf { first: 1, last: 16 },
       )
     }
 

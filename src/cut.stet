@@ -176,7 +176,6 @@ fn sample_band<E>(
   var samples = pictures.map(rows => List.filled(rows.size * width, Sample.missing))
   divided = blocks.divide(lines, width, scan.size)
   for b, block in divided {
-    loaded.read_together(block.shelf)
     for r, run in block.runs {
       invariant identical(loaded.scan, scan) and has_room(samples, lines, width)
       invariant every file: List<u8> {
@@ -194,7 +193,8 @@ fn sample_band<E>(
 
       span = Span { first: run.first, end: run.end }
       edit of_row = samples[run.picture][run.row * width..(run.row + 1) * width]
-      sampler.sample_line(lines[run.picture][run.row], span, edit loaded, read, edit of_row)
+      line = lines[run.picture][run.row]
+      sampler.sample_line(line, span, edit loaded, read, edit of_row, block.shelf)
     }
   }
 

@@ -1,8 +1,8 @@
 // Samples a scan along a line, by stepping through one brick after another.
 import vectors { Vec3 }
 import ./bricks {
-  Bricks, Corner, brick_size, has_voxels, layer_size, reads_agree_with, row_size, x_bits, y_bits,
-  z_bits,
+  Bricks, Corner, Shelf, brick_size, has_voxels, layer_size, reads_agree_with, row_size, x_bits,
+  y_bits, z_bits,
 }
 import ./scan { Coordinate, Extent, Level, Scan }
 import ./stepping {
@@ -68,13 +68,14 @@ pub spec fn Sample.is_from(self, line: Line, i: Count, scan: Scan, file: [u8]) -
   }
 }
 
-// Sets the samples of `line` that are in `span`. `read` is as for `Bricks.with_brick`.
+// Sets the samples of `line` that are in `span`. `read` and `shelf` are as for `Bricks.with_brick`.
 pub fn sample_line<E>(
   line: Line,
   span: Span,
   edit bricks: Bricks,
   read: fn(Int, edit [u8]) fails E,
   edit samples: [Sample],
+  shelf: Shelf? = none,
 ) {
   require span.end <= samples.size
 
@@ -126,9 +127,12 @@ pub fn sample_line<E>(
     }
 
     first = next
-    next += bricks.with_brick(corner, read, brick => {
-      step_through(brick, corner, line, first, edit samples[first..inside.end])
-    })
+    next += bricks.with_brick(
+      corner,
+      read,
+      brick => step_through(brick, corner, line, first, edit samples[first..inside.end]),
+      shelf,
+    )
   }
 }
 
