@@ -68,39 +68,41 @@ pub spec fn reads_agree_with(file: [u8]) -> Bool {
 
 // Whether the part of a brick that's inside the scan has the scan's voxels.
 pub spec fn has_voxels(brick: [Level], corner: Corner, scan: Scan, file: [u8]) -> Bool {
-  has_voxels_before(brick_size, brick, corner, 0, scan, file)
+  has_voxels_before(brick_size, brick, corner.x, corner.y, corner.z, scan, file)
 }
 
-// The same, for just the rows that begin before the index `end`, of the brick that's `i` bricks
-// along x from `corner`.
+// The same, for just the rows that begin before the index `end`. The brick's corner is at x, y, z.
 spec fn has_voxels_before(
   end: Int,
   brick: [Level],
-  corner: Corner,
-  i: Int,
+  x: Int,
+  y: Int,
+  z: Int,
   scan: Scan,
   file: [u8],
 ) -> Bool {
-  x = corner.x + i * (1 << x_bits)
-  every layer in 0..min(layers, scan.size[2] - corner.z) {
-    every row in 0..min(rows_per_layer, scan.size[1] - corner.y) {
+  every layer in 0..min(layers, scan.size[2] - z) {
+    every row in 0..min(rows_per_layer, scan.size[1] - y) {
       at = layer * layer_size + row * row_size
       at >= end or every column in 0..min(row_size, scan.size[0] - x) {
         brick.get(at + column) is some(level)
-          and level == scan.level_in(file, x + column, corner.y + row, corner.z + layer)
+          and level == scan.level_in(file, x + column, y + row, z + layer)
       }
     }
   }
 }
 
-spec fn have_voxels_before(
+// Whether that's so of each of these bricks, which are side by side from `first` on.
+spec fn is_shelf_filled_to(
   end: Int,
   bricks: [Brick],
-  corner: Corner,
+  first: Corner,
   scan: Scan,
   file: [u8],
 ) -> Bool {
-  every i in 0..bricks.size { has_voxels_before(end, bricks[i], corner, i, scan, file) }
+  every i in 0..bricks.size {
+    has_voxels_before(end, bricks[i], first.x + i * (1 << x_bits), first.y, first.z, scan, file)
+  }
 }
 
 pub spec fn Bricks.agree_with(self, file: [u8]) -> Bool {
@@ -171,7 +173,7 @@ fn read_bricks<E>(
   claim stored.size <= max(old stored.size, 200_000)
   claim every file: List<u8> {
     if succeeds and reads_agree_with(file) {
-      have_voxels_before(brick_size, bricks, corner, scan, file)
+      is_shelf_filled_to(brick_size, bricks, corner, scan, file)
     }
   }
 
@@ -186,7 +188,7 @@ fn read_bricks<E>(
     for row in 0..rows {
       invariant every file: List<u8> {
         if reads_agree_with(file) {
-          have_voxels_before(layer * layer_size + row * row_size, bricks, corner, scan, file)
+          is_shelf_filled_to(layer * layer_size + row * row_size, bricks, corner, scan, file)
         }
       }
 
