@@ -1,15 +1,16 @@
 // Groups the samples of some pictures by where they are, so that each brick is read only once.
 //
-// The scan is divided into blocks of 16 by 2 by 2 bricks, which is as many as a core keeps loaded.
-// They're longest in x, since bricks that are side by side in the file can share their reads.
+// The scan is divided into blocks, and one block's bricks are as many as a processor keeps loaded.
 import ./bricks { Corner, Shelf }
 import ./scan { Extent }
-import ./stepping { Count, Line, Span, Walk, fraction_bits }
+import ./stepping { Count, Line, Span, Walk, fraction_bits, one_voxel }
 
-const x_bits = bricks.x_bits + bricks.shelf_bits
-const y_bits = bricks.y_bits + 1
-const z_bits = bricks.z_bits + 1
-pub const bricks_per_block = 64
+// A block's shape. It's a whole shelf long in x, since bricks that are side by side in the file can
+// share their reads.
+const bricks_along_x = bricks.max_shelf
+const bricks_along_y = 2
+const bricks_along_z = 2
+pub const bricks_per_block = bricks_along_x * bricks_along_y * bricks_along_z
 
 // The part of a picture's row that's in one block. There can be a million, so they're kept small.
 pub data Run { picture: u32, row: u32, first: u32, end: u32 }
@@ -54,9 +55,9 @@ pub fn divide(pictures: [List<Line>], width: Count, size: [Extent; 3]) -> List<B
       inside = line.clip(Span { first: 0, end: width }, size)
       var first = inside.first
       while first < inside.end {
-        (x, x_end) = block_at(line.x, first, x_bits)
-        (y, y_end) = block_at(line.y, first, y_bits)
-        (z, z_end) = block_at(line.z, first, z_bits)
+        (x, x_end) = block_at(line.x, first, bricks_along_x << bricks.x_bits)
+        (y, y_end) = block_at(line.y, first, bricks_along_y << bricks.y_bits)
+        (z, z_end) = block_at(line.z, first, bricks_along_z << bricks.z_bits)
         end = min(min(x_end, y_end), min(z_end, inside.end))
         index = indexes.get_or_insert(Corner { x, y, z }, blocks.size)
         shelf =
@@ -83,9 +84,10 @@ inline fn brick_at(walk: Walk, sample: Count) -> Int {
   walk.at(sample) >> (fraction_bits + bricks.x_bits)
 }
 
-// Along one axis, returns the first voxel of a sample's block, and the first sample that's past it.
-inline fn block_at(walk: Walk, sample: Count, bits: Int) -> (Int, Int) {
-  size = 1 << (fraction_bits + bits)
+// Along one axis, where a block is `voxels` long, returns the first voxel of a sample's block, and
+// the first sample that's past it.
+inline fn block_at(walk: Walk, sample: Count, voxels: Int) -> (Int, Int) {
+  size = voxels * one_voxel
   within = walk.at(sample) % size
   room = if walk.step < 0 { within } else { size - 1 - within }
   steps = if walk.step == 0 { stepping.max_samples } else { room / walk.step.abs() + 1 }

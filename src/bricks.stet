@@ -32,11 +32,11 @@ fn Corner.place(self) -> Int { @x >> x_bits }
 
 fn Corner.along_x(self, bricks: Int) -> Corner { Corner { ..self, x: @x + (bricks << x_bits) } }
 
-pub const shelf_bits = 4
+pub const max_shelf = 16
 
-// Up to 16 bricks that are side by side, which can share their reads. It gives the places of the
+// Some bricks that are side by side, which can share their reads. It gives the places of the
 // first and last along x, counted in bricks.
-pub data Shelf { first: Int, last: Int } where first <= last < first + (1 << shelf_bits)
+pub data Shelf { first: Int, last: Int } where first <= last < first + max_shelf
 
 pub fn Shelf.of_one(place: Int) -> Shelf { Shelf { first: place, last: place } }
 
@@ -169,7 +169,7 @@ fn read_bricks<E>(
   edit stored: List<u8>,
   edit bricks: [Brick],
 ) {
-  require 1 <= bricks.size <= 1 << shelf_bits
+  require 1 <= bricks.size <= max_shelf
   claim stored.size <= max(old stored.size, 200_000)
   claim every file: List<u8> {
     if succeeds and reads_agree_with(file) {

@@ -1,14 +1,12 @@
 // Samples whole pictures, on all cores.
 import cores
-import ./blocks
+import ./blocks { bricks_per_block }
 import ./bricks { Bricks, reads_agree_with }
 import ./overlap { Suspects }
 import ./plan { Plan, Row }
 import ./sampler { Sample }
 import ./scan { Scan }
 import ./stepping { Count, Line, Span }
-
-pub const bricks_per_core = blocks.bricks_per_block
 
 // The bricks where two bands meet are read twice, so a band is only worth a core if it's this many
 // rows or this many voxels thick.
@@ -172,7 +170,7 @@ fn sample_band<E>(
 
   lines = pictures.map(rows => rows.map(row => line_in_voxels(scan, row)))
   width = plan.row_size()
-  var loaded = Bricks.new(scan, bricks_per_core)
+  var loaded = Bricks.new(scan, bricks_per_block)
   var samples = pictures.map(rows => List.filled(rows.size * width, Sample.missing))
   divided = blocks.divide(lines, width, scan.size)
   for b, block in divided {

@@ -3,6 +3,7 @@
 // A core is sampled along its section's own rows, and hatched by the section's own square. Shorter
 // rows would round their positions differently, and a smaller square would show less twice.
 import cores
+import ./blocks { bricks_per_block }
 import ./bricks { Bricks }
 import ./cut { line_in_voxels }
 import ./layers { Layer }
@@ -86,7 +87,7 @@ fn measure_part<E>(
   tile: Size,
   read: fn(Int, edit [u8]) fails E,
 ) -> List<Sample> {
-  var loaded = Bricks.new(scan, cut.bricks_per_core)
+  var loaded = Bricks.new(scan, bricks_per_block)
   var samples = List.filled(plan.row_size(), Sample.missing)
 
   // The sum of each core's levels, or none once it has a missing pixel.
