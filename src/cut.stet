@@ -91,8 +91,8 @@ pub fn sections<E: Copy>(
 
 // How many sections to give `sections` at a time.
 pub fn sections_at_once(scan: Scan, plan: Plan) -> Size {
-  row_length = F64(plan.row_size()) * max(plan.pitch / scan.finest_spacing(), 1.0)
-  (F64(max_batch_length) / (F64(plan.row_size()) * row_length)).to_int_clamped(1, max_batch)
+  pixels_per_section = plan.row_size() * plan.row_size()
+  (scan.most_pixels(max_batch_length, plan.pitch) / pixels_per_section).clamp(1, max_batch)
 }
 
 // Each picture has to have as many rows as the others. A core takes the same band of them all.
@@ -117,8 +117,7 @@ fn sample_rows<E: Copy>(
   }
 
   height = rows[0].size
-  thinnest = (F64(min_band) * scan.finest_spacing() / plan.pitch).to_int_clamped(1, min_band)
-  band_rows = max(height.ceil_div(cores.count()), thinnest)
+  band_rows = max(height.ceil_div(cores.count()), scan.most_pixels(min_band, plan.pitch))
   parts = List.filled_by(height.ceil_div(band_rows), b => {
     List.filled_by(rows.size, v => rows[v][b * band_rows..min((b + 1) * band_rows, height)])
   })

@@ -49,7 +49,7 @@ pub fn measure<E: Copy>(
   require reach <= plan.reach
 
   core = chords(plan.reach, reach)
-  tile = (F64(max_tile) * scan.finest_spacing() / plan.pitch).to_int_clamped(1, max_tile)
+  tile = scan.most_pixels(max_tile, plan.pitch)
   stations: List<Size> = List.filled_by(plan.station_count(), station => station)
   parts = cores.map(stations.chunks(tile).list(), part => {
     measure_part(scan, plan, core, part, tile, read)

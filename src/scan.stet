@@ -53,6 +53,14 @@ pub fn Scan.fitted_to(self, pitch: F64) -> Scan {
 
 pub fn Scan.finest_spacing(self) -> F64 { min(@spacing.x, min(@spacing.y, @spacing.z)) }
 
+// The most pixels in a line that's at most `limit` pixels long, and at most `limit` voxels long
+// whichever way it lies. It's never less than one.
+pub fn Scan.most_pixels(self, limit: Size, pitch: F64) -> Size {
+  require limit >= 1
+
+  (F64(limit) * @finest_spacing() / pitch).to_int_clamped(1, limit)
+}
+
 pub fn Scan.row_bytes(self) -> Size { @size[0] * @format.bytes }
 
 pub fn Scan.offset_of(self, x: Coordinate, y: Coordinate, z: Coordinate) -> Int {

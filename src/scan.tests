@@ -29,3 +29,8 @@ test "fitting changes no distance by more than a part in 100,000, or in 1,000 if
       < if is_turned { 1e-3 } else { 1e-5 }
   }
 }
+
+test "a line is limited in pixels if those are fine, and in voxels if they're coarse" {
+  scan = Scan { size: [1, 1, 1], spacing: vec3(2.0, 0.5, 1.0), format: :uint8 }
+  expect [0.1, 0.5, 1.5, 100.0].map(pitch => scan.most_pixels(64, pitch)) == [64, 64, 21, 1]
+}
