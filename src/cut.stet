@@ -195,7 +195,7 @@ fn sample_band<E>(
     }
   }
 
-  for picture, rows in pictures { mark_repeats(plan, rows, edit samples[picture]) }
+  for picture, rows in pictures { hatch_rows(plan, rows, edit samples[picture]) }
   samples
 }
 
@@ -204,7 +204,7 @@ spec fn has_room(samples: [List<Sample>], lines: [List<Line>], width: Int) -> Bo
     and every p in 0..lines.size { samples[p].size == lines[p].size * width }
 }
 
-fn mark_repeats(plan: Plan, rows: [Row], edit samples: [Sample]) {
+fn hatch_rows(plan: Plan, rows: [Row], edit samples: [Sample]) {
   // Hatching changes no density.
   claim every i in 0..samples.size { samples[i].level() == (old samples)[i].level() }
 
@@ -212,7 +212,7 @@ fn mark_repeats(plan: Plan, rows: [Row], edit samples: [Sample]) {
   for at_station in rows.chunks_by(row => row.station) {
     suspects = Suspects.new(plan, at_station[0].station)
     for row in at_station {
-      suspects.mark_row(plan, row, index => samples[start + index].mark_repeated())
+      suspects.mark_row(plan, row, index => samples[start + index].hatch())
       start += plan.row_size()
     }
   }

@@ -22,7 +22,7 @@ fn plan_for(scan: Scan, voxels: [Vec3<F64>], pitch: F64, radius: F64, roll: F64 
 
 fn stored(size: [Extent; 3], x: Int, y: Int, z: Int) -> Sample {
   is_inside = 0 <= x < size[0] and 0 <= y < size[1] and 0 <= z < size[2]
-  if is_inside { :found(noise_at(size, x, y, z)) } else { :missing }
+  if is_inside { :clear(noise_at(size, x, y, z)) } else { :missing }
 }
 
 fn Cut.at(self, x: Int, y: Int) -> Sample { @samples[y * @width + x] }
@@ -66,7 +66,7 @@ test "it's exact along each axis, either way, at each quarter turn" {
   var levels = List<u16>()
   for station in 0..9 {
     for sample in cut_noise(noise_scan(size), layout, :section(station)).samples {
-      if sample is :found(level) { levels.push(level) }
+      if sample is :clear(level) { levels.push(level) }
     }
   }
 
@@ -108,7 +108,7 @@ test "a curved cut agrees with plain interpolation, and its sections with its co
       } {
         // Each coordinate is rounded to 1/32,768 of a voxel, which moves a level by at most 1.
         if expected is some(exact) {
-          expect each_sample is :found(level) and (F64(level) - exact).abs() <= 3.5
+          expect each_sample is :clear(level) and (F64(level) - exact).abs() <= 3.5
         } else {
           expect each_sample == :missing
         }
@@ -186,7 +186,7 @@ test "a cut that doesn't fit fixed point is refused" {
   expect cut_noise(scan, layout, :lengthwise) fails plan.Problem.too_far
 }
 
-test "past the center of a tight bend, what's inside the scan is marked as repeated" {
+test "past the center of a tight bend, what's inside the scan is hatched" {
   // The bend has a radius of 7.5, and its center is 2.5 voxels from the scan's edge at y = 20.
   scan = noise_scan([60, 21, 9])
   points = List.filled_by(17, i => {
@@ -199,12 +199,7 @@ test "past the center of a tight bend, what's inside the scan is marked as repea
   section = cut_noise(scan, layout, :section(middle))
   lengthwise = cut_noise(scan, layout, :lengthwise)
   expect layout.track.station(middle).down.dot(vec3(0.0, 1.0, 0.0)).abs() > 0.99
-  for (offset, expected) in [
-    (-9.0, "found"),
-    (7.0, "found"),
-    (8.0, "repeated"),
-    (11.0, "missing"),
-  ] {
+  for (offset, expected) in [(-9.0, "clear"), (7.0, "clear"), (8.0, "hatched"), (11.0, "missing")] {
     y = 60 + ((5.0 * offset).to_int() else panic("it's small"))
     for sample in [section.at(60, y), section.at(50, y), lengthwise.at(middle, y)] {
       expect "{sample}".contains(expected)
@@ -220,14 +215,14 @@ test "each band of a tall picture has its own rows' marks" {
   layout = plan_for(scan, points, 0.25, 14.0, 30.0)
   view = each(View.lengthwise, View.section(70))
   picture = cut_noise(scan, layout, view)
-  expect picture.samples.any(s => s is :found(_)) and picture.samples.any(s => s is :repeated(_))
+  expect picture.samples.any(s => s is :clear(_)) and picture.samples.any(s => s is :hatched(_))
   for r in 0..layout.row_count(view) {
     row = layout.row(view, r)
     var marks = List.filled(layout.row_size(), false)
     Suspects.new(layout, row.station).mark_row(layout, row, index => marks[index] = true)
     for i, is_marked in marks {
       sample = if view is :lengthwise { picture.at(r, i) } else { picture.at(i, r) }
-      expect sample is :missing or (sample is :repeated(_)) == is_marked
+      expect sample is :missing or (sample is :hatched(_)) == is_marked
     }
   }
 }

@@ -171,7 +171,7 @@ fn Figure.draw_key(edit self, shades: Shades, note: Str) {
   top = @canvas.height - padding * @scale - side
   text_top = top + (swatch - font.height) * @scale / 2
   var left = @left
-  for (sample, meaning) in [(Sample.missing, "missing"), (Sample.repeated(0), "shown twice")] {
+  for (sample, meaning) in [(Sample.missing, "missing"), (Sample.hatched(0), "shown twice")] {
     patch = Cut { width: side, height: side, samples: List.filled(side * side, sample) }
     shades.paint(patch, edit @canvas, left, top)
     left += side + padding * @scale

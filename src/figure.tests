@@ -13,7 +13,7 @@ fn straight(columns: Size, reach: Size, pitch: F64) -> Plan {
 }
 
 fn white_cut(width: Size, height: Size) -> Cut {
-  Cut { width, height, samples: List.filled(width * height, Sample.found(255)) }
+  Cut { width, height, samples: List.filled(width * height, Sample.clear(255)) }
 }
 
 fn plain_shades() -> Shades { Shades.new(Window { black: 0, white: 255 }, :uint8) }
@@ -165,7 +165,7 @@ test "the graph is under its columns, and its scales give each one's distance an
   cut = white_cut(210, 2 * reach + 1)
 
   // There are three terraces, with the densities -100, 0 and 150.
-  columns = List.filled_by(210, x => Sample.found([u16(32668), 32768, 32918][x / 70]))
+  columns = List.filled_by(210, x => Sample.clear([u16(32668), 32768, 32918][x / 70]))
   profile = Profile { reach: 2, columns }
   figure = with_profile(cut, straight(210, reach, 0.25), plain_shades(), [0, 99], profile, :int16)
   phrases = figure.phrases(ink)
@@ -191,7 +191,7 @@ test "at any size, a graph, its scale and its layers fit, and hide no sample" {
   (columns, reach) = each((1, 0), (400, 1), (3, 60), (2, 260))
   layout = straight(columns, reach, each(1e-9, 1.0, 1e9))
   cut = white_cut(columns, layout.row_size())
-  stripes = List.filled_by(columns, x => Sample.found(u16(x % 2 * 65535)))
+  stripes = List.filled_by(columns, x => Sample.clear(u16(x % 2 * 65535)))
   profile = Profile { reach, columns: stripes, layers: layers.find(stripes, 1) }
   figure = with_profile(cut, layout, plain_shades(), [0], profile, :int16)
   for y in 0..cut.height {
@@ -203,7 +203,7 @@ test "every layer is marked between the picture and the graph, and numbered if t
   reach = each(0, 250)
   cut = white_cut(300, 2 * reach + 1)
   dips = [2, 4, 6, 40, 100, 102, 298]
-  columns = List.filled_by(300, x => Sample.found(if dips.has(x) { 0 } else { 9 }))
+  columns = List.filled_by(300, x => Sample.clear(if dips.has(x) { 0 } else { 9 }))
   (layout, profile) = (straight(300, reach, 1.0), Profile { reach, columns })
   counted = Profile { ..profile, layers: layers.find(columns, 9) }
   figure = with_profile(cut, layout, plain_shades(), [0], counted, :uint8)
@@ -230,7 +230,7 @@ test "every layer is marked between the picture and the graph, and numbered if t
 test "a smoothed profile's title gives the distance, even where the picture is narrower" {
   (distance, written) =
     each((0.0, "0"), (1.2, "1"), (0.75, "0.75"), (300.1, "300.1"), (1e300, "1e+300"))
-  (layout, columns) = (straight(9, 1, 0.25), List.filled(9, Sample.found(7)))
+  (layout, columns) = (straight(9, 1, 0.25), List.filled(9, Sample.clear(7)))
   profile = Profile { reach: 1, columns, smoothed: smoothing.over(columns, distance, layout) }
   figure = with_profile(white_cut(9, 3), layout, plain_shades(), [0], profile, :uint8)
   expect figure.phrases(ink)[0].text == "profile of a 0.25 mm core smoothed {written} mm each way"
@@ -238,8 +238,8 @@ test "a smoothed profile's title gives the distance, even where the picture is n
 
 test "below its title, it's drawn just as if the smoothed densities had been measured" {
   (cut, layout) = (white_cut(400, 3), straight(400, 1, 1.0))
-  var columns = List.filled_by(400, x => Sample.found(u16(x / 50 * 10 + x % 2 * 5000)))
-  (columns[100], columns[200]) = (:missing, :repeated(9))
+  var columns = List.filled_by(400, x => Sample.clear(u16(x / 50 * 10 + x % 2 * 5000)))
+  (columns[100], columns[200]) = (:missing, :hatched(9))
   smoothed = smoothing.over(columns, 4.0, layout)
   profile = Profile { reach: 1, columns, smoothed }
   as_measured = Profile { reach: 1, columns: smoothed.columns }

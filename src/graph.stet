@@ -60,7 +60,7 @@ pub fn Graph.draw(self, columns: [Sample], edit canvas: Canvas, left: Int, top: 
 fn darkened(column: Sample) -> Sample {
   match column {
     :missing => :missing
-    :found(_) => :found(0)
-    :repeated(_) => :repeated(0)
+    :clear(_) => :clear(0)
+    :hatched(_) => :hatched(0)
   }
 }

@@ -1,7 +1,7 @@
 import ./reading { hatch_orange }
 
 fn marks_for(levels: [u16], format: Format) -> List<Int> {
-  Graph.fitting(levels.map(level => Sample.found(level)) + [Sample.missing], format).marks()
+  Graph.fitting(levels.map(level => Sample.clear(level)) + [Sample.missing], format).marks()
 }
 
 test "the scale has round densities, and at least two" {
@@ -37,14 +37,14 @@ fn drawn(columns: [Sample]) -> Text {
 
 test "the line runs through hatched columns, and breaks at missing ones" {
   columns: List<Sample> = [
-    :found(0),
-    :found(40),
-    :repeated(30),
-    :found(30),
+    :clear(0),
+    :clear(40),
+    :hatched(30),
+    :clear(30),
     :missing,
-    :found(10),
+    :clear(10),
     :missing,
-    :found(40),
+    :clear(40),
   ]
   expect drawn(columns) == """
     .#h.m.m#

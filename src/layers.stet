@@ -16,7 +16,7 @@ type Walk =
 
 // A clear column's level. Any other counts as lower than them all, so no rise is seen across it.
 spec fn height(columns: [Sample], at: Int) -> Int {
-  if columns.get(at) is some(:found(level)) { level } else { -1 }
+  if columns.get(at) is some(:clear(level)) { level } else { -1 }
 }
 
 spec fn are_clear(columns: [Sample], first: Int, last: Int) -> Bool {
@@ -57,7 +57,7 @@ pub fn find(columns: [Sample], depth: Depth) -> List<Layer> {
   }
 
   // No layer is found in, or measured across, a missing or hatched column.
-  claim every layer in result { columns.get(layer.column) == Sample.found(layer.level) }
+  claim every layer in result { columns.get(layer.column) == Sample.clear(layer.level) }
   claim have_true_gaps(result, columns)
 
   var layers = List<Layer>(), walk = Walk.on_ridge(0), previous: Size? = none
@@ -78,7 +78,7 @@ pub fn find(columns: [Sample], depth: Depth) -> List<Layer> {
             and height(columns, top) == peak
             and every k in top..at { height(columns, k) + depth > peak }))
       :in_dip(bottom, lowest) => stretch <= top < bottom < at
-        and columns[bottom] == Sample.found(lowest)
+        and columns[bottom] == Sample.clear(lowest)
         and height(columns, top) >= lowest + depth
         and (every k in top..bottom { height(columns, k) > lowest })
         and (every k in bottom..at { lowest <= height(columns, k) < lowest + depth })
@@ -86,7 +86,7 @@ pub fn find(columns: [Sample], depth: Depth) -> List<Layer> {
 
     invariant every layer in layers {
       is_layer(columns, layer.column, depth)
-        and columns.get(layer.column) == Sample.found(layer.level)
+        and columns.get(layer.column) == Sample.clear(layer.level)
         and layer.column < if walk is :in_dip(bottom, _) { bottom } else { at }
     }
 
@@ -103,7 +103,7 @@ pub fn find(columns: [Sample], depth: Depth) -> List<Layer> {
         none
       }
 
-    :found(level) = column else {
+    :clear(level) = column else {
       (walk, previous) = (:on_ridge(0), none)
       spec stretch = at + 1
       spec ridge = at + 1

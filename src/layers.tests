@@ -2,8 +2,8 @@
 fn parse(text: Str) -> List<Sample> {
   text.bytes.map(byte => match byte {
     'm' => Sample.missing
-    'h' => Sample.repeated(9)
-    else => Sample.found(byte - '0')
+    'h' => Sample.hatched(9)
+    else => Sample.clear(byte - '0')
   })
 }
 
@@ -36,14 +36,14 @@ test "no gap is measured across a missing or hatched column" {
 }
 
 test "the deepest dip that a scan can hold is found" {
-  expect find([:found(65535), :found(0), :found(65535)], 65535).size == 1
-  expect find([:found(65535), :found(1), :found(65535)], 65535).is_empty()
+  expect find([:clear(65535), :clear(0), :clear(65535)], 65535).size == 1
+  expect find([:clear(65535), :clear(1), :clear(65535)], 65535).is_empty()
 }
 
 // The plain version walks both ways from every column, as the rule is worded.
 fn rises(onward: [Sample], own: Int, depth: Int, stops_at_a_tie: Bool) -> Bool {
   for column in onward {
-    :found(level) = column else return false
+    :clear(level) = column else return false
     if level >= own + depth { return true }
     if level < own or (level == own and stops_at_a_tie) { return false }
   }
@@ -54,11 +54,11 @@ fn rises(onward: [Sample], own: Int, depth: Int, stops_at_a_tie: Bool) -> Bool {
 fn plain_layers(columns: [Sample], depth: Int) -> List<Layer> {
   var layers = List<Layer>()
   for at, column in columns {
-    :found(level) = column else continue
+    :clear(level) = column else continue
     if not rises(columns[..at].reversed(), level, depth, true) { continue }
     if not rises(columns[at + 1..], level, depth, false) { continue }
     var gap: Size? = none
-    if layers.last() is some(last) and columns[last.column..at].all(c => c is :found(_)) {
+    if layers.last() is some(last) and columns[last.column..at].all(c => c is :clear(_)) {
       gap = at - last.column
     }
 

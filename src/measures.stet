@@ -18,7 +18,7 @@ pub fn write_densities<E>(cut: Cut, format: Format, pitch: F64, add: fn([u8]) fa
     for i, sample in samples {
       bits = match sample {
         :missing => missing_bits
-        :found(level) | :repeated(level) => F32(format.density(level)).bits()
+        :clear(level) | :hatched(level) => F32(format.density(level)).bits()
       }
 
       bytes.store_le32(4 * i, bits)

@@ -1,7 +1,7 @@
 import ./sampler { Sample }
 
 test "a hatched sample keeps its density, and only a missing one is NaN" {
-  samples: List<Sample> = [:found(0), :repeated(65535), :missing, :repeated(32768)]
+  samples: List<Sample> = [:clear(0), :hatched(65535), :missing, :hatched(32768)]
   var file = List<u8>()
   write_densities(Cut { width: 2, height: 2, samples }, :int16, 0.5, bytes => file.extend(bytes))
   (_, some(floats)) = file.cut_bytes("\n\n") else panic("it has a header")
@@ -10,7 +10,7 @@ test "a hatched sample keeps its density, and only a missing one is NaN" {
 
 test "only a hatched sample has a 1, in a picture of any size" {
   (width, height) = each((1, 1), (3, 2), (256, 256), (257, 256))
-  kinds: List<Sample> = [:repeated(0), :found(1), :missing, :repeated(65535), :found(0)]
+  kinds: List<Sample> = [:hatched(0), :clear(1), :missing, :hatched(65535), :clear(0)]
   samples = List.filled_by(width * height, i => kinds[i % 5])
   var file = List<u8>()
   write_hatching(Cut { width, height, samples }, 0.25, bytes => file.extend(bytes))

@@ -58,7 +58,7 @@ fn add_sections(
       number += 1
       drawn = figure.section(section, tusk.plan, shades, number, batch[i])
       add_picture(edit folder, "section-{number.zero_pad(digits)}", drawn, section, tusk)
-      if section.samples.any(sample => sample is :repeated(_)) { hatched += 1 }
+      if section.samples.any(sample => sample is :hatched(_)) { hatched += 1 }
     }
   }
 

@@ -18,9 +18,8 @@ import ./stepping { Span }
 // the next row, however wide the core.
 const max_tile = 64
 
-// `reach` is the core's radius in pixels. There's a column for each station, which is `found` if
-// it's clear and `repeated` if it's hatched, and has the core's mean level. The last two fields are
-// none unless the user asked for them.
+// `reach` is the core's radius in pixels. There's a column for each station, with the core's
+// mean level. The last two fields are none unless the user asked for them.
 pub data Profile {
   reach: Reach,
   columns: List<Sample>,
@@ -110,7 +109,7 @@ fn measure_part<E>(
   List.filled_by(stations.size, i => {
     total = totals[i] else return Sample.missing
     level = mean(total, pixels)
-    if is_hatched(plan, core, stations[i]) { :repeated(level) } else { :found(level) }
+    if is_hatched(plan, core, stations[i]) { :hatched(level) } else { :clear(level) }
   })
 }
 

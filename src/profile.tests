@@ -29,7 +29,7 @@ fn from_sections(scan: Scan, layout: Plan, reach: Reach) -> List<Sample> {
     exact =
       F64(pixels.filter_map(pixel => pixel.level()).sum(level => Int(level))) / F64(pixels.size)
     level = u16(exact.round().to_int() else panic("it's a level"))
-    if pixels.any(pixel => pixel is :repeated(_)) { :repeated(level) } else { :found(level) }
+    if pixels.any(pixel => pixel is :hatched(_)) { :hatched(level) } else { :clear(level) }
   })
 }
 
@@ -42,7 +42,7 @@ test "a core has 1 pixel for a radius of 0, 5 for 1, and 13 for 2" {
 test "along the grid, a core of one pixel has the stored values, and is missing past the ends" {
   scan = noise_scan([150, 3, 3])
   layout = plan_for(scan, [vec3(-1.0, 2.0, 1.0), vec3(150.0, 2.0, 1.0)], 1.0, 5)
-  stored = List.filled_by(150, x => Sample.found(noise_at(scan.size, x, 2, 1)))
+  stored = List.filled_by(150, x => Sample.clear(noise_at(scan.size, x, 2, 1)))
   expect measure_noise(scan, layout, 0) == [Sample.missing] + stored + [Sample.missing]
 
   // The path is on the scan's edge, so any wider core has one pixel outside it.
@@ -57,8 +57,8 @@ test "round a loop that crosses itself and leaves the scan, it agrees with every
   columns = measure_noise(scan, layout, reach)
   expect columns == from_sections(scan, layout, reach)
   expect columns.has(:missing)
-  expect columns.any(column => column is :found(_))
-  expect columns.any(column => column is :repeated(_))
+  expect columns.any(column => column is :clear(_))
+  expect columns.any(column => column is :hatched(_))
 }
 
 test "and so it does where a core is several tiles wide" {
@@ -67,7 +67,7 @@ test "and so it does where a core is several tiles wide" {
   layout = plan_for(scan, [vec3(2.0, 4.0, 150.0), vec3(12.0, 11.0, 220.0)], 1.0, 7, 20.0)
   columns = measure_noise(scan, layout, 5)
   expect columns == from_sections(scan, layout, 5)
-  expect columns.has(:missing) and columns.any(column => column is :found(_))
+  expect columns.has(:missing) and columns.any(column => column is :clear(_))
 }
 
 test "and along any path, with any core" (seed: u64) {

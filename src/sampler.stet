@@ -9,27 +9,27 @@ import ./stepping {
   Count, Line, Span, blend, fraction_bits, grain, one_voxel, trilinear, weight_of,
 }
 
-// A sample is `repeated` if a bend shows the same material somewhere else too.
-pub type Sample = missing | found(Level) | repeated(Level)
+// A sample is `hatched` if a bend shows the same material somewhere else too.
+pub type Sample = missing | clear(Level) | hatched(Level)
 
 pub fn Sample.level(self) -> Level? {
   match self {
     :missing => none
-    :found(level) | :repeated(level) => level
+    :clear(level) | :hatched(level) => level
   }
 }
 
 // What a picture's hatching file has for this sample.
 pub fn Sample.hatching(self) -> u8 {
-  if self is :repeated(_) { 1 } else { 0 }
+  if self is :hatched(_) { 1 } else { 0 }
 }
 
-pub fn Sample.mark_repeated(edit self) {
+pub fn Sample.hatch(edit self) {
   // Hatching changes no density, and puts no material where there's none.
   claim @level() == (old self).level()
-  claim not (self is :found(_))
+  claim not (self is :clear(_))
 
-  if self is :found(level) { self = :repeated(level) }
+  if self is :clear(level) { self = :hatched(level) }
 }
 
 // The eight voxels around a position that's inside the scan, from the scan's file. At an edge, the
@@ -63,7 +63,7 @@ pub spec fn level_at(x: Int, y: Int, z: Int, scan: Scan, file: [u8]) -> Int {
 pub spec fn Sample.is_from(self, line: Line, i: Count, scan: Scan, file: [u8]) -> Bool {
   match self {
     :missing => not line.is_inside(i, scan.size)
-    :found(level) | :repeated(level) => line.is_inside(i, scan.size)
+    :clear(level) | :hatched(level) => line.is_inside(i, scan.size)
       and level == level_at(line.x.at(i), line.y.at(i), line.z.at(i), scan, file)
   }
 }
@@ -109,7 +109,7 @@ pub fn sample_line<E>(
       if i < inside.first or i >= inside.end {
         samples[i] is :missing
       } else {
-        i >= next or samples[i] is :found(_)
+        i >= next or samples[i] is :clear(_)
       }
     }
 
@@ -151,7 +151,7 @@ inline fn step_through(
 ) -> Size {
   require brick.size == brick_size
   proved require first + samples.size <= stepping.max_samples
-  claim result <= samples.size and every i in 0..result { samples[i] is :found(_) }
+  claim result <= samples.size and every i in 0..result { samples[i] is :clear(_) }
   claim every scan: Scan {
     every file: List<u8> {
       if has_voxels(brick, corner, scan, file) {
@@ -174,7 +174,7 @@ inline fn step_through(
 
     if not is_in_brick(x, y, z) { return filled }
     samples[filled] =
-      :found(blend(cell_in(brick, x, y, z), weight_of(x), weight_of(y), weight_of(z)))
+      :clear(blend(cell_in(brick, x, y, z), weight_of(x), weight_of(y), weight_of(z)))
     prove every scan: Scan {
       every file: List<u8> {
         if has_voxels(brick, corner, scan, file) and line.is_inside(first + filled, scan.size) {

@@ -4,7 +4,7 @@ import ./scan { Extent }
 
 fn sampled(size: [Extent; 3], start: Vec3<F64>, step: Vec3<F64>, count: Count) -> List<Sample> {
   line = Line.from_voxels(start, step) else panic("in range")
-  var loaded = Bricks.new(noise_scan(size), 2), samples = List.filled(count, Sample.found(1))
+  var loaded = Bricks.new(noise_scan(size), 2), samples = List.filled(count, Sample.clear(1))
   for span in [Span { first: 0, end: count / 3 }, Span { first: count / 3, end: count }] {
     sample_line(
       line,
@@ -29,7 +29,7 @@ test "a line along the grid has the stored values, right up to each edge" {
   for i, sample in sampled(size, as_vector[0], as_vector[1], 280) {
     voxel = [0, 1, 2].map(other => start[other] + i * step[other])
     if 0 <= voxel[axis] < size[axis] {
-      expect sample == :found(noise_at(size, voxel[0], voxel[1], voxel[2]))
+      expect sample == :clear(noise_at(size, voxel[0], voxel[1], voxel[2]))
     } else {
       expect sample == :missing
     }
@@ -46,7 +46,7 @@ test "a slanted line agrees with plain interpolation" (middle: [i8; 3], step: [i
   start = vec3(60.0, 17.0, 15.0) + in_64ths(middle).scale(9.0) - in_64ths(step).scale(40.0)
   for i, sample in sampled(size, start, in_64ths(step), 80) {
     if interpolate_noise(size, start + in_64ths(step).scale(F64(i))) is some(expected) {
-      expect sample is :found(level) and (F64(level) - expected).abs() <= 0.5
+      expect sample is :clear(level) and (F64(level) - expected).abs() <= 0.5
     } else {
       expect sample == :missing
     }

@@ -60,20 +60,20 @@ pub fn Shades.new(window: Window, format: Format) -> Shades {
 }
 
 pub inline fn Shades.color(self, sample: Sample, x: Int, y: Int) -> Color {
-  // Missing, repeated and ordinary samples can always be told apart.
+  // Missing, hatched and clear samples can always be told apart.
   claim (sample is :missing) == (result == missing_color)
-  claim (sample is :found(_)) == (result[0] == result[1] and result[1] == result[2])
+  claim (sample is :clear(_)) == (result[0] == result[1] and result[1] == result[2])
 
   // The hatching file has a 1 just where the picture is neither gray nor missing, and 0 elsewhere.
   claim sample.hatching() == if result == missing_color or result == [result[0]; 3] { 0 } else { 1 }
 
-  // An ordinary sample has the table's gray.
-  claim if sample is :found(level) { result[0] == @grays[level] }
+  // A clear sample has the table's gray.
+  claim if sample is :clear(level) { result[0] == @grays[level] }
 
   match sample {
     :missing => missing_color
-    :found(level) => [@grays[level]; 3]
-    :repeated(level) => {
+    :clear(level) => [@grays[level]; 3]
+    :hatched(level) => {
       if (x + y) % hatch_period < 2 { return hatch_color }
 
       // With a tint between the lines, even an area that's too small for a line shows.

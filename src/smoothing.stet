@@ -22,7 +22,7 @@ spec fn is_mean(level: Int, columns: [Sample], first: Int, end: Int) -> Bool {
   -count < 2 * (level * count - total) <= count
 }
 
-spec fn is_clear(columns: [Sample], at: Int) -> Bool { columns.get(at) is some(:found(_)) }
+spec fn is_clear(columns: [Sample], at: Int) -> Bool { columns.get(at) is some(:clear(_)) }
 
 spec fn is_stretch(columns: [Sample], first: Int, end: Int) -> Bool {
   not is_clear(columns, first - 1)
@@ -33,9 +33,9 @@ spec fn is_stretch(columns: [Sample], first: Int, end: Int) -> Bool {
 spec fn is_smoothed(smoothed: Sample, columns: [Sample], at: Int, reach: Int) -> Bool {
   match smoothed {
     :missing => columns.get(at) is some(:missing)
-    :repeated(level) =>
-      columns.get(at) is some(:repeated(_)) and is_mean(level, columns, at - reach, at + reach + 1)
-    :found(level) => any first in 0..=at {
+    :hatched(level) =>
+      columns.get(at) is some(:hatched(_)) and is_mean(level, columns, at - reach, at + reach + 1)
+    :clear(level) => any first in 0..=at {
       any end in at + 1..=columns.size {
         is_stretch(columns, first, end)
           and is_mean(level, columns, max(at - reach, first), min(at + reach + 1, end))
@@ -76,14 +76,14 @@ fn smooth(columns: [Sample], reach: Size) -> List<Sample> {
     (first, end) = (max(at - reach, 0), min(at + reach + 1, columns.size))
     match column {
       :missing => smoothed.push(:missing)
-      :repeated(_) => smoothed.push(:repeated(mean_between(tallies[first], tallies[end])))
-      :found(_) => {
+      :hatched(_) => smoothed.push(:hatched(mean_between(tallies[first], tallies[end])))
+      :clear(_) => {
         if at >= stretch_end {
           (stretch_first, stretch_end) = (at, end_of_stretch(columns, at))
         }
 
         (from, to) = (max(first, stretch_first), min(end, stretch_end))
-        smoothed.push(:found(mean_between(tallies[from], tallies[to])))
+        smoothed.push(:clear(mean_between(tallies[from], tallies[to])))
       }
     }
   }
@@ -121,7 +121,7 @@ fn end_of_stretch(columns: [Sample], from: Size) -> Size {
   claim every at in from..result { is_clear(columns, at) }
 
   var end = from
-  while columns.get(end) is some(:found(_)) { end += 1 }
+  while columns.get(end) is some(:clear(_)) { end += 1 }
   end
 }
 

@@ -4,7 +4,7 @@ import ./layers
 fn parse(text: Str) -> List<Sample> {
   text.words().map(word => {
     level = u16(word.trim_prefix("h").to_int() else return Sample.missing)
-    if word.starts_with("h") { :repeated(level) } else { :found(level) }
+    if word.starts_with("h") { :hatched(level) } else { :clear(level) }
   })
 }
 
@@ -42,17 +42,17 @@ test "near an end, one measured dip can become two, as NOTES.md says" {
 fn plain_smooth(columns: [Sample], reach: Size) -> List<Sample> {
   List.filled_by(columns.size, at => {
     if columns[at] is :missing { return Sample.missing }
-    is_clear = columns[at] is :found(_)
+    is_clear = columns[at] is :clear(_)
     var levels = List<F64>()
     for other, column in columns {
       if (other - at).abs() > reach { continue }
       between = columns[min(at, other)..max(at, other) + 1]
-      if is_clear and not between.all(c => c is :found(_)) { continue }
+      if is_clear and not between.all(c => c is :clear(_)) { continue }
       levels.push(F64(column.level() else continue))
     }
 
     level = u16((levels.sum() / F64(levels.size) + 0.5).floor().to_int() else panic("it's a level"))
-    if is_clear { :found(level) } else { :repeated(level) }
+    if is_clear { :clear(level) } else { :hatched(level) }
   })
 }
 
@@ -68,8 +68,8 @@ test "every profile of six columns agrees with a plain version" {
 test "and so do longer ones" (levels: List<u16>, reach: u8) {
   columns = levels.map(level => match level % 16 {
     7 => Sample.missing
-    8 | 9 => Sample.repeated(level)
-    else => Sample.found(level)
+    8 | 9 => Sample.hatched(level)
+    else => Sample.clear(level)
   })
 
   expect smooth(columns, reach % 20) == plain_smooth(columns, reach % 20)
@@ -77,6 +77,6 @@ test "and so do longer ones" (levels: List<u16>, reach: u8) {
 
 // Adding up each column's mean afresh would take far longer than a test is allowed.
 test "the longest profile is smoothed quickly, however far the mean reaches" {
-  columns = List.filled(1 << 20, each(Sample.found(65535), Sample.repeated(65535)))
+  columns = List.filled(1 << 20, each(Sample.clear(65535), Sample.hatched(65535)))
   expect smooth(columns, 1 << 19) == columns
 }

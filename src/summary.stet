@@ -31,7 +31,7 @@ fn path_line(plan: Plan, sections: Size) -> Text {
 
 fn lengthwise_line(cut: Cut) -> Text {
   missing = cut.samples.count(sample => sample is :missing)
-  hatched = cut.samples.count(sample => sample is :repeated(_))
+  hatched = cut.samples.count(sample => sample is :hatched(_))
   "lengthwise: {cut.width} by {cut.height} pixels, {missing} missing, {hatched} hatched"
 }
 
@@ -41,9 +41,9 @@ fn hatched_sections_line(hatched: Size, sections: Size) -> Text? {
 }
 
 fn profile_line(profile: Profile) -> Text {
-  clear = profile.columns.count(column => column is :found(_))
+  clear = profile.columns.count(column => column is :clear(_))
   missing = profile.columns.count(column => column is :missing)
-  hatched = profile.columns.count(column => column is :repeated(_))
+  hatched = profile.columns.count(column => column is :hatched(_))
   "profile: {clear} clear, {missing} missing, {hatched} hatched"
 }
 

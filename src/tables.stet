@@ -35,9 +35,9 @@ fn density_field(column: Sample, scan: Scan) -> Text {
 }
 
 table state(column: Sample) -> Str {
-  :found(_)    => "clear"
-  :missing     => "missing"
-  :repeated(_) => "hatched"
+  :clear(_)   => "clear"
+  :missing    => "missing"
+  :hatched(_) => "hatched"
 }
 
 // The fields mm, x, y and z.
