@@ -1,5 +1,5 @@
-// Samples whole pictures, on all cores.
-import cores
+// Samples whole pictures, on all processors.
+import cores as processors
 import ./blocks { bricks_per_block }
 import ./bricks { Bricks, reads_agree_with }
 import ./overlap { Suspects }
@@ -8,8 +8,8 @@ import ./sampler { Sample }
 import ./scan { Scan }
 import ./stepping { Count, Line, Span }
 
-// The bricks where two bands meet are read twice, so a band is only worth a core if it's this many
-// rows or this many voxels thick.
+// The bricks where two bands meet are read twice, so a band is only worth a processor if it's this
+// many rows or this many voxels thick.
 const min_band = 48
 
 // Sections that are cut together are in memory together. So unless there's only one, there are at
@@ -95,7 +95,7 @@ pub fn sections_at_once(scan: Scan, plan: Plan) -> Size {
   (scan.most_pixels(max_batch_length, plan.pitch) / pixels_per_section).clamp(1, max_batch)
 }
 
-// Each picture has to have as many rows as the others. A core takes the same band of them all.
+// Each picture has to have as many rows as the others. A processor takes the same band of them all.
 fn sample_rows<E: Copy>(
   scan: Scan,
   plan: Plan,
@@ -117,14 +117,14 @@ fn sample_rows<E: Copy>(
   }
 
   height = rows[0].size
-  band_rows = max(height.ceil_div(cores.count()), scan.most_pixels(min_band, plan.pitch))
+  band_rows = max(height.ceil_div(processors.count()), scan.most_pixels(min_band, plan.pitch))
   parts = List.filled_by(height.ceil_div(band_rows), b => {
     List.filled_by(rows.size, v => rows[v][b * band_rows..min((b + 1) * band_rows, height)])
   })
 
   prove every b in 0..parts.size { is_band(parts[b], rows, b, band_rows) }
 
-  bands = cores.map(parts, band => sample_band(scan, plan, band, read))
+  bands = processors.map(parts, band => sample_band(scan, plan, band, read))
   prove every file: List<u8> {
     if reads_agree_with(file) {
       every b in 0..bands.size {

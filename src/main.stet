@@ -49,9 +49,9 @@ data CutOptions {
   pixel: Length?,         // a pixel's size (default: the scan's finest spacing)
   roll: Angle = 0.0,      // turn the cuts clockwise about the path
   window: DensityRange?,  // the densities to draw as black and as white
-  core: F64?,             // measure the mean density within this distance of the path
+  core_radius: F64?,      // measure the mean density within this distance of the path
   smooth: Distance?,      // average that density along the path, this far each way
-  layers: Depth?,         // count the dips in that density that are at least this deep
+  layer_depth: Depth?,    // count the dips in that density that are at least this deep
 }
 
 data SampleOptions {
@@ -68,9 +68,9 @@ CutOptions is cli.Cli {
   every as "--every MM",
   pixel as "--pixel MM",
   roll as "--roll DEGREES",
-  core as "--core MM",
+  core_radius as "--core MM",
   smooth as "--smooth MM",
-  layers as "--layers DEPTH"
+  layer_depth as "--layers DEPTH"
 }
 
 fn main() -> u8 {
@@ -123,7 +123,7 @@ fn straighten(
   section_stations = plan.section_stations(options.every else plan.usual_interval())
   lengthwise = source.cut_lengthwise(plan)
   window = options.chosen_window() else Window.fitting(lengthwise, source.scan.format)
-  profile = options.core.map(radius => measure_core(source, plan, radius, options))
+  profile = options.core_radius.map(radius => measure_core(source, plan, radius, options))
   Straightened { scan: source.scan, clicks, plan, section_stations, window, lengthwise, profile }
 }
 
@@ -131,18 +131,18 @@ fn straighten(
 fn measure_core(source: ScanFile, plan: Plan, radius: F64, options: CutOptions) -> Profile {
   var profile = source.measure_profile(plan, whole_pixels(radius, plan.pitch))
   profile.smoothed = options.smooth.map(distance => smoothing.over(profile.columns, distance, plan))
-  profile.layers = options.layers.map(depth => layers.find(profile.shown_columns(), depth))
+  profile.layers = options.layer_depth.map(depth => layers.find(profile.shown_columns(), depth))
   profile
 }
 
 // What's wrong with an option, given the others.
 fn CutOptions.mistake(self) -> LogLine? {
-  if @core is some(core) and not (0.0 <= core <= @radius) {
+  if @core_radius is some(core_radius) and not (0.0 <= core_radius <= @radius) {
     return "--core: has to be from 0 to --radius"
   }
 
-  if @smooth is not none and @core is none { return "--smooth: needs --core" }
-  if @layers is not none and @core is none { return "--layers: needs --core" }
+  if @smooth is not none and @core_radius is none { return "--smooth: needs --core" }
+  if @layer_depth is not none and @core_radius is none { return "--layers: needs --core" }
   none
 }
 

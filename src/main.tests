@@ -7,10 +7,15 @@ import ./command/outputs { files_in, refusal, saved_densities }
 // The machine starts with the small scan, and two points along its z axis.
 pub fn with_tool(scene: fn()) {
   scan = small_scan()
-  scenarios.run(main, autostart: false, files: [("scan", scan), ("core", "1 2 0\n1 2 2\n")], scene)
+  scenarios.run(
+    main,
+    autostart: false,
+    files: [("scan", scan), ("points", "1 2 0\n1 2 2\n")],
+    scene,
+  )
 }
 
-pub const usual = "cut scan core -o out -r 0.5 --every 1"
+pub const usual = "cut scan points -o out -r 0.5 --every 1"
 
 test "the sample's points follow its tusk, which comes out straight" with scenarios {
   with_tool(() => {
@@ -34,8 +39,8 @@ fn expect_wrong_option(options: Str, name: Str) {
 test "a core or a depth that's out of range, or a depth with no core, is a wrong command line"
     with scenarios {
   with_tool(() => {
-    for core in ["-0.1", "0.51", "NaN", "Infinity", "wide"] {
-      expect_wrong_option("--core {core}", "--core")
+    for radius in ["-0.1", "0.51", "NaN", "Infinity", "wide"] {
+      expect_wrong_option("--core {radius}", "--core")
     }
 
     for depth in ["0", "-1", "65536", "1.5", "deep"] {
@@ -72,8 +77,8 @@ test "bad input is refused, with a reason" with scenarios {
     write_file("back", "0 1 1\n2 1 1\n2 1.01 1\n1 1 1")
     write_file("odd", "1 1 1\n2 2")
     for (files, message) in [
-      ("core core", "core: this isn't an NRRD file"),
-      ("nothing core", "\"nothing\": no such file or folder"),
+      ("points points", "points: this isn't an NRRD file"),
+      ("nothing points", "\"nothing\": no such file or folder"),
       ("scan one", "the path needs at least two different points"),
       ("scan back", "the path turns straight back on itself, so check the order of its points"),
       ("scan odd", "line 2 of the points isn't three numbers, x y z"),
@@ -82,11 +87,11 @@ test "bad input is refused, with a reason" with scenarios {
       expect run_command("cut {files} -o out -r 1 --every 1") == refusal(message)
     }
 
-    expect run_command("cut short core -o out -r 1 --every 1")
+    expect run_command("cut short points -o out -r 1 --every 1")
       == refusal("short: it has {size - 1} bytes, but its header calls for {size}")
-    expect run_command("cut long core -o out -r 1 --every 1")
+    expect run_command("cut long points -o out -r 1 --every 1")
       == refusal("long: it has {size + 1} bytes, but its header calls for {size}")
-    expect run_command("cut scan core -o out -r 0 --every 1").exit_code == 2
+    expect run_command("cut scan points -o out -r 0 --every 1").exit_code == 2
     expect read_file_bytes("out/lengthwise.nrrd") is none
   })
 }
@@ -96,11 +101,14 @@ test "so is a compressed scan, a spare byte, or points that are out of order" wi
     write_file("gzipped", scan_of_rows("ddd", 1, 1).replace("encoding: raw", "encoding: gzip"))
     write_file("long", scan_of_rows("ddd", 1, 1) + ['d'])
     write_file("scan", scan_of_rows("d".repeat(9), 1, 1))
-    write_file("core", "0 0 0\n2 0 0\n")
+    write_file("points", "0 0 0\n2 0 0\n")
     write_file("back", "0 0 0\n8 0 0\n4 0 0\n")
     for (files, message) in [
-      ("gzipped core", "gzipped: the encoding has to be raw, so save the scan without compression"),
-      ("long core", "long: it has 82 bytes, but its header calls for 81"),
+      (
+        "gzipped points",
+        "gzipped: the encoding has to be raw, so save the scan without compression",
+      ),
+      ("long points", "long: it has 82 bytes, but its header calls for 81"),
       ("scan back", "the path turns straight back on itself, so check the order of its points"),
     ] {
       expect run_command("cut {files} -o out -r 1") == refusal(message)
@@ -111,7 +119,7 @@ test "so is a compressed scan, a spare byte, or points that are out of order" wi
 test "a hatching file that's given as the scan is refused" with scenarios {
   with_tool(() => {
     expect run_command(usual).exit_code == 0
-    result = run_command("cut out/hatching-section-01.nrrd core -o again -r 1")
+    result = run_command("cut out/hatching-section-01.nrrd points -o again -r 1")
     expect result == refusal(
       "out/hatching-section-01.nrrd: expected `dimension: 3` and three sizes from 1 to 1,048,576"
     )

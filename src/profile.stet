@@ -2,7 +2,7 @@
 //
 // A core is sampled along its section's own rows, and hatched by the section's own square. Shorter
 // rows would round their positions differently, and a smaller square would show less twice.
-import cores
+import cores as processors
 import ./blocks { bricks_per_block }
 import ./bricks { Bricks }
 import ./cut { line_in_voxels }
@@ -47,18 +47,18 @@ pub fn measure<E: Copy>(
 ) -> Profile {
   require reach <= plan.reach
 
-  core = chords(plan.reach, reach)
+  chords = chords_of_core(plan.reach, reach)
   tile = scan.most_pixels(max_tile, plan.pitch)
   stations: List<Size> = List.filled_by(plan.station_count(), station => station)
-  parts = cores.map(stations.chunks(tile).list(), part => {
-    measure_part(scan, plan, core, part, tile, read)
+  parts = processors.map(stations.chunks(tile).list(), part => {
+    measure_part(scan, plan, chords, part, tile, read)
   })
 
   Profile { reach, columns: parts.flatten() }
 }
 
 // `middle` is the index of a section's middle row, and of that row's middle pixel.
-fn chords(middle: Reach, reach: Reach) -> List<Chord> {
+fn chords_of_core(middle: Reach, reach: Reach) -> List<Chord> {
   require reach <= middle
 
   // There's one for each row within reach, and it has just the pixels that are within reach.
@@ -81,7 +81,7 @@ fn chords(middle: Reach, reach: Reach) -> List<Chord> {
 fn measure_part<E>(
   scan: Scan,
   plan: Plan,
-  core: [Chord],
+  chords: [Chord],
   stations: [Size],
   tile: Size,
   read: fn(Int, edit [u8]) fails E,
@@ -91,9 +91,9 @@ fn measure_part<E>(
 
   // The sum of each core's levels, or none once it has a missing pixel.
   var totals: List<Int?> = List.filled(stations.size, some(0))
-  widest = core[core.size / 2].span
+  widest = chords[chords.size / 2].span
   for left in widest.first..widest.end by tile {
-    for chord in core {
+    for chord in chords {
       (first, end) = (max(chord.span.first, left), min(chord.span.end, left + tile))
       if first >= end { continue }
       for i, station in stations {
@@ -105,11 +105,11 @@ fn measure_part<E>(
     }
   }
 
-  pixels = core.sum(chord => chord.span.end - chord.span.first)
+  pixels = chords.sum(chord => chord.span.end - chord.span.first)
   List.filled_by(stations.size, i => {
     total = totals[i] else return Sample.missing
     level = mean(total, pixels)
-    if is_hatched(plan, core, stations[i]) { :hatched(level) } else { :clear(level) }
+    if is_hatched(plan, chords, stations[i]) { :hatched(level) } else { :clear(level) }
   })
 }
 
@@ -128,10 +128,10 @@ pub fn mean(total: Int, count: Int) -> Level {
   u16((total + count / 2) / count)
 }
 
-fn is_hatched(plan: Plan, core: [Chord], station: Size) -> Bool {
+fn is_hatched(plan: Plan, chords: [Chord], station: Size) -> Bool {
   var suspects = Suspects.new(plan, station)
-  suspects.narrow_to(plan, core.size / 2)
-  core.any(chord => {
+  suspects.narrow_to(plan, chords.size / 2)
+  chords.any(chord => {
     var is_marked = false
     row = plan.row(:section(station), chord.row)
     suspects.mark_span(plan, row, chord.span, _ => is_marked = true)

@@ -34,8 +34,10 @@ fn from_sections(scan: Scan, layout: Plan, reach: Reach) -> List<Sample> {
 }
 
 test "a core has 1 pixel for a radius of 0, 5 for 1, and 13 for 2" {
-  sizes =
-    List.filled_by(4, reach => chords(9, reach).sum(chord => chord.span.end - chord.span.first))
+  sizes = List.filled_by(
+    4,
+    reach => chords_of_core(9, reach).sum(chord => chord.span.end - chord.span.first),
+  )
   expect sizes == [1, 5, 13, 29]
 }
 
@@ -101,7 +103,7 @@ test "a core of any width reads each brick only a few times, at any slant" {
   tile = (64.0 / pitch).to_int_clamped(1, 64)
   stations: List<Size> = List.filled_by(tile, station => station)
   var reads = Map<Int, Int>()
-  _ = measure_part(scan, layout, chords(30, 20), stations, tile, (at, edit _buffer) => {
+  _ = measure_part(scan, layout, chords_of_core(30, 20), stations, tile, (at, edit _buffer) => {
     reads.increment(at)
   })
 

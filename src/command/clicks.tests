@@ -9,8 +9,8 @@ import ./outputs { files_in, printed }
 test "a double click doesn't bend a straight path" with scenarios {
   with_tool(() => {
     write_file("scan", letters_scan([101, 3, 3]))
-    write_file("core", "0 1 1\n50 1 1\n50 2 1\n100 1 1\n")
-    expect run_command("cut scan core -o out -r 1 --every 50")
+    write_file("points", "0 1 1\n50 1 1\n50 2 1\n100 1 1\n")
+    expect run_command("cut scan points -o out -r 1 --every 50")
       == printed("100 mm of path, with 3 cross-sections", "101 by 3 pixels, 0 missing, 0 hatched", [
         "double clicks: 1 skipped, the first on line 3",
       ])
@@ -21,17 +21,17 @@ test "double clicks at the ends and in a row are skipped, and every line counts"
   with_tool(() => {
     write_file("scan", letters_scan([101, 3, 3]))
     write_file(
-      "core",
+      "points",
       "# tip to base\n0 1 1\n0 1 1\n0 2 1\n\n50 1 1\n49 1 1\n50 1 2\n99 0 1\n100 1 1\n",
     )
-    expect run_command("cut scan core -o out -r 1 --every 50")
+    expect run_command("cut scan points -o out -r 1 --every 50")
       == printed("100 mm of path, with 3 cross-sections", "101 by 3 pixels, 0 missing, 0 hatched", [
         "double clicks: 4 skipped, the first on line 4",
       ])
 
     // Line 3 is skipped before line 2 is.
-    write_file("core", "0 1 1\n99 1 1\n99 2 1\n100 1 1\n")
-    expect run_command("cut scan core -o end -r 1 --every 50")
+    write_file("points", "0 1 1\n99 1 1\n99 2 1\n100 1 1\n")
+    expect run_command("cut scan points -o end -r 1 --every 50")
       == printed("100 mm of path, with 3 cross-sections", "101 by 3 pixels, 0 missing, 0 hatched", [
         "double clicks: 2 skipped, the first on line 2",
       ])
@@ -48,8 +48,8 @@ test "a tenth of the usual gap is far enough, and less isn't" with scenarios {
 
   with_tool(() => {
     write_file("scan", letters_scan([42, 3, 3]))
-    write_file("core", "0 1 1\n2 1 1\n2 1 1\n{length} 1 1\n")
-    expect run_command("cut scan core -o out -r 1 --every 20") == printed(
+    write_file("points", "0 1 1\n2 1 1\n2 1 1\n{length} 1 1\n")
+    expect run_command("cut scan points -o out -r 1 --every 20") == printed(
       "{length} mm of path, with 3 cross-sections",
       "{length + 1} by 3 pixels, 0 missing, 0 hatched",
       warnings,
@@ -60,8 +60,8 @@ test "a tenth of the usual gap is far enough, and less isn't" with scenarios {
 test "double clicks are measured in millimeters, and not in voxels" with scenarios {
   with_tool(() => {
     write_file("scan", letters_scan([11, 3, 3], spacings(10.0, 1.0, 1.0)))
-    write_file("core", "0 1 1\n5 1 1\n5 2 1\n10 1 1\n")
-    expect run_command("cut scan core -o out -r 1 --every 50")
+    write_file("points", "0 1 1\n5 1 1\n5 2 1\n10 1 1\n")
+    expect run_command("cut scan points -o out -r 1 --every 50")
       == printed("100 mm of path, with 3 cross-sections", "101 by 3 pixels, 0 missing, 0 hatched", [
         "double clicks: 1 skipped, the first on line 3",
       ])
@@ -107,16 +107,16 @@ test "wherever double clicks fall, the files are those of the path that was mean
 }
 
 // Cuts a flat scan, which has 100 for every density, with the given lengths, points and options.
-fn cut_flat(lengths: Str, core: Str, options: Str) -> CommandResult {
+fn cut_flat(lengths: Str, points: Str, options: Str) -> CommandResult {
   write_file("scan", scan_of_rows("d".repeat(41), 15, 1, lengths))
-  write_file("core", core)
-  run_command("cut scan core -o out --every 100 {options}")
+  write_file("points", points)
+  run_command("cut scan points -o out --every 100 {options}")
 }
 
 test "a stray click makes sharp turns, which are reported after the double clicks" with scenarios {
   with_tool(() => {
-    core = "# base to tip\n0 4 0\n0 4.5 0\n20 4 0\n20 4 0\n20 8 0\n40 4 0\n"
-    expect cut_flat(spacings(1.0, 1.0, 1.0), core, "-r 0.5")
+    points = "# base to tip\n0 4 0\n0 4.5 0\n20 4 0\n20 4 0\n20 8 0\n40 4 0\n"
+    expect cut_flat(spacings(1.0, 1.0, 1.0), points, "-r 0.5")
       == printed("51 mm of path, with 1 cross-section", "52 by 1 pixels, 8 missing, 0 hatched", [
         "double clicks: 1 skipped, the first on line 3",
         "sharp turns: 2, the first on line 4",

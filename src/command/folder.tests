@@ -20,7 +20,7 @@ test "nothing that's there is replaced" with scenarios {
     expect run_command(usual).exit_code == 0
     before = read_file_bytes("out/lengthwise.nrrd")
     for out in ["out", "scan"] {
-      expect run_command("cut scan core -o {out} -r 1 --every 1")
+      expect run_command("cut scan points -o {out} -r 1 --every 1")
         == refusal("{out}: it already exists")
     }
 
@@ -32,7 +32,7 @@ test "nothing that's there is replaced" with scenarios {
 test "a folder that has other files, such as the scan, is left alone" with scenarios {
   with_tool(() => {
     write_file("specimen/scan", small_scan())
-    for command in ["cut specimen/scan core -o specimen -r 1", "sample -o specimen --width 16"] {
+    for command in ["cut specimen/scan points -o specimen -r 1", "sample -o specimen --width 16"] {
       expect run_command(command) == refusal("specimen: it already exists")
     }
 
@@ -45,9 +45,9 @@ test "a folder that has other files, such as the scan, is left alone" with scena
 test "and so is one that has only a note in it" with scenarios {
   with_tool(() => {
     write_file("scan", scan_of_rows("ddd", 1, 1))
-    write_file("core", "0 0 0\n2 0 0\n")
+    write_file("points", "0 0 0\n2 0 0\n")
     write_file("out/notes.txt", "keep this\n")
-    expect run_command("cut scan core -o out -r 1") == refusal("out: it already exists")
+    expect run_command("cut scan points -o out -r 1") == refusal("out: it already exists")
     expect files_in("out").size == 1 and read_file("out/notes.txt") == "keep this\n"
   })
 }
@@ -58,7 +58,9 @@ test "whatever fails, the folder is whole or isn't there" with scenarios {
 
 test "whatever fails, the profile and its layers are saved with the rest or not at all"
     with scenarios {
-  with_tool(() => check_all_or_nothing("cut scan core -o out -r 0.5 --every 9 --core 0 --layers 1"))
+  with_tool(
+    () => check_all_or_nothing("cut scan points -o out -r 0.5 --every 9 --core 0 --layers 1")
+  )
 }
 
 test "whatever fails, the sample's folder is whole or isn't there" with scenarios {
@@ -66,7 +68,7 @@ test "whatever fails, the sample's folder is whole or isn't there" with scenario
 }
 
 test "two cuts into one folder don't mix their pictures" with scenarios {
-  with_tool(() => check_concurrent(usual, "cut scan core -o out -r 1 --every 9", busy: [
+  with_tool(() => check_concurrent(usual, "cut scan points -o out -r 1 --every 9", busy: [
     "in progress",
   ]))
 }

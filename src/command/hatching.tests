@@ -58,9 +58,9 @@ test "each picture's hatching file agrees with its .png, and with the summary" w
 
   with_tool(() => {
     write_file("scan", letters_scan([25, 25, 3]))
-    write_file("core", bend)
+    write_file("points", bend)
     summary =
-      run_command("cut scan core -o out --every 5 {options}").stdout.lines().map(line => "{line}")
+      run_command("cut scan points -o out --every 5 {options}").stdout.lines().map(line => "{line}")
     expect files_in("out").size == 3 * 10
     lengthwise = hatched_pixels("lengthwise")
     expect (lengthwise > 0) == is_lengthwise_hatched
@@ -83,8 +83,8 @@ test "the summary warns of hatched sections, though the lengthwise picture has n
     with scenarios {
   with_tool(() => {
     write_file("scan", letters_scan([25, 25, 3]))
-    write_file("core", bend)
-    expect run_command("cut scan core -o out -r 8 --every 5 --roll 90")
+    write_file("points", bend)
+    expect run_command("cut scan points -o out -r 8 --every 5 --roll 90")
       == printed(
         "41 mm of path, with 9 cross-sections",
         "42 by 17 pixels, 588 missing, 0 hatched",

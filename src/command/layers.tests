@@ -8,8 +8,8 @@ import ./outputs { files_in, layers_header, printed, saved_picture, saved_rows }
 test "flat and rough bottoms count once, and the dips at the ends don't count" with scenarios {
   with_tool(() => {
     write_file("scan", scan_of_rows("<dPPPd[dZdFOFd2;", 3, 3))
-    write_file("core", "0 1 1\n15 1 1\n")
-    expect run_command("cut scan core -o out -r 1 --every 10 --core 0 --layers 10")
+    write_file("points", "0 1 1\n15 1 1\n")
+    expect run_command("cut scan points -o out -r 1 --every 10 --core 0 --layers 10")
       == printed("15 mm of path, with 2 cross-sections", "16 by 3 pixels, 0 missing, 0 hatched", [
         "profile: 16 clear, 0 missing, 0 hatched",
         "layers: 3, from 2 to 10 mm",
@@ -32,9 +32,9 @@ test "flat and rough bottoms count once, and the dips at the ends don't count" w
 test "with no layers, their table is just its header" with scenarios {
   with_tool(() => {
     write_file("scan", scan_of_rows(one_dip, 3, 3))
-    write_file("core", "0 1 1\n8 1 1\n")
+    write_file("points", "0 1 1\n8 1 1\n")
     depth = each(26, 65535)
-    expect run_command("cut scan core -o out -r 2 --every 10 --core 1 --layers {depth}")
+    expect run_command("cut scan points -o out -r 2 --every 10 --core 1 --layers {depth}")
       == printed("8 mm of path, with 1 cross-section", "9 by 5 pixels, 18 missing, 0 hatched", [
         "profile: 9 clear, 0 missing, 0 hatched",
         "layers: 0",
@@ -53,8 +53,8 @@ test "a core is round, and is rounded down to whole pixels" with scenarios {
       "dddddddPddd(ddddddddPddd(ddddddddPddd(ddddddddPddd(ddddddddPddd(d",
     ])
     write_file("scan", nrrd_file(:uint8, [13, 5, 5], spacings(0.5, 0.5, 0.5), voxels))
-    write_file("core", "0 2 2\n12 2 2\n")
-    expect run_command("cut scan core -o out -r 1 --every 5 --core 0.9 --layers 10")
+    write_file("points", "0 2 2\n12 2 2\n")
+    expect run_command("cut scan points -o out -r 1 --every 5 --core 0.9 --layers 10")
       == printed("6 mm of path, with 2 cross-sections", "13 by 5 pixels, 0 missing, 0 hatched", [
         "profile: 13 clear, 0 missing, 0 hatched",
         "layers: 3, from 0.5 to 3.5 mm",
@@ -67,8 +67,8 @@ test "a layer's distance is in millimeters, though the header is in centimeters"
   with_tool(() => {
     lengths = spacings(0.1, 0.1, 0.2) + "\nunits: \"cm\" \"cm\" \"cm\""
     write_file("scan", nrrd_file(:uint8, [1, 1, 5], lengths, "d<ddd"))
-    write_file("core", "0,0,0\n0, 0, 4  # the tip\n")
-    expect run_command("cut scan core -o out -r 0.5 --every 100 --core 0 --layers 40")
+    write_file("points", "0,0,0\n0, 0, 4  # the tip\n")
+    expect run_command("cut scan points -o out -r 0.5 --every 100 --core 0 --layers 40")
       == printed("8 mm of path, with 1 cross-section", "9 by 1 pixels, 0 missing, 0 hatched", [
         "profile: 9 clear, 0 missing, 0 hatched",
         "layers: 1, from 2 to 2 mm",
@@ -79,8 +79,8 @@ test "a layer's distance is in millimeters, though the header is in centimeters"
 test "layers are found where two bricks meet, and where two blocks do" with scenarios {
   with_tool(() => {
     write_file("scan", scan_of_rows("{"d".repeat(64)}<{"d".repeat(959)}<{"d".repeat(75)}", 1, 1))
-    write_file("core", "0 0 0\n1099 0 0\n")
-    expect run_command("cut scan core -o out -r 0.5 --every 5 --core 0 --layers 40")
+    write_file("points", "0 0 0\n1099 0 0\n")
+    expect run_command("cut scan points -o out -r 0.5 --every 5 --core 0 --layers 40")
       == printed(
         "1099 mm of path, with 220 cross-sections",
         "1100 by 1 pixels, 0 missing, 0 hatched",
@@ -98,8 +98,8 @@ test "a dip beside a missing column doesn't count, and the layers come before th
     with scenarios {
   with_tool(() => {
     write_file("scan", scan_of_rows(one_dip, 3, 3))
-    write_file("core", "-3 1 1\n-2.8 1 1\n10 1 1\n")
-    expect run_command("cut scan core -o out -r 1 --every 10 --core 1 --layers 20")
+    write_file("points", "-3 1 1\n-2.8 1 1\n10 1 1\n")
+    expect run_command("cut scan points -o out -r 1 --every 10 --core 1 --layers 20")
       == printed("13 mm of path, with 2 cross-sections", "14 by 3 pixels, 15 missing, 0 hatched", [
         "profile: 9 clear, 5 missing, 0 hatched",
         "layers: 1, from 6 to 6 mm",
@@ -111,8 +111,8 @@ test "a dip beside a missing column doesn't count, and the layers come before th
 test "no gap is given across the place where the core leaves the scan" with scenarios {
   with_tool(() => {
     write_file("scan", scan_of_rows("nnn<<nnnn<<nnnn<<nnnn<<nnnn<<nn", 8, 3))
-    write_file("core", "1 2 1\n15 6.4 1\n29 2 1\n")
-    expect run_command("cut scan core -o out -r 1 --every 10 --core 1 --layers 20")
+    write_file("points", "1 2 1\n15 6.4 1\n29 2 1\n")
+    expect run_command("cut scan points -o out -r 1 --every 10 --core 1 --layers 20")
       == printed("29 mm of path, with 3 cross-sections", "30 by 3 pixels, 9 missing, 0 hatched", [
         "profile: 21 clear, 9 missing, 0 hatched",
         "layers: 3, from 3 to 28 mm",
@@ -126,8 +126,8 @@ const banded = "nnnn<<nnnn<<nnnn<<nnnn<<n"
 test "no layer is counted where the path crosses itself" with scenarios {
   with_tool(() => {
     write_file("scan", scan_of_rows(banded, 25, 3))
-    write_file("core", loop_points)
-    expect run_command("cut scan core -o out -r 3 --roll 90 --every 10 --core 1 --layers 20")
+    write_file("points", loop_points)
+    expect run_command("cut scan points -o out -r 3 --roll 90 --every 10 --core 1 --layers 20")
       == printed(
         "65 mm of path, with 7 cross-sections",
         "66 by 7 pixels, 12 missing, 120 hatched",
@@ -147,14 +147,14 @@ test "--core and --layers only add files, and --every and --window change neithe
     with scenarios {
   with_tool(() => {
     write_file("scan", scan_of_rows(banded, 25, 3))
-    write_file("core", loop_points)
+    write_file("points", loop_points)
     for (out, options) in [
       ("plain", ""),
       ("measured", "--core 1"),
       ("counted", "--core 1 --layers 20"),
       ("other", "--core 1 --layers 20 --every 99 --window 70 80"),
     ] {
-      expect run_command("cut scan core -o {out} -r 3 --roll 90 {options}").exit_code == 0
+      expect run_command("cut scan points -o {out} -r 3 --roll 90 {options}").exit_code == 0
     }
 
     plain = files_in("plain")

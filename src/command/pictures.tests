@@ -56,8 +56,8 @@ test "where voxels aren't cubes, each pixel is at its true place in millimeters"
   columns = 1 + ((4.0 * length).to_int() else panic("it's short"))
   with_tool(() => {
     write_file("ramp", ramp_scan(spacing))
-    write_file("core", "{from.x} {from.y} {from.z}\n{to.x} {to.y} {to.z}")
-    summary = run_command("cut ramp core -o out -r 2 --every 1").stdout
+    write_file("points", "{from.x} {from.y} {from.z}\n{to.x} {to.y} {to.z}")
+    summary = run_command("cut ramp points -o out -r 2 --every 1").stdout
     expect summary.starts_with("{F64(columns - 1) / 4.0} mm of path")
     expect_ramp("lengthwise", columns, 17, (x, y) => {
       from + (forward.scale(x) + down.scale(y - 8.0)).scale(0.25).over(spacing)
@@ -71,7 +71,7 @@ test "where voxels aren't cubes, each pixel is at its true place in millimeters"
 
 test "--roll and --pixel" with scenarios {
   with_tool(() => {
-    expect run_command("cut scan core -o out -r 0.3 --every 9 --pixel 0.25 --roll 90").exit_code
+    expect run_command("cut scan points -o out -r 0.3 --every 9 --pixel 0.25 --roll 90").exit_code
       == 0
     expect saved_densities("section-01").1 == "-94 -89 NaN -95 -90 NaN -95 -90 NaN"
   })
@@ -83,7 +83,7 @@ test "the window is fitted to the densities, in the scan's own byte order" with 
       "scan",
       nrrd_file(:int16, [3, 1, 1], spacings(1.0, 1.0, 1.0), "ABCDBA", endian: "big"),
     )
-    write_file("core", "0 0 0\n2 0 0\n")
+    write_file("points", "0 0 0\n2 0 0\n")
     summary = """
       2 mm of path, with 3 cross-sections
       lengthwise: 3 by 1 pixels, 0 missing, 0 hatched
@@ -117,13 +117,13 @@ test "--window" with scenarios {
 test "the summary gives the window that was chosen" with scenarios {
   with_tool(() => {
     write_file("scan", scan_of_rows("d".repeat(101), 1, 1))
-    write_file("core", "0 0 0\n100 0 0\n")
+    write_file("points", "0 0 0\n100 0 0\n")
     summary = """
       100 mm of path, with 11 cross-sections
       lengthwise: 101 by 3 pixels, 202 missing, 0 hatched
       densities: 90 is black and 110 is white
       """
-    expect run_command("cut scan core -o out -r 1 --window 90 110")
+    expect run_command("cut scan points -o out -r 1 --window 90 110")
       == CommandResult { stdout: summary + "\n" }
   })
 }
@@ -131,10 +131,10 @@ test "the summary gives the window that was chosen" with scenarios {
 test "each section's title and its mark say where it was cut" with scenarios {
   with_tool(() => {
     write_file("ramp", ramp_scan(vec3(1.0, 1.0, 2.0)))
-    write_file("core", "4 4 0\n4 4 8")
+    write_file("points", "4 4 0\n4 4 8")
 
     // The columns that are nearest to 5.1, 10.2 and 15.3 mm are 20, 41 and 61.
-    expect run_command("cut ramp core -o out -r 0.1 --pixel 0.25 --every 5.1").exit_code == 0
+    expect run_command("cut ramp points -o out -r 0.1 --pixel 0.25 --every 5.1").exit_code == 0
     for i, distance in [0.0, 5.0, 10.25, 15.25] {
       name = "section-0{i + 1}"
       title = phrases_in(saved_picture(name), ink)[0].text
@@ -150,7 +150,7 @@ test "each section's title and its mark say where it was cut" with scenarios {
       == "1 at 0, 2 at 20, 3 at 41, 4 at 61"
 
     // With no --every, they're a round distance apart.
-    expect run_command("cut ramp core -o usual -r 1").stdout
+    expect run_command("cut ramp points -o usual -r 1").stdout
       .starts_with("16 mm of path, with 9 cross-sections")
   })
 }
@@ -158,8 +158,8 @@ test "each section's title and its mark say where it was cut" with scenarios {
 test "of many sections, each has its own number and its own voxels" with scenarios {
   with_tool(() => {
     write_file("noise", noise_file([3, 3, 130]))
-    write_file("core", "1 1 0\n1 1 129")
-    expect run_command("cut noise core -o out -r 1 --every 1").exit_code == 0
+    write_file("points", "1 1 0\n1 1 129")
+    expect run_command("cut noise points -o out -r 1 --every 1").exit_code == 0
     for z in 0..130 {
       stored = List.filled_by(9, i => "{noise_at([3, 3, 130], i % 3, i / 3, z)}")
       expect saved_densities("section-{(z + 1).zero_pad(3)}").1 == stored.join(" ")

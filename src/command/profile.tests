@@ -10,7 +10,7 @@ import ./outputs { printed, saved_densities, saved_nrrd, saved_picture, saved_ro
 
 test "the profile has a row for each column, in millimeters, voxels and densities" with scenarios {
   with_tool(() => {
-    write_file("core", "1 1 -1\n1 1 2")
+    write_file("points", "1 1 -1\n1 1 2")
     expect run_command("{usual} --core 0.5").stdout
       .ends_with("is white\nprofile: 3 clear, 1 missing, 0 hatched\n")
     expect read_file("out/profile.csv") == """
@@ -27,8 +27,8 @@ test "the profile has a row for each column, in millimeters, voxels and densitie
 test "a place is in voxels that needn't be cubes, and is never -0.00" with scenarios {
   with_tool(() => {
     write_file("ramp", ramp_scan(vec3(1.0, 2.0, 3.0)))
-    write_file("core", "-0.001 2.126 1\n-0.001 2.126 1.5")
-    expect run_command("cut ramp core -o out -r 1 --core 0").exit_code == 0
+    write_file("points", "-0.001 2.126 1\n-0.001 2.126 1.5")
+    expect run_command("cut ramp points -o out -r 1 --core 0").exit_code == 0
     expect read_file("out/profile.csv")
       == "mm,x,y,z,density,state\n0,0.00,2.13,1.00,,missing\n1,0.00,2.13,1.33,,missing\n"
   })
@@ -37,8 +37,8 @@ test "a place is in voxels that needn't be cubes, and is never -0.00" with scena
 test "a core that's wider than the scan is missing all the way" with scenarios {
   with_tool(() => {
     write_file("scan", scan_of_rows(one_dip, 3, 3))
-    write_file("core", "0 1 1\n8 1 1\n")
-    expect run_command("cut scan core -o out -r 2 --every 10 --core 2")
+    write_file("points", "0 1 1\n8 1 1\n")
+    expect run_command("cut scan points -o out -r 2 --every 10 --core 2")
       == printed("8 mm of path, with 1 cross-section", "9 by 5 pixels, 18 missing, 0 hatched", [
         "profile: 0 clear, 9 missing, 0 hatched",
       ])
@@ -48,21 +48,21 @@ test "a core that's wider than the scan is missing all the way" with scenarios {
 test "each row of the profile agrees with the files of that column's section" with scenarios {
   with_tool(() => {
     write_file("scan", letters_scan([22, 25, 3]))
-    write_file("core", loop_points)
-    expect run_command("cut scan core -o out -r 3 --roll 90 --every 1 --core 1.9").exit_code == 0
+    write_file("points", loop_points)
+    expect run_command("cut scan points -o out -r 3 --roll 90 --every 1 --core 1.9").exit_code == 0
     rows = saved_rows("profile")
     expect rows.size == 66 and Set.of(rows.map(row => row[5])).size == 3
     for i, row in rows {
       name = "section-{(i + 1).zero_pad(2)}"
       densities = saved_densities(name).1.words().list()
       (_, flags) = saved_nrrd("hatching-{name}")
-      core = [17, 23, 24, 25, 31]
-      inside = core.filter_map(at => densities[at].to_float())
+      core_pixels = [17, 23, 24, 25, 31]
+      inside = core_pixels.filter_map(at => densities[at].to_float())
       if inside.size < 5 {
         expect row[4] == "" and row[5] == "missing"
       } else {
         expect row[4] == "{(inside.sum() / 5.0).round()}"
-        expect row[5] == if core.any(at => flags[at] == 1) { "hatched" } else { "clear" }
+        expect row[5] == if core_pixels.any(at => flags[at] == 1) { "hatched" } else { "clear" }
       }
     }
   })
@@ -72,8 +72,8 @@ test "the saved graph has the colors of the table's states, and no line where it
     with scenarios {
   with_tool(() => {
     write_file("scan", letters_scan([22, 25, 3]))
-    write_file("core", loop_points)
-    expect run_command("cut scan core -o out -r 3 --roll 90 --core 1").exit_code == 0
+    write_file("points", loop_points)
+    expect run_command("cut scan points -o out -r 3 --roll 90 --core 1").exit_code == 0
     picture = saved_picture("profile")
 
     // Section 1 is at the first column, and the graph runs from its first label to its last.

@@ -19,7 +19,7 @@ fn cut_during_rewrite(n: Int) -> (CommandResult, Bool) {
   (result, rewrite) = sim.pause_at_file_operation(
     n,
     1m,
-    () => run_command("cut scan core -o out-{n} -r 0.5 --every 1"),
+    () => run_command("cut scan points -o out-{n} -r 0.5 --every 1"),
     _ => write_file("scan", other_scan()),
   )
 
@@ -45,7 +45,7 @@ test "whenever the scan is rewritten, any pictures that are saved are all of one
   with_tool(() => {
     write_file("other", other_scan())
     for name in ["scan", "other"] {
-      expect run_command("cut {name} core -o of-{name} -r 0.5 --every 1").exit_code == 0
+      expect run_command("cut {name} points -o of-{name} -r 0.5 --every 1").exit_code == 0
     }
 
     var operation = 1

@@ -9,8 +9,8 @@ import ./outputs { files_in, layers_header, printed, saved_picture, saved_rows }
 // Counts along a scan of 3 by 3 rows, checks the whole summary, and returns its line on layers.
 fn count_along(row: Str, options: Str) -> Text {
   write_file("scan", scan_of_rows(row, 3, 3))
-  write_file("core", "0 1 1\n{row.size - 1} 1 1\n")
-  result = run_command("cut scan core -o out -r 1 --every 10 {options}")
+  write_file("points", "0 1 1\n{row.size - 1} 1 1\n")
+  result = run_command("cut scan points -o out -r 1 --every 10 {options}")
   counted = result.stdout.lines().last() else panic("there's a summary")
   sections = if row.size > 10 { "2 cross-sections" } else { "1 cross-section" }
   expect result
@@ -65,8 +65,8 @@ test "the profile gains the smoothed densities, and each layer has its own" with
 test "the smoothing is in millimeters, and is rounded down to whole pixels" with scenarios {
   with_tool(() => {
     write_file("scan", scan_of_rows("ddddd2d2dddddddd(ddddd", 3, 3, spacings(0.5, 0.5, 0.5)))
-    write_file("core", "0 1 1\n21 1 1\n")
-    expect run_command("cut scan core -o out -r 0.5 --every 10 --core 0 --smooth 1.2 --layers 12")
+    write_file("points", "0 1 1\n21 1 1\n")
+    expect run_command("cut scan points -o out -r 0.5 --every 10 --core 0 --smooth 1.2 --layers 12")
       == printed("10.5 mm of path, with 2 cross-sections", "22 by 3 pixels, 0 missing, 0 hatched", [
         "profile: 22 clear, 0 missing, 0 hatched",
         "layers: 2, from 2.5 to 7 mm",
@@ -77,7 +77,7 @@ test "the smoothing is in millimeters, and is rounded down to whole pixels" with
 test "below zero a half still goes up, and a missing column has no smoothed density"
     with scenarios {
   with_tool(() => {
-    write_file("core", "-1 0 0\n2 0 0")
+    write_file("points", "-1 0 0\n2 0 0")
     expect run_command("{usual} --core 0 --smooth 0.5").exit_code == 0
     expect saved_rows("profile").map(row => row[4..].join(","))
       == [",missing,", "-111,clear,-110", "-110,clear,-110", "-109,clear,-109"]
@@ -92,9 +92,9 @@ test "material that's only seen in hatched columns makes no layer, however it's 
     crossing = scan.size - 2 * 25 * 25 + 12 * 25 + 5
     (scan[crossing], scan[crossing + 25]) = (0, 255)
     write_file("scan", scan)
-    write_file("core", loop_points)
+    write_file("points", loop_points)
     options = "-r 3 --roll 90 --core 1 --smooth {each(2, 6, 9, 40)} --layers 1"
-    expect run_command("cut scan core -o out {options}").stdout
+    expect run_command("cut scan points -o out {options}").stdout
       .ends_with("\nlayers: 0\nsharp turns: 3, the first on line 2\n")
     rows = saved_rows("profile")
     expect rows.any(row => row[5] == "hatched" and row[4] != "100")
@@ -106,8 +106,8 @@ test "smoothing changes no other field or picture, and under a pixel it changes 
     with scenarios {
   with_tool(() => {
     write_file("scan", letters_scan([22, 25, 3]))
-    write_file("core", loop_points)
-    counting = "cut scan core -r 3 --roll 90 --core 1 --layers 2"
+    write_file("points", loop_points)
+    counting = "cut scan points -r 3 --roll 90 --core 1 --layers 2"
     summary = run_command("{counting} -o plain")
     plain = files_in("plain")
     expect run_command("{counting} -o slight --smooth 0.99") == summary

@@ -11,8 +11,8 @@ import ./outputs { printed, saved_densities }
 test "a cut along the grid is exact though the header's spacings were rounded" with scenarios {
   with_tool(() => {
     write_file("stripes", striped_scan(2, 100, spacings(0.0999999, 0.0999999, 0.1)))
-    write_file("core", "0 0 0\n0 0 99")
-    expect run_command("cut stripes core -o out -r 0.01 --every 99").exit_code == 0
+    write_file("points", "0 0 0\n0 0 99")
+    expect run_command("cut stripes points -o out -r 0.01 --every 99").exit_code == 0
     expect saved_densities("lengthwise").1 == "0 65535 ".repeat(50).trim()
   })
 }
@@ -41,8 +41,8 @@ test "however its lengths were rounded, a cut along the grid stays on the voxels
   option = if pixel is none { "" } else { "--pixel {F64(pixel_tenths) / 10.0}" }
   with_tool(() => {
     write_file("stripes", striped_scan(axis, 101, lengths))
-    write_file("core", "0 0 0\n" + ["100 0 0", "0 100 0", "0 0 100"][axis])
-    expect run_command("cut stripes core -o out -r 0.01 --every 999 {option}").exit_code == 0
+    write_file("points", "0 0 0\n" + ["100 0 0", "0 100 0", "0 0 100"][axis])
+    expect run_command("cut stripes points -o out -r 0.01 --every 999 {option}").exit_code == 0
     columns = saved_densities("lengthwise").1
     expect columns.words().count() == 100 * tenths[axis] / pixel_tenths + 1
     for i, density in columns.words().list() {
@@ -59,8 +59,8 @@ fn expect_exact_cut(axis: Axis, length: Extent, directions: Str, options: Str) {
   size: [Extent; 3] = [[length, 3, 3], [3, length, 3], [3, 3, length]][axis]
   write_file("noise", noise_file(size, "space directions: {directions}"))
   ends = [0, length - 1].map(end => [0, 1, 2].map(i => if i == axis { "{end}" } else { "1" }))
-  write_file("core", ends.map(end => end.join(" ")).join("\n"))
-  expect run_command("cut noise core -o out --every 9999 {options}").stdout.lines().size == 3
+  write_file("points", ends.map(end => end.join(" ")).join("\n"))
+  expect run_command("cut noise points -o out --every 9999 {options}").stdout.lines().size == 3
 
   stored = List.filled_by(3 * length, i => {
     (along, down) = (i % length, i / length)
@@ -107,8 +107,8 @@ test "a thin layer keeps its depth in a turned scan, and no other scan gets that
   with_tool(() => {
     voxels = "~".repeat(190) + " " + "~".repeat(9)
     write_file("scan", nrrd_file(:uint8, [1, 1, 200], "space directions: {directions}", voxels))
-    write_file("core", "0 0 0\n0 0 199\n")
-    expect run_command("cut scan core -o out -r 0.1 --every 100 --core 0 --layers 94")
+    write_file("points", "0 0 0\n0 0 199\n")
+    expect run_command("cut scan points -o out -r 0.1 --every 100 --core 0 --layers 94")
       == printed(
         "{length} mm of path, with 1 cross-section",
         "200 by 1 pixels, 0 missing, 0 hatched",
@@ -120,8 +120,8 @@ test "a thin layer keeps its depth in a turned scan, and no other scan gets that
 test "a core that just fits in a turned scan is clear" with scenarios {
   with_tool(() => {
     write_file("scan", scan_of_rows("ddd", 3, 5, "space directions: {turned_cubes}"))
-    write_file("core", "1 1 0\n1 1 4\n")
-    expect run_command("cut scan core -o out -r 0.5 --every 100 --pixel 0.5 --core 0.5")
+    write_file("points", "1 1 0\n1 1 4\n")
+    expect run_command("cut scan points -o out -r 0.5 --every 100 --pixel 0.5 --core 0.5")
       == printed("2 mm of path, with 1 cross-section", "5 by 3 pixels, 0 missing, 0 hatched", [
         "profile: 5 clear, 0 missing, 0 hatched",
       ])
@@ -136,8 +136,8 @@ test "pixels that step over most of the layers are warned of" with scenarios {
     // There's a dip each 0.9 mm, so 22 in all.
     voxels = "dddd(dddd".repeat(22) + "dd"
     write_file("scan", nrrd_file(:uint8, [1, 1, 200], spacings(0.1, 0.1, 0.1), voxels))
-    write_file("core", "0 0 0\n0 0 199\n")
-    counting = "cut scan core -r 0.5 --every 100 --core 0 --layers 30"
+    write_file("points", "0 0 0\n0 0 199\n")
+    counting = "cut scan points -r 0.5 --every 100 --core 0 --layers 30"
     expect run_command("{counting} -o fine").stdout.ends_with("layers: 22, from 0.4 to 19.3 mm\n")
     expect run_command("{counting} -o out --pixel 1")
       == printed("19 mm of path, with 1 cross-section", "20 by 1 pixels, 0 missing, 0 hatched", [
@@ -151,8 +151,8 @@ test "pixels that step over most of the layers are warned of" with scenarios {
 test "coarse pixels come last, and are warned of though nothing is counted" with scenarios {
   with_tool(() => {
     write_file("scan", scan_of_rows("d".repeat(41), 15, 1, spacings(1.0, 2.0, 2.0)))
-    write_file("core", "2 2 0\n13 2 0\n23 8 0\n")
-    expect run_command("cut scan core -o out --every 100 -r 0.5 --pixel 2")
+    write_file("points", "2 2 0\n13 2 0\n23 8 0\n")
+    expect run_command("cut scan points -o out --every 100 -r 0.5 --pixel 2")
       == printed("26 mm of path, with 1 cross-section", "14 by 1 pixels, 0 missing, 0 hatched", [
         "sharp turns: 1, the first on line 2",
         coarse_pixels,
@@ -169,8 +169,8 @@ test "whichever axis is finest, just the pixels that are larger than it are warn
     List.filled_by(3, i => finest * [1.0, 2.0, 3.3][(i + axis) % 3]) else panic("there are 3")
   with_tool(() => {
     write_file("scan", striped_scan(2, 3, spacings(x, y, z)))
-    write_file("core", "0 0 0\n0 0 2")
-    command = "cut scan core -r 1e-6 --every 999"
+    write_file("points", "0 0 0\n0 0 2")
+    command = "cut scan points -r 1e-6 --every 999"
     expect not run_command("{command} -o usual").stdout.contains("coarse")
     for times in [0.37, 0.5, 0.99998, 1.0, 1.000009, 1.000011, 1.5, 2.0, 10.0] {
       summary = run_command("{command} -o {times} --pixel {times * finest}").stdout
