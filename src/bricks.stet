@@ -10,11 +10,12 @@ pub const x_bits = 6
 pub const y_bits = 4
 pub const z_bits = 4
 
+// A row runs along x, and a slice has the rows at one z.
 pub const row_size = (1 << x_bits) + 1
-const rows_per_layer = (1 << y_bits) + 1
-const layers = (1 << z_bits) + 1
-pub const layer_size = row_size * rows_per_layer
-pub const brick_size = layer_size * layers
+const rows_per_slice = (1 << y_bits) + 1
+const slices = (1 << z_bits) + 1
+pub const slice_size = row_size * rows_per_slice
+pub const brick_size = slice_size * slices
 
 // A call to read costs about as much as copying this many bytes. So if the scan's rows are no
 // longer than this, it's quicker to read through the gaps between a brick's rows than to skip them.
@@ -81,12 +82,12 @@ spec fn has_voxels_before(
   scan: Scan,
   file: [u8],
 ) -> Bool {
-  every layer in 0..min(layers, scan.size[2] - z) {
-    every row in 0..min(rows_per_layer, scan.size[1] - y) {
-      at = layer * layer_size + row * row_size
+  every slice in 0..min(slices, scan.size[2] - z) {
+    every row in 0..min(rows_per_slice, scan.size[1] - y) {
+      at = slice * slice_size + row * row_size
       at >= end or every column in 0..min(row_size, scan.size[0] - x) {
         brick.get(at + column) is some(level)
-          and level == scan.level_in(file, x + column, y + row, z + layer)
+          and level == scan.level_in(file, x + column, y + row, z + slice)
       }
     }
   }
@@ -178,35 +179,35 @@ fn read_bricks<E>(
   }
 
   width = min((bricks.size << x_bits) + 1, scan.size[0] - corner.x)
-  rows = min(rows_per_layer, scan.size[1] - corner.y)
+  rows = min(rows_per_slice, scan.size[1] - corner.y)
   stride = scan.row_bytes()
   rows_per_read = if stride <= max_bytes_to_read_through { rows } else { 1 }
   read_size = (rows_per_read - 1) * stride + width * scan.format.bytes
   stored.grow_to(read_size, 0)
 
-  for layer in 0..min(layers, scan.size[2] - corner.z) {
+  for slice in 0..min(slices, scan.size[2] - corner.z) {
     for row in 0..rows {
       invariant every file: List<u8> {
         if reads_agree_with(file) {
-          is_shelf_filled_to(layer * layer_size + row * row_size, bricks, corner, scan, file)
+          is_shelf_filled_to(slice * slice_size + row * row_size, bricks, corner, scan, file)
         }
       }
 
       // Rows that are read together are still there after the first of them.
       invariant every file: List<u8> {
         if reads_agree_with(file) and row > 0 and rows_per_read > 1 {
-          start = scan.offset_of(corner.x, corner.y, corner.z + layer)
+          start = scan.offset_of(corner.x, corner.y, corner.z + slice)
           appears_at(file, stored[..read_size], start)
         }
       }
 
       row_in_read = row % rows_per_read
       if row_in_read == 0 {
-        offset = scan.offset_of(corner.x, corner.y + row, corner.z + layer)
+        offset = scan.offset_of(corner.x, corner.y + row, corner.z + slice)
         fetch(offset, edit stored[..read_size], read)
       }
 
-      at = layer * layer_size + row * row_size
+      at = slice * slice_size + row * row_size
       decode_row(scan, stored[row_in_read * stride..], width, at, edit bricks)
     }
   }

@@ -125,7 +125,7 @@ test "a wide slanted picture reads each brick only a few times" {
   rows = List.filled_by(48, i => layout.row(:section(0), 580 + i))
   _ = sample_band(scan, layout, [rows], (at, edit _buffer) => reads.increment(at))
 
-  // A layer is in two bricks at most.
+  // A slice is in two bricks at most.
   expect reads.size > 1000 and reads.all((_, count) => count <= 2)
 }
 

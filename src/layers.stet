@@ -8,7 +8,8 @@ pub type Depth = Int where 1 <= it <= 65535
 // `gap` is how many columns back the layer before is, or none for the first layer of a stretch.
 pub data Layer { column: Size, level: Level, gap: Size? }
 
-type Walk =
+// Where the pass along the profile has got to.
+type Phase =
   // The highest level since the stretch began, or since the last layer.
   | on_ridge(Level)
   // The first of the lowest columns since the level fell by the depth, and its level.
@@ -60,7 +61,7 @@ pub fn find(columns: [Sample], depth: Depth) -> List<Layer> {
   claim every layer in result { columns.get(layer.column) == Sample.clear(layer.level) }
   claim have_true_gaps(result, columns)
 
-  var layers = List<Layer>(), walk = Walk.on_ridge(0), previous: Size? = none
+  var layers = List<Layer>(), phase = Phase.on_ridge(0), previous: Size? = none
 
   // Where the stretch began, where the ridge began, and where its peak is.
   spec var stretch = 0
@@ -69,7 +70,7 @@ pub fn find(columns: [Sample], depth: Depth) -> List<Layer> {
   for at, column in columns {
     invariant 0 <= stretch <= at and height(columns, stretch - 1) < 0
     invariant every k in stretch..at { height(columns, k) >= 0 }
-    invariant match walk {
+    invariant match phase {
       :on_ridge(peak) => stretch <= ridge <= at
         and height(columns, ridge - 1) < max(peak - depth + 1, 0)
         and (every k in ridge..at { height(columns, k) <= peak })
@@ -87,12 +88,12 @@ pub fn find(columns: [Sample], depth: Depth) -> List<Layer> {
     invariant every layer in layers {
       is_layer(columns, layer.column, depth)
         and columns.get(layer.column) == Sample.clear(layer.level)
-        and layer.column < if walk is :in_dip(bottom, _) { bottom } else { at }
+        and layer.column < if phase is :in_dip(bottom, _) { bottom } else { at }
     }
 
     invariant every k in 0..at {
       if is_layer(columns, k, depth) {
-        (walk is :in_dip(bottom, _) and bottom == k) or any layer in layers { layer.column == k }
+        (phase is :in_dip(bottom, _) and bottom == k) or any layer in layers { layer.column == k }
       }
     }
 
@@ -104,25 +105,25 @@ pub fn find(columns: [Sample], depth: Depth) -> List<Layer> {
       }
 
     :clear(level) = column else {
-      (walk, previous) = (:on_ridge(0), none)
+      (phase, previous) = (:on_ridge(0), none)
       spec stretch = at + 1
       spec ridge = at + 1
       continue
     }
 
-    match walk {
+    match phase {
       :on_ridge(peak) => if Int(level) + depth <= peak {
-        walk = :in_dip(at, level)
+        phase = :in_dip(at, level)
       } else if level > peak {
-        walk = :on_ridge(level)
+        phase = :on_ridge(level)
         spec top = at
       }
       :in_dip(bottom, lowest) => if level < lowest {
-        walk = :in_dip(at, level)
+        phase = :in_dip(at, level)
       } else if level >= Int(lowest) + depth {
         gap = previous.map(before => bottom - before)
         layers.push(Layer { column: bottom, level: lowest, gap })
-        (walk, previous) = (:on_ridge(level), bottom)
+        (phase, previous) = (:on_ridge(level), bottom)
         spec ridge = bottom + 1
         spec top = at
       }

@@ -55,7 +55,7 @@ pub inline fn Suspects.mark_span(self, plan: Plan, row: Row, span: Span, mark: f
   require row.station == @station
 
   own_index = plan.track.stations[@station]
-  whole = Stretch { first: F64(span.first), last: F64(span.end - 1) }
+  whole = RowPart { first: F64(span.first), last: F64(span.end - 1) }
   if plan.track.frames.get(own_index - 1) is some(previous) {
     whole.behind(previous, row).each_pixel(mark)
   }
@@ -68,8 +68,8 @@ pub inline fn Suspects.mark_span(self, plan: Plan, row: Row, span: Span, mark: f
     (from, to) = (face(plan, slab), face(plan, slab + 1))
     swept_forward = whole.ahead_of(from, row).behind(to, row)
     swept_backward = whole.behind(from, row).ahead_of(to, row)
-    for stretch in [swept_forward, swept_backward] {
-      stretch.each_pixel(index => {
+    for swept in [swept_forward, swept_backward] {
+      swept.each_pixel(index => {
         if is_in_square(plan, from, to, row.start + row.step.scale(F64(index))) { mark(index) }
       })
     }
@@ -131,29 +131,29 @@ fn is_in_square(plan: Plan, from: Frame, to: Frame, point: Vec3<F64>) -> Bool {
 }
 
 // Part of a row, measured in pixels from its start. It's empty if `first` is above `last`.
-data Stretch { first: F64, last: F64 }
+data RowPart { first: F64, last: F64 }
 
-fn Stretch.ahead_of(self, frame: Frame, row: Row) -> Stretch {
+fn RowPart.ahead_of(self, frame: Frame, row: Row) -> RowPart {
   @not_below_zero(lead(frame, row.start), row.step.dot(frame.forward))
 }
 
-fn Stretch.behind(self, frame: Frame, row: Row) -> Stretch {
+fn RowPart.behind(self, frame: Frame, row: Row) -> RowPart {
   @not_below_zero(-lead(frame, row.start), -row.step.dot(frame.forward))
 }
 
 // Keeps the pixels at which `start + index * slope` is zero or more.
-fn Stretch.not_below_zero(self, start: F64, slope: F64) -> Stretch {
+fn RowPart.not_below_zero(self, start: F64, slope: F64) -> RowPart {
   if slope > 0.0 {
-    return Stretch { ..self, first: max(@first, -start / slope) }
+    return RowPart { ..self, first: max(@first, -start / slope) }
   }
 
-  if slope < 0.0 { return Stretch { ..self, last: min(@last, -start / slope) } }
-  if start >= 0.0 { self } else { Stretch { first: 1.0, last: 0.0 } }
+  if slope < 0.0 { return RowPart { ..self, last: min(@last, -start / slope) } }
+  if start >= 0.0 { self } else { RowPart { first: 1.0, last: 0.0 } }
 }
 
-inline fn Stretch.each_pixel(self, visit: fn(Int)) {
+inline fn RowPart.each_pixel(self, visit: fn(Int)) {
   if not (@first <= @last) { return }
-  first = @first.ceil().to_int() else panic("a stretch is within its row")
-  last = @last.floor().to_int() else panic("a stretch is within its row")
+  first = @first.ceil().to_int() else panic("a part is within its row")
+  last = @last.floor().to_int() else panic("a part is within its row")
   for index in first..=last { visit(index) }
 }

@@ -1,7 +1,7 @@
 // Samples a scan along a line, by stepping through one brick after another.
 import vectors { Vec3 }
 import ./bricks {
-  Bricks, Corner, Shelf, brick_size, has_voxels, layer_size, reads_agree_with, row_size, x_bits,
+  Bricks, Corner, Shelf, brick_size, has_voxels, slice_size, reads_agree_with, row_size, x_bits,
   y_bits, z_bits,
 }
 import ./scan { Coordinate, Extent, Level, Scan }
@@ -195,17 +195,17 @@ inline fn step_through(
 
 // Takes a position from a brick's first voxel.
 inline fn is_in_brick(x: Int, y: Int, z: Int) -> Bool {
-  (column, row, layer) = (x >> fraction_bits, y >> fraction_bits, z >> fraction_bits)
-  0 <= column < 1 << x_bits and 0 <= row < 1 << y_bits and 0 <= layer < 1 << z_bits
+  (column, row, slice) = (x >> fraction_bits, y >> fraction_bits, z >> fraction_bits)
+  0 <= column < 1 << x_bits and 0 <= row < 1 << y_bits and 0 <= slice < 1 << z_bits
 }
 
 // The eight corners around such a position. Those that are past the scan's edge are leftovers.
 inline fn cell_in(brick: [Level], x: Int, y: Int, z: Int) -> [Level; 8] {
   require brick.size == brick_size, is_in_brick(x, y, z)
 
-  (column, row, layer) = (x >> fraction_bits, y >> fraction_bits, z >> fraction_bits)
-  near = layer * layer_size + row * row_size + column
-  far = near + layer_size
+  (column, row, slice) = (x >> fraction_bits, y >> fraction_bits, z >> fraction_bits)
+  near = slice * slice_size + row * row_size + column
+  far = near + slice_size
   [
     brick[near],
     brick[near + 1],
