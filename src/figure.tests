@@ -1,6 +1,6 @@
 import vectors { Vec3, vec3 }
 import ./layers
-import ./reading { Phrase, hatch_orange, phrases_in }
+import ./read_back { Phrase, hatch_orange, phrases_in }
 import ./shading { Window }
 import ./smoothing
 import ./track

@@ -1,4 +1,4 @@
-import ./reading { hatch_orange }
+import ./read_back { hatch_orange }
 
 fn marks_for(levels: [u16], format: Format) -> List<Int> {
   Graph.fitting(levels.map(level => Sample.clear(level)) + [Sample.missing], format).marks()

@@ -2,6 +2,7 @@
 // voxels.
 import vectors { Vec3, vec3 }
 import ./scan { Extent, Format, Length, Scan }
+import ./vector_text
 
 // The caller passes at most this much of a file to `parse_header`.
 pub const max_header_bytes = 1 << 20
@@ -80,14 +81,6 @@ fn parse_sizes(fields: Fields) -> [Extent; 3]? {
   [try Extent.of(try x.to_int()), try Extent.of(try y.to_int()), try Extent.of(try z.to_int())]
 }
 
-// Parses three finite numbers that are separated by spaces or commas.
-pub fn parse_vector(text: Str) -> Vec3<F64>? {
-  spaced = text.replace(",", " ")
-  [x, y, z] = spaced.words().list() else return none
-  parsed = vec3(try x.to_float(), try y.to_float(), try z.to_float())
-  if parsed.is_finite() { parsed } else { none }
-}
-
 // Also returns whether the scan is turned.
 fn parse_spacing(fields: Fields) -> (Vec3<F64>, Bool) {
   // Each way to give the lengths has its own field for their unit. If only the other field is
@@ -99,7 +92,7 @@ fn parse_spacing(fields: Fields) -> (Vec3<F64>, Bool) {
     (lengths.scale(millimeters_per_unit(space_units else units)), axes.any(is_slanted))
   } else {
     spacings = fields.get("spacings") else fail Problem.bad_spacing
-    lengths = (parse_vector(spacings) else fail Problem.bad_spacing).abs()
+    lengths = (vector_text.parse(spacings) else fail Problem.bad_spacing).abs()
     (lengths.scale(millimeters_per_unit(units else space_units)), false)
   }
 
@@ -127,7 +120,7 @@ fn parse_axes(directions: Str) -> [Vec3<F64>; 3] {
 
 fn parse_axis(text: Str) -> Vec3<F64> {
   numbers = text.trim().strip_prefix("(") else fail Problem.bad_spacing
-  parse_vector(numbers) else fail Problem.bad_spacing
+  vector_text.parse(numbers) else fail Problem.bad_spacing
 }
 
 fn millimeters_per_unit(field: Str?) -> F64 {

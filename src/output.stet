@@ -5,7 +5,7 @@ import system
 import ./cut { Cut }
 import ./figure { Figure }
 import ./input { ScanFile }
-import ./measures
+import ./nrrd_writer
 import ./phantom
 import ./profile { Profile }
 import ./shading { Shades }
@@ -68,8 +68,8 @@ fn add_sections(
 fn add_picture(edit folder: TreeWriter, name: Str, drawn: Figure, cut: Cut, tusk: Straightened) {
   (format, pitch) = (tusk.scan.format, tusk.plan.pitch)
   folder.add_file("{name}.png", fill: add => drawn.canvas.write_png(add))
-  folder.add_file("{name}.nrrd", fill: add => measures.write_densities(cut, format, pitch, add))
-  folder.add_file("hatching-{name}.nrrd", fill: add => measures.write_hatching(cut, pitch, add))
+  folder.add_file("{name}.nrrd", fill: add => nrrd_writer.write_densities(cut, format, pitch, add))
+  folder.add_file("hatching-{name}.nrrd", fill: add => nrrd_writer.write_hatching(cut, pitch, add))
 }
 
 // The folder appears whole or not at all, and never takes the place of one that has files in it.

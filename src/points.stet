@@ -1,6 +1,6 @@
 // Reads the traced points: x, y and z in voxels, one point on each line.
 import vectors { Vec3 }
-import ./nrrd
+import ./vector_text
 
 // There's room for a line for each pixel of the longest path, but not for a scan that's given as
 // the points by mistake.
@@ -17,7 +17,7 @@ pub fn parse(text: Str) -> List<Point> {
   for index, line in text.trim_prefix("\u{feff}").lines() {
     (numbers, _) = line.cut('#')
     if numbers.is_blank() { continue }
-    place = nrrd.parse_vector(numbers) else fail BadLine { number: index + 1 }
+    place = vector_text.parse(numbers) else fail BadLine { number: index + 1 }
     points.push(Point { place, line: index + 1 })
   }
 

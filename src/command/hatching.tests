@@ -2,7 +2,7 @@
 import server/scenarios { run_command, write_file }
 import ../canvas { Color }
 import ../main { with_tool }
-import ../reading { hatch_orange, ink, paper, section_green }
+import ../read_back { hatch_orange, ink, paper, section_green }
 import ../shading
 import ./inputs { letters_scan }
 import ./outputs { files_in, printed, saved_bytes, saved_densities, saved_nrrd, saved_picture }

@@ -1,7 +1,7 @@
 // The layers that --layers counts.
 import server/scenarios { read_file, run_command, write_file }
 import ../main { with_tool }
-import ../reading { layer_pink, phrases_in, section_green }
+import ../read_back { layer_pink, phrases_in, section_green }
 import ./inputs { loop_points, nrrd_file, one_dip, scan_of_rows, spacings }
 import ./outputs { files_in, layers_header, printed, saved_picture, saved_rows }
 

@@ -1,7 +1,7 @@
 // What the command should print, and ways to read what it saved.
 import server/scenarios { CommandResult, read_file_bytes }
 import ../canvas { Canvas }
-import ../reading { decode_png }
+import ../read_back { decode_png }
 
 // The whole summary for a scan of uint8s.
 pub fn printed(path: Str, lengthwise: Str, last_lines: [Str]) -> CommandResult {

@@ -3,7 +3,7 @@ import vectors { Vec3, vec3 }
 import server/scenarios { CommandResult, read_file_bytes, run_command, write_file }
 import ../fixtures { noise_at }
 import ../main { usual, with_tool }
-import ../reading { ink, phrases_in, section_green }
+import ../read_back { ink, phrases_in, section_green }
 import ./inputs { noise_file, nrrd_file, ramp, ramp_scan, scan_of_rows, spacings }
 import ./outputs { saved_bytes, saved_densities, saved_picture }
 

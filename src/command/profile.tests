@@ -3,7 +3,7 @@ import vectors { vec3 }
 import server/scenarios { read_file, run_command, write_file }
 import ../graph
 import ../main { usual, with_tool }
-import ../reading { hatch_orange, ink, phrases_in, section_green }
+import ../read_back { hatch_orange, ink, phrases_in, section_green }
 import ../shading
 import ./inputs { letters_scan, loop_points, one_dip, ramp_scan, scan_of_rows }
 import ./outputs { printed, saved_densities, saved_nrrd, saved_picture, saved_rows }

@@ -1,7 +1,7 @@
 // What --smooth does to the profile and its layers.
 import server/scenarios { read_file, run_command, write_file }
 import ../main { usual, with_tool }
-import ../reading { ink, phrases_in }
+import ../read_back { ink, phrases_in }
 import ../scan
 import ./inputs { letters_scan, loop_points, scan_of_rows, spacings }
 import ./outputs { files_in, layers_header, printed, saved_picture, saved_rows }
