@@ -1,8 +1,7 @@
 import vectors { Vec3, vec3 }
-import ./fixtures { interpolate_noise, noise_at, noise_scan, read_noise }
+import ./fixtures { interpolate_noise, noise_at, noise_scan, plan_for, read_noise }
 import ./plan { View }
 import ./scan { Extent }
-import ./track
 
 fn cut_noise(scan: Scan, layout: Plan, view: View) -> Cut {
   match view {
@@ -16,10 +15,6 @@ fn noise_sections(scan: Scan, layout: Plan, stations: [Size]) -> List<Cut> {
   sections(scan, layout, stations, (at, edit buffer) => read_noise(scan.size, at, edit buffer))
 }
 
-fn plan_for(scan: Scan, voxels: [Vec3<F64>], pitch: F64, radius: F64, roll: F64 = 0.0) -> Plan {
-  Plan.new(track.trace(voxels.map(voxel => voxel.times(scan.spacing)), pitch, roll), pitch, radius)
-}
-
 fn stored(size: [Extent; 3], x: Int, y: Int, z: Int) -> Sample {
   is_inside = 0 <= x < size[0] and 0 <= y < size[1] and 0 <= z < size[2]
   if is_inside { :clear(noise_at(size, x, y, z)) } else { :missing }
@@ -31,7 +26,12 @@ test "a cut along the grid is a slice of the scan, with missing all round it" {
   size: [Extent; 3] = [290, 20, 3]
   pitch = each(1.0, 0.1, 0.037)
   scan = Scan { ..noise_scan(size), spacing: vec3(pitch, pitch, pitch) }
-  layout = plan_for(scan, [vec3(145.0, 9.0, -1.0), vec3(145.0, 9.0, 4.0)], pitch, 150.0 * pitch)
+  layout = plan_for(
+    [vec3(145.0, 9.0, -1.0), vec3(145.0, 9.0, 4.0)],
+    radius: 150.0 * pitch,
+    pitch: pitch,
+    spacing: scan.spacing,
+  )
 
   section = cut_noise(scan, layout, :section(3))
   expect section.width == 301 and section.height == 301
@@ -49,7 +49,7 @@ test "and so it is at the far corner of the largest scan" {
   size: [Extent; 3] = [1 << 20; 3]
   last = size[0] - 1
   corner = vec3(F64(last), F64(last), F64(last))
-  layout = plan_for(noise_scan(size), [corner, corner + vec3(0.0, 0.0, 1.0)], 1.0, 2.0)
+  layout = plan_for([corner, corner + vec3(0.0, 0.0, 1.0)], radius: 2.0)
   expect cut_noise(noise_scan(size), layout, :section(0)).samples
     == List.filled_by(25, i => stored(size, last + i % 5 - 2, last + i / 5 - 2, last))
 }
@@ -59,8 +59,7 @@ test "it's exact along each axis, either way, at each quarter turn" {
   axis = each(vec3(1.0, 0.0, 0.0), vec3(0.0, 1.0, 0.0), vec3(0.0, 0.0, 1.0))
   middle = vec3(2.0, 3.0, 3.0)
   away = axis.scale(each(4.0, -4.0))
-  layout =
-    plan_for(noise_scan(size), [middle - away, middle + away], 1.0, 4.0, 90.0 * F64(each(0..4)))
+  layout = plan_for([middle - away, middle + away], radius: 4.0, roll: 90.0 * F64(each(0..4)))
 
   // The nine sections have each of the scan's voxels once, and nothing else.
   var levels = List<u16>()
@@ -77,7 +76,12 @@ test "it's exact along each axis, either way, at each quarter turn" {
 test "where slices are far apart, the pixels that land on them are exact" {
   size: [Extent; 3] = [4, 4, 31]
   scan = Scan { ..noise_scan(size), spacing: vec3(0.3, 0.3, 0.7) }
-  layout = plan_for(scan, [vec3(3.0, 0.0, 15.0), vec3(3.0, 3.0, 15.0)], 0.3, 10.5)
+  layout = plan_for(
+    [vec3(3.0, 0.0, 15.0), vec3(3.0, 3.0, 15.0)],
+    radius: 10.5,
+    pitch: 0.3,
+    spacing: scan.spacing,
+  )
   lengthwise = cut_noise(scan, layout, :lengthwise)
   for y in 0..4 {
     for k in 0..=10 { expect lengthwise.at(y, 7 * k) == stored(size, 3, y, 3 * k) }
@@ -93,7 +97,7 @@ test "a curved cut agrees with plain interpolation, and its sections with its co
     vec3(60.0, 28.0, 22.0),
     vec3(85.0, 9.0, 27.0),
   ]
-  layout = plan_for(scan, points, 0.45, 7.0, 25.0)
+  layout = plan_for(points, radius: 7.0, pitch: 0.45, roll: 25.0, spacing: scan.spacing)
   lengthwise = cut_noise(scan, layout, :lengthwise)
   for index in 0..layout.station_count() by 9 {
     station = layout.track.station(index)
@@ -120,7 +124,7 @@ test "a curved cut agrees with plain interpolation, and its sections with its co
 test "a wide slanted picture reads each brick only a few times" {
   size: [Extent; 3] = [2, 1200, 1200]
   scan = noise_scan(size)
-  layout = plan_for(scan, [vec3(0.0, 600.0, 600.0), vec3(1.0, 600.0, 600.0)], 1.0, 600.0, 45.0)
+  layout = plan_for([vec3(0.0, 600.0, 600.0), vec3(1.0, 600.0, 600.0)], radius: 600.0, roll: 45.0)
   var reads = Map<Int, Int>()
   rows = List.filled_by(48, i => layout.row(:section(0), 580 + i))
   _ = sample_band(scan, layout, [rows], (at, edit _buffer) => reads.increment(at))
@@ -139,7 +143,7 @@ fn most_reads(scan: Scan, layout: Plan, view: View) -> Int {
 
 test "and so does one with a pixel for every five voxels" {
   scan = noise_scan([64, 1400, 1])
-  layout = plan_for(scan, [vec3(0.0, 700.0, 0.0), vec3(63.0, 700.0, 0.0)], 5.0, 700.0)
+  layout = plan_for([vec3(0.0, 700.0, 0.0), vec3(63.0, 700.0, 0.0)], radius: 700.0, pitch: 5.0)
   expect most_reads(scan, layout, :lengthwise) <= 4
 }
 
@@ -151,7 +155,13 @@ test "and so does a straight cut at any slant, with pixels and voxels of any siz
   middle = vec3(2000.0, 2000.0, 2000.0)
   end = middle + heading.scale(16.0 * voxels_per_pixel)
   pitch = voxels_per_pixel * spacing.x
-  layout = plan_for(scan, [middle, end], pitch, 150.0 * pitch, each(0.0, 45.0))
+  layout = plan_for(
+    [middle, end],
+    radius: 150.0 * pitch,
+    pitch: pitch,
+    roll: each(0.0, 45.0),
+    spacing: scan.spacing,
+  )
   expect most_reads(scan, layout, :lengthwise) <= 4
 }
 
@@ -159,7 +169,7 @@ test "sections that are cut together are the same as those that are cut singly" 
   // The path crosses itself and leaves the scan, and the sections have several bands.
   scan = noise_scan([90, 50, 40])
   flat = [(20.0, 30.0), (55.0, 30.0), (66.0, 45.0), (52.0, 56.0), (40.0, 40.0), (35.0, 15.0)]
-  layout = plan_for(scan, flat.map(((x, y)) => vec3(x, y, 17.3)), 2.0, 30.0, 30.0)
+  layout = plan_for(flat.map(((x, y)) => vec3(x, y, 17.3)), radius: 30.0, pitch: 2.0, roll: 30.0)
   stations: List<Size> = List.filled_by(12, i => 5 * i)
   singly = stations.map(station => cut_noise(scan, layout, :section(station)))
   is_same = noise_sections(scan, layout, stations) == singly
@@ -175,14 +185,14 @@ test "sections are only cut together while they're few and small" {
     (5.0, 450, 2),
     (1.0, 8191, 1),
   ] {
-    layout = plan_for(scan, [Vec3.zero(), vec3(8.0, 0.0, 0.0)], pitch, F64(reach) * pitch)
+    layout = plan_for([Vec3.zero(), vec3(8.0, 0.0, 0.0)], radius: F64(reach) * pitch, pitch: pitch)
     expect sections_at_once(scan, layout) == count
   }
 }
 
 test "a cut that doesn't fit fixed point is refused" {
   scan = noise_scan([2, 2, 2])
-  layout = plan_for(scan, [vec3(1e9, 0.0, 0.0), vec3(1e9, 0.0, 1.0)], 1.0, 1.0)
+  layout = plan_for([vec3(1e9, 0.0, 0.0), vec3(1e9, 0.0, 1.0)], radius: 1.0)
   expect cut_noise(scan, layout, :lengthwise) fails plan.Problem.too_far
 }
 
@@ -194,7 +204,7 @@ test "past the center of a tight bend, what's inside the scan is hatched" {
     vec3(30.0 + 7.5 * angle.sin(), 17.5 - 7.5 * angle.cos(), 4.0)
   })
 
-  layout = plan_for(scan, points, 0.2, 12.0, 0.0)
+  layout = plan_for(points, radius: 12.0, pitch: 0.2)
   middle = layout.station_count() / 2
   section = cut_noise(scan, layout, :section(middle))
   lengthwise = cut_noise(scan, layout, :lengthwise)
@@ -212,7 +222,7 @@ test "each band of a tall picture has its own rows' marks" {
   scan = noise_scan([90, 90, 40])
   flat = [(20.0, 30.0), (55.0, 30.0), (66.0, 45.0), (52.0, 56.0), (40.0, 40.0), (35.0, 15.0)]
   points = List.filled_by(6, i => vec3(flat[i].0, flat[i].1, 17.0 + F64(i)))
-  layout = plan_for(scan, points, 0.25, 14.0, 30.0)
+  layout = plan_for(points, radius: 14.0, pitch: 0.25, roll: 30.0)
   view = each(View.lengthwise, View.section(70))
   picture = cut_noise(scan, layout, view)
   expect picture.samples.any(s => s is :clear(_)) and picture.samples.any(s => s is :hatched(_))

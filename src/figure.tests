@@ -1,15 +1,14 @@
-import vectors { Vec3, vec3 }
+import ./fixtures { straight }
 import ./layers
 import ./read_back { Phrase, hatch_orange, phrases_in }
 import ./shading { Window }
 import ./smoothing
-import ./track
 
 const white: Color = [255, 255, 255]
 
-fn straight(columns: Size, reach: Size, pitch: F64) -> Plan {
-  end = vec3(0.0, 0.0, (F64(columns) - 0.5) * pitch)
-  Plan.new(track.trace([Vec3.zero(), end], pitch, 0.0), pitch, F64(reach) * pitch)
+// A plan whose lengthwise picture has this many columns, and `reach` rows on each side of the path.
+fn plan_of(columns: Size, reach: Size, pitch: F64) -> Plan {
+  straight((F64(columns) - 0.5) * pitch, pitch, F64(reach) * pitch)
 }
 
 fn white_cut(width: Size, height: Size) -> Cut {
@@ -26,14 +25,14 @@ fn Figure.columns_in(self, y: Int, color: Color) -> List<Int> {
 
 test "the lengthwise ruler counts from the first point, and the sections are marked" {
   // With pixels of 0.4 mm, there's a tick each 10 mm and a label each 50.
-  figure = lengthwise(white_cut(130, 61), straight(130, 30, 0.4), plain_shades(), [0, 40, 129])
+  figure = lengthwise(white_cut(130, 61), plan_of(130, 30, 0.4), plain_shades(), [0, 40, 129])
   expect figure.columns_in(figure.top + 61, ink) == [0, 25, 50, 75, 100, 125]
   expect figure.columns_in(figure.top + 61 + long_tick - 1, ink) == [0, 125]
   expect figure.columns_in(figure.top - 1, marker_ink) == [0, 40, 129]
 }
 
 test "a section's rulers count from the path" {
-  figure = section(white_cut(61, 61), straight(9, 30, 0.4), plain_shades(), 1, 3)
+  figure = section(white_cut(61, 61), plan_of(9, 30, 0.4), plain_shades(), 1, 3)
   expect figure.columns_in(figure.top + 61, ink) == [5, 30, 55]
   rows = List.filled_by(61, y => y)
   expect rows.filter(y => figure.canvas.color_at(figure.left - 1, figure.top + y) == ink)
@@ -42,7 +41,7 @@ test "a section's rulers count from the path" {
 
 test "at any size, the margins fit what's in them and hide no sample" {
   (columns, reach) = each((1, 0), (400, 1), (3, 60), (2, 260))
-  layout = straight(columns, reach, each(1e-9, 0.0123, 1.0, 1e9))
+  layout = plan_of(columns, reach, each(1e-9, 0.0123, 1.0, 1e9))
   cut = white_cut(columns, layout.row_size())
   for figure in [
     lengthwise(cut, layout, plain_shades(), layout.section_stations(layout.pitch)),
@@ -80,7 +79,7 @@ fn Figure.labels_beside(self, cut: Cut) -> List<(Text, Int)> {
 
 test "the lengthwise picture's labels are in millimeters, and its sections are numbered" {
   cut = white_cut(260, 261)
-  figure = lengthwise(cut, straight(260, 130, 0.004), plain_shades(), [0, 40, 41, 259])
+  figure = lengthwise(cut, plan_of(260, 130, 0.004), plain_shades(), [0, 40, 41, 259])
   expect figure.phrases(ink)[0].text == "lengthwise"
   expect figure.labels_below(cut) == [("0", 0), ("0.5", 125), ("1", 250)]
   expect figure.labels_beside(cut) == [("-0.5", 5), ("0", 130), ("0.5", 255)]
@@ -90,7 +89,7 @@ test "the lengthwise picture's labels are in millimeters, and its sections are n
 
 test "a tall picture's larger lettering is still at the right pixels" {
   cut = white_cut(210, 501)
-  figure = lengthwise(cut, straight(210, 250, 0.25), plain_shades(), [0, 99])
+  figure = lengthwise(cut, plan_of(210, 250, 0.25), plain_shades(), [0, 99])
   expect figure.scale == 2
   expect figure.labels_below(cut) == [("0", 0), ("50", 200)]
   expect figure.labels_beside(cut) == [("-50", 50), ("0", 250), ("50", 450)]
@@ -101,14 +100,14 @@ test "a section's title has its distance along the path, and its labels theirs f
   (pitch, title, far) = each((0.4, "14.8", "50"), (0.0125, "0.4625", "1"), (2.0, "74", "200"))
   reach = ((far.to_float() else 0.0) / pitch).round().to_int() else panic("it's small")
   cut = white_cut(2 * reach + 1, 2 * reach + 1)
-  figure = section(cut, straight(40, reach, pitch), plain_shades(), 5, 37)
+  figure = section(cut, plan_of(40, reach, pitch), plain_shades(), 5, 37)
   expect figure.phrases(ink)[0].text == "section 5 at {title} mm"
   labels: List<(Text, Int)> = [("-{far}", 0), ("0", reach), (far, 2 * reach)]
   expect figure.labels_below(cut) == labels and figure.labels_beside(cut) == labels
 }
 
 test "the key names each color" {
-  figure = section(white_cut(1, 1), straight(1, 0, 1.0), plain_shades(), 1, 0)
+  figure = section(white_cut(1, 1), plan_of(1, 0, 1.0), plain_shades(), 1, 0)
   [.., missing, twice, _] = figure.phrases(ink) else panic("there's a key")
   expect missing.text == "missing" and twice.text == "shown twice"
   blue = figure.columns_in(figure.top + missing.y, shading.missing_color)
@@ -118,7 +117,7 @@ test "the key names each color" {
 }
 
 test "a section that's too small for a label still says what its ticks measure" {
-  figure = section(white_cut(101, 101), straight(1, 50, 1.0), plain_shades(), 1, 0)
+  figure = section(white_cut(101, 101), plan_of(1, 50, 1.0), plain_shades(), 1, 0)
   expect figure.columns_in(figure.top + 101, ink) == [10, 30, 50, 70, 90]
   expect figure.phrases(ink).any(phrase => phrase.text.contains("20"))
 }
@@ -135,7 +134,7 @@ test "at any size, what's written on a picture gives the distance of each tick" 
 ) {
   // With an odd pitch, no tick is halfway between two pixels, where either would do.
   pitch = F64.from_decimal(2 * Int(digits) + 1, exponent)
-  layout = straight(length + 1, reach, pitch)
+  layout = plan_of(length + 1, reach, pitch)
   cut = white_cut(if is_section { layout.row_size() } else { length + 1 }, layout.row_size())
   (figure, zero_column) = if is_section {
     (section(cut, layout, plain_shades(), 1, 0), reach)
@@ -167,7 +166,7 @@ test "the graph is under its columns, and its scales give each one's distance an
   // There are three terraces, with the densities -100, 0 and 150.
   columns = List.filled_by(210, x => Sample.clear([u16(32668), 32768, 32918][x / 70]))
   profile = Profile { reach: 2, columns }
-  figure = with_profile(cut, straight(210, reach, 0.25), plain_shades(), [0, 99], profile, :int16)
+  figure = with_profile(cut, plan_of(210, reach, 0.25), plain_shades(), [0, 99], profile, :int16)
   phrases = figure.phrases(ink)
   expect phrases[0].text == "profile of a 0.5 mm core"
   expect figure.columns_in(figure.top - 1, marker_ink) == [0, 99]
@@ -189,7 +188,7 @@ test "the graph is under its columns, and its scales give each one's distance an
 
 test "at any size, a graph, its scale and its layers fit, and hide no sample" {
   (columns, reach) = each((1, 0), (400, 1), (3, 60), (2, 260))
-  layout = straight(columns, reach, each(1e-9, 1.0, 1e9))
+  layout = plan_of(columns, reach, each(1e-9, 1.0, 1e9))
   cut = white_cut(columns, layout.row_size())
   stripes = List.filled_by(columns, x => Sample.clear(u16(x % 2 * 65535)))
   profile = Profile { reach, columns: stripes, layers: layers.find(stripes, 1) }
@@ -204,7 +203,7 @@ test "every layer is marked between the picture and the graph, and numbered if t
   cut = white_cut(300, 2 * reach + 1)
   dips = [2, 4, 6, 40, 100, 102, 298]
   columns = List.filled_by(300, x => Sample.clear(if dips.has(x) { 0 } else { 9 }))
-  (layout, profile) = (straight(300, reach, 1.0), Profile { reach, columns })
+  (layout, profile) = (plan_of(300, reach, 1.0), Profile { reach, columns })
   counted = Profile { ..profile, layers: layers.find(columns, 9) }
   figure = with_profile(cut, layout, plain_shades(), [0], counted, :uint8)
   gap = (figure.top + cut.height, figure.top + cut.height + graph_gap * figure.scale)
@@ -230,14 +229,14 @@ test "every layer is marked between the picture and the graph, and numbered if t
 test "a smoothed profile's title gives the distance, even where the picture is narrower" {
   (distance, written) =
     each((0.0, "0"), (1.2, "1"), (0.75, "0.75"), (300.1, "300.1"), (1e300, "1e+300"))
-  (layout, columns) = (straight(9, 1, 0.25), List.filled(9, Sample.clear(7)))
+  (layout, columns) = (plan_of(9, 1, 0.25), List.filled(9, Sample.clear(7)))
   profile = Profile { reach: 1, columns, smoothed: smoothing.over(columns, distance, layout) }
   figure = with_profile(white_cut(9, 3), layout, plain_shades(), [0], profile, :uint8)
   expect figure.phrases(ink)[0].text == "profile of a 0.25 mm core smoothed {written} mm each way"
 }
 
 test "below its title, it's drawn just as if the smoothed densities had been measured" {
-  (cut, layout) = (white_cut(400, 3), straight(400, 1, 1.0))
+  (cut, layout) = (white_cut(400, 3), plan_of(400, 1, 1.0))
   var columns = List.filled_by(400, x => Sample.clear(u16(x / 50 * 10 + x % 2 * 5000)))
   (columns[100], columns[200]) = (:missing, :hatched(9))
   smoothed = smoothing.over(columns, 4.0, layout)

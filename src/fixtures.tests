@@ -1,6 +1,28 @@
-// Scans for the tests, and a plain way to sample them that shares nothing with the program's.
+// Scans and plans for the tests, and a plain way to sample a scan that shares nothing with the
+// program's.
 import vectors { Vec3, vec3 }
+import ./plan { Plan }
 import ./scan { Extent, Scan }
+import ./track
+
+// The points are in voxels of this `spacing`, and the other lengths are in millimeters.
+pub fn plan_for(
+  points: [Vec3<F64>],
+  radius: F64,
+  pitch: F64 = 1.0,
+  roll: F64 = 0.0,
+  spacing: Vec3<F64> = vec3(1.0, 1.0, 1.0),
+) -> Plan {
+  Plan.new(track.trace(points.map(point => point.times(spacing)), pitch, roll), pitch, radius)
+}
+
+pub fn straight(length: F64, pitch: F64, radius: F64) -> Plan {
+  plan_for([Vec3.zero(), vec3(0.0, 0.0, length)], radius, pitch)
+}
+
+pub fn is_near(a: Vec3<F64>, b: Vec3<F64>, tolerance: F64 = 1e-9) -> Bool {
+  (a - b).length() < tolerance
+}
 
 // A scan of little-endian uint16s that's never stored, since each voxel is a hash of its position
 // in the file. Neighbors are unrelated, so a wrong voxel or a wrong weight shows.

@@ -1,11 +1,8 @@
 import random
 import vectors { vec3 }
+import ./fixtures { plan_for }
 import ./plan { View }
 import ./track
-
-fn plan_for(points: [Vec3<F64>], radius: F64, roll: F64 = 0.0) -> Plan {
-  Plan.new(track.trace(points, 1.0, roll), 1.0, radius)
-}
 
 fn marks_by(suspects: Suspects, layout: Plan, row: Row) -> List<Bool> {
   var marks = List.filled(layout.row_size(), false)
@@ -38,12 +35,12 @@ fn arc(radius: F64, degrees: Int) -> List<Vec3<F64>> {
 
 test "a straight path, or a bend that's wider than the cut, has nothing marked" {
   points = each([vec3(1.0, 2.0, 3.0), vec3(30.0, -20.0, 11.0)], arc(13.0, 300))
-  layout = plan_for(points, 12.0)
+  layout = plan_for(points, radius: 12.0)
   expect not pixels_of(layout, each(View.lengthwise, View.section(9))).any(pixel => pixel.is_marked)
 }
 
 test "a tight bend is marked from its center outward" {
-  for pixel in pixels_of(plan_for(arc(7.5, 120), 12.0), :lengthwise) {
+  for pixel in pixels_of(plan_for(arc(7.5, 120), radius: 12.0), :lengthwise) {
     expect pixel.is_marked == (pixel.index - 12 >= 8)
   }
 }
@@ -52,7 +49,8 @@ test "both legs of a hairpin are marked where they overlap, though they're strai
   leg = List.filled_by(12, i => F64(5 * i - 60))
   points =
     leg.map(x => vec3(x, 0.0, 0.0)) + arc(9.0, 180) + leg.reversed().map(x => vec3(x, 18.0, 0.0))
-  on_legs = pixels_of(plan_for(points, 12.0), :lengthwise).filter(p => -59.0 < p.point.x < -20.0)
+  on_legs =
+    pixels_of(plan_for(points, radius: 12.0), :lengthwise).filter(p => -59.0 < p.point.x < -20.0)
   expect on_legs.size > 1900
   for pixel in on_legs { expect pixel.is_marked == (5.5 < pixel.point.y < 12.5) }
 }
@@ -61,7 +59,8 @@ test "a coil is marked only if its turns come within reach of each other" {
   (rise, does_touch) = each((6.0, true), (16.0, false))
   points = arc(20.0, 450)
   coil = List.filled_by(points.size, i => points[i] + vec3(0.0, 0.0, rise * F64(i) / 72.0))
-  expect pixels_of(plan_for(coil, 5.0), :section(10)).any(pixel => pixel.is_marked) == does_touch
+  expect pixels_of(plan_for(coil, radius: 5.0), :section(10)).any(pixel => pixel.is_marked)
+    == does_touch
 }
 
 // The plain version moves a square along the whole path in fine steps, and looks for a second time
@@ -89,7 +88,7 @@ test "the marks agree with a plain version" {
     vec3(8.0 * F64(i), 0.0, 0.0) + vec3(rng.float(), rng.float(), rng.float()).scale(24.0)
   })
 
-  layout = plan_for(points, 10.0, 20.0)
+  layout = plan_for(points, radius: 10.0, roll: 20.0)
   finer = track.trace(points, 1.0 / 32.0, 20.0)
   fine = run_out(finer.frames[..finer.stations[32 * (layout.station_count() - 1)] + 1], 0.5)
   pixels = pixels_of(layout, :lengthwise) + pixels_of(layout, :section(layout.station_count() / 2))
@@ -135,7 +134,7 @@ fn expect_marks_on_tangle(seed: u64) -> Int {
   var rng = random.new(seed)
   points = List.filled_by(5, _ => vec3(rng.float(), rng.float(), 0.5 * rng.float()).scale(30.0))
   finer = track.trace(points, 1.0 / 32.0, 20.0) catch :turns_back { return 0 }
-  layout = plan_for(points, 8.0, 20.0)
+  layout = plan_for(points, radius: 8.0, roll: 20.0)
   fine = finer.frames[..finer.stations[32 * (layout.station_count() - 1)] + 1]
   pixels = pixels_of(layout, :section(rng.below(layout.station_count())))
 
@@ -163,7 +162,7 @@ test "in a wide cut along a wobbly path, whatever the sections go through twice 
   var rng = random.new(seed)
   gap = 1.0 + 5.0 * rng.float()
   points = List.filled_by(12, i => vec3(F64(i), 0.02 * rng.float(), 0.02 * rng.float()).scale(gap))
-  layout = plan_for(points, 400.0, 20.0)
+  layout = plan_for(points, radius: 400.0, roll: 20.0)
   shown = run_out(List.filled_by(layout.station_count(), i => layout.track.station(i)), 1.0)
   for station in 0..layout.station_count() {
     row = layout.row(:section(station), rng.below(layout.row_size()))
@@ -182,7 +181,7 @@ test "wherever the lengthwise picture comes back to the same place, it's marked"
     [(0.0, 0.0), (18.0, 0.0), (22.0, 0.0), (26.0, 0.0), (28.0, 2.0), (28.0, 6.0), (28.0, 30.0)],
   )
 
-  layout = plan_for(points.map(((x, y)) => vec3(x, y, 0.0)), 10.0)
+  layout = plan_for(points.map(((x, y)) => vec3(x, y, 0.0)), radius: 10.0)
   inner = pixels_of(layout, :lengthwise).filter(p => 0 < p.index < 20)
   var pairs = 0
   for a in inner {
@@ -207,7 +206,7 @@ fn hairpin(apart: F64) -> List<Vec3<F64>> {
 
 test "the first section is marked where the last one shows its material again" {
   // The legs end level with each other, so the two sections are a fraction of a pixel apart.
-  layout = plan_for(hairpin(11.6), 10.0)
+  layout = plan_for(hairpin(11.6), radius: 10.0)
   last = layout.station_count() - 1
   expect (layout.track.station(last).center.x - layout.track.station(0).center.x).abs() < 0.25
   for station in [last, 0] {
@@ -221,7 +220,7 @@ test "sections that overlap only at their corners are marked there" {
   apart = shift * (2.0).sqrt()
   pitch = each(0.125, 1.0, 8.0)
   points = hairpin(apart).map(point => point.scale(pitch))
-  layout = Plan.new(track.trace(points, pitch, 45.0 + 90.0 * F64(each(0..4))), pitch, 7.0 * pitch)
+  layout = plan_for(points, radius: 7.0 * pitch, pitch: pitch, roll: 45.0 + 90.0 * F64(each(0..4)))
   for (station, other_leg) in [(20, apart), (layout.station_count() - 20, 0.0)] {
     pixels = pixels_of(layout, :section(station))
     expect pixels.count(pixel => pixel.is_marked) == corner_pixels
@@ -287,7 +286,7 @@ test "nor does narrowing them to a core, in a cut of any width" (seed: u64, powe
 
 test "a core has few suspects, though the square is crossed by the whole bend" {
   // The square reaches past the bend's center, but not to its far side.
-  layout = plan_for(arc(100.0, 300), 150.0)
+  layout = plan_for(arc(100.0, 300), radius: 150.0)
   var suspects = Suspects.new(layout, 100)
   expect suspects.slabs.size > 400
   suspects.narrow_to(layout, 10)
@@ -299,7 +298,7 @@ test "wherever two sections have a pixel in the same place, it's marked" {
   (rise, roll) = each((5.0, 0.0), (9.0, 30.0), (13.5, 45.0))
   flat = [(0.0, 0.0), (40.0, 0.0), (58.0, 20.0), (40.0, 34.0), (22.0, 12.0), (2.0, -12.0)]
   points = List.filled_by(6, i => vec3(flat[i].0, flat[i].1, rise * F64(i) / 4.0))
-  layout = plan_for(points, 7.0, roll)
+  layout = plan_for(points, radius: 7.0, roll: roll)
   var by_place = Map<List<Int>, List<Pixel>>(), pairs = 0
   for station in 0..layout.station_count() {
     for i, pixel in pixels_of(layout, :section(station)) {

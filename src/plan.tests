@@ -1,8 +1,4 @@
-import vectors { vec3 }
-
-fn straight(length: F64, pitch: F64, radius: F64) -> Plan {
-  Plan.new(track.trace([Vec3.zero(), vec3(0.0, 0.0, length)], pitch, 0.0), pitch, radius)
-}
+import ./fixtures { straight }
 
 test "the radius is rounded down to whole pixels" {
   expect straight(1.0, 0.1, 0.3).reach == 3

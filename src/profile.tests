@@ -1,12 +1,6 @@
 import random
 import vectors { Vec3, vec3 }
-import ./fixtures { noise_at, noise_scan, read_noise }
-import ./track
-
-fn plan_for(scan: Scan, voxels: [Vec3<F64>], pitch: F64, reach: Reach, roll: F64 = 0.0) -> Plan {
-  path = track.trace(voxels.map(voxel => voxel.times(scan.spacing)), pitch, roll)
-  Plan { track: path, pitch, reach }
-}
+import ./fixtures { noise_at, noise_scan, plan_for, read_noise }
 
 fn measure_noise(scan: Scan, layout: Plan, reach: Reach) -> List<Sample> {
   measure(scan, layout, reach, (at, edit buffer) => read_noise(scan.size, at, edit buffer)).columns
@@ -43,7 +37,7 @@ test "a core has 1 pixel for a radius of 0, 5 for 1, and 13 for 2" {
 
 test "along the grid, a core of one pixel has the stored values, and is missing past the ends" {
   scan = noise_scan([150, 3, 3])
-  layout = plan_for(scan, [vec3(-1.0, 2.0, 1.0), vec3(150.0, 2.0, 1.0)], 1.0, 5)
+  layout = plan_for([vec3(-1.0, 2.0, 1.0), vec3(150.0, 2.0, 1.0)], radius: 5.0)
   stored = List.filled_by(150, x => Sample.clear(noise_at(scan.size, x, 2, 1)))
   expect measure_noise(scan, layout, 0) == [Sample.missing] + stored + [Sample.missing]
 
@@ -54,7 +48,8 @@ test "along the grid, a core of one pixel has the stored values, and is missing 
 test "round a loop that crosses itself and leaves the scan, it agrees with every section" {
   scan = noise_scan([35, 30, 12])
   flat = [(10.0, 15.0), (27.0, 15.0), (33.0, 22.0), (26.0, 28.0), (20.0, 20.0), (17.0, -2.0)]
-  layout = plan_for(scan, flat.map(((x, y)) => vec3(x, y, 5.3)), 0.7, 6, 30.0)
+  layout =
+    plan_for(flat.map(((x, y)) => vec3(x, y, 5.3)), radius: 6.0 * 0.7, pitch: 0.7, roll: 30.0)
   reach = each(0, 1, 2, 6)
   columns = measure_noise(scan, layout, reach)
   expect columns == from_sections(scan, layout, reach)
@@ -66,7 +61,12 @@ test "round a loop that crosses itself and leaves the scan, it agrees with every
 test "and so it does where a core is several tiles wide" {
   // The voxels are thin in one direction, so a tile is three pixels on a side.
   scan = Scan { ..noise_scan([20, 20, 400]), spacing: vec3(1.0, 1.0, 0.05) }
-  layout = plan_for(scan, [vec3(2.0, 4.0, 150.0), vec3(12.0, 11.0, 220.0)], 1.0, 7, 20.0)
+  layout = plan_for(
+    [vec3(2.0, 4.0, 150.0), vec3(12.0, 11.0, 220.0)],
+    radius: 7.0,
+    roll: 20.0,
+    spacing: scan.spacing,
+  )
   columns = measure_noise(scan, layout, 5)
   expect columns == from_sections(scan, layout, 5)
   expect columns.has(:missing) and columns.any(column => column is :clear(_))
@@ -80,12 +80,13 @@ test "and along any path, with any core" (seed: u64) {
     Vec3<F64>.zero().map(_ => 12.0 * rng.float()).over(spacing)
   })
 
+  pitch = 0.6 + rng.float()
   layout = plan_for(
-    scan,
     points,
-    0.6 + rng.float(),
-    rng.below(6),
-    360.0 * rng.float(),
+    radius: F64(rng.below(6)) * pitch,
+    pitch: pitch,
+    roll: 360.0 * rng.float(),
+    spacing: scan.spacing,
   ) catch :turns_back {
     return
   }
@@ -99,7 +100,12 @@ test "a core of any width reads each brick only a few times, at any slant" {
   pitch = each(1.0, 4.5, 13.0)
   heading = each(vec3(1.0, 0.0, 0.0), vec3(0.0, 0.0, 1.0), vec3(0.8, 0.36, 0.48))
   middle = vec3(2000.0, 2000.0, 2000.0)
-  layout = plan_for(scan, [middle, middle + heading.scale(64.0)], pitch, 30, each(0.0, 45.0))
+  layout = plan_for(
+    [middle, middle + heading.scale(64.0)],
+    radius: 30.0 * pitch,
+    pitch: pitch,
+    roll: each(0.0, 45.0),
+  )
   tile = (64.0 / pitch).to_int_clamped(1, 64)
   stations: List<Size> = List.filled_by(tile, station => station)
   var reads = Map<Int, Int>()

@@ -1,6 +1,5 @@
 import vectors { vec3 }
-
-fn is_near(a: Vec3<F64>, b: Vec3<F64>) -> Bool { (a - b).length() < 1e-6 }
+import ./fixtures { is_near }
 
 test "the curve goes through each point, with no jump in direction or curvature" (
   corners: List<[i8; 3]>,
@@ -10,11 +9,11 @@ test "the curve goes through each point, with no jump in direction or curvature"
   if points.size < 2 { return }
   pieces = fit(points)
   for i, piece in pieces {
-    expect is_near(piece.point_at(0.0), points[i])
-    expect is_near(piece.point_at(piece.chord), points[i + 1])
+    expect is_near(piece.point_at(0.0), points[i], 1e-6)
+    expect is_near(piece.point_at(piece.chord), points[i + 1], 1e-6)
     if pieces.get(i + 1) is some(next) {
-      expect is_near(piece.velocity_at(piece.chord), next.velocity)
-      expect is_near(piece.square + piece.cube.scale(3.0 * piece.chord), next.square)
+      expect is_near(piece.velocity_at(piece.chord), next.velocity, 1e-6)
+      expect is_near(piece.square + piece.cube.scale(3.0 * piece.chord), next.square, 1e-6)
     }
   }
 }

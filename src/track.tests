@@ -1,9 +1,6 @@
 import math { tau }
 import random
-
-fn is_near(a: Vec3<F64>, b: Vec3<F64>, tolerance: F64 = 1e-9) -> Bool {
-  (a - b).length() < tolerance
-}
+import ./fixtures { is_near }
 
 fn stations_along(points: [Vec3<F64>], pitch: F64, roll: F64) -> List<Frame> {
   track = trace(points, pitch, roll)
