@@ -88,6 +88,15 @@ test "where slices are far apart, the pixels that land on them are exact" {
   }
 }
 
+// Each coordinate is rounded to 1/32,768 of a voxel, which moves a level by at most 1.
+fn expect_near(sample: Sample, interpolated: F64?) {
+  if interpolated is some(exact) {
+    expect sample is :clear(level) and (F64(level) - exact).abs() <= 3.5
+  } else {
+    expect sample == :missing
+  }
+}
+
 test "a curved cut agrees with plain interpolation, and its sections with its columns" {
   size: [Extent; 3] = [80, 40, 30]
   scan = Scan { ..noise_scan(size), spacing: vec3(0.5, 0.6, 0.9) }
@@ -105,40 +114,39 @@ test "a curved cut agrees with plain interpolation, and its sections with its co
       (x, y) = (i % 31, i / 31)
       offset = station.right.scale(F64(x - 15)) + station.down.scale(F64(y - 15))
       expected = interpolate_noise(size, (station.center + offset.scale(0.45)).over(scan.spacing))
-      for each_sample in if x == 15 {
-        [sample, lengthwise.at(index, y)]
-      } else {
-        [sample, sample]
-      } {
-        // Each coordinate is rounded to 1/32,768 of a voxel, which moves a level by at most 1.
-        if expected is some(exact) {
-          expect each_sample is :clear(level) and (F64(level) - exact).abs() <= 3.5
-        } else {
-          expect each_sample == :missing
-        }
-      }
+      expect_near(sample, expected)
+
+      // A section's middle column is in the lengthwise picture too.
+      if x == 15 { expect_near(lengthwise.at(index, y), expected) }
     }
   }
+}
+
+// How many times each part of the file is read, for 48 rows of a picture or as many as it has.
+fn read_counts(scan: Scan, layout: Plan, view: View, first_row: Size = 0) -> List<Int> {
+  var reads = Map<Int, Int>()
+  rows = layout.rows(view)
+  _ = sample_band(
+    scan,
+    layout,
+    [rows[first_row..].first_items(48)],
+    (at, edit _buffer) => reads.increment(at),
+  )
+  reads.values()
+}
+
+fn most_reads(scan: Scan, layout: Plan, view: View) -> Int {
+  read_counts(scan, layout, view).max() else panic("the rows cross the scan")
 }
 
 test "a wide slanted picture reads each brick only a few times" {
   size: [Extent; 3] = [2, 1200, 1200]
   scan = noise_scan(size)
   layout = plan_for([vec3(0.0, 600.0, 600.0), vec3(1.0, 600.0, 600.0)], radius: 600.0, roll: 45.0)
-  var reads = Map<Int, Int>()
-  rows = List.filled_by(48, i => layout.row(:section(0), 580 + i))
-  _ = sample_band(scan, layout, [rows], (at, edit _buffer) => reads.increment(at))
+  counts = read_counts(scan, layout, :section(0), first_row: 580)
 
   // A slice is in two bricks at most.
-  expect reads.size > 1000 and reads.all((_, count) => count <= 2)
-}
-
-// The most times that any part of the file is read, for up to 48 rows of a picture.
-fn most_reads(scan: Scan, layout: Plan, view: View) -> Int {
-  var reads = Map<Int, Int>()
-  rows = List.filled_by(min(layout.row_count(view), 48), i => layout.row(view, i))
-  _ = sample_band(scan, layout, [rows], (at, edit _buffer) => reads.increment(at))
-  reads.values().max() else panic("the rows cross the scan")
+  expect counts.size > 1000 and counts.all(count => count <= 2)
 }
 
 test "and so does one with a pixel for every five voxels" {
@@ -209,12 +217,17 @@ test "past the center of a tight bend, what's inside the scan is hatched" {
   section = cut_noise(scan, layout, :section(middle))
   lengthwise = cut_noise(scan, layout, :lengthwise)
   expect layout.track.station(middle).down.dot(vec3(0.0, 1.0, 0.0)).abs() > 0.99
-  for (offset, expected) in [(-9.0, "clear"), (7.0, "clear"), (8.0, "hatched"), (11.0, "missing")] {
-    y = 60 + ((5.0 * offset).to_int() else panic("it's small"))
-    for sample in [section.at(60, y), section.at(50, y), lengthwise.at(middle, y)] {
-      expect "{sample}".contains(expected)
-    }
-  }
+
+  // The path is in row 60, and there are five rows to a millimeter.
+  [outside_bend, before_center, past_center, past_edge] = [-9, 7, 8, 11].map(mm => {
+    y = 60 + 5 * mm
+    [section.at(60, y), section.at(50, y), lengthwise.at(middle, y)]
+  }) else panic("there are 4")
+
+  expect outside_bend.all(sample => sample is :clear(_))
+  expect before_center.all(sample => sample is :clear(_))
+  expect past_center.all(sample => sample is :hatched(_))
+  expect past_edge.all(sample => sample is :missing)
 }
 
 test "each band of a tall picture has its own rows' marks" {

@@ -33,6 +33,14 @@ fn arc(radius: F64, degrees: Int) -> List<Vec3<F64>> {
   })
 }
 
+// Two straight legs along x, which are `apart` from each other in y.
+fn hairpin(apart: F64) -> List<Vec3<F64>> {
+  leg = List.filled_by(16, i => F64(5 * i - 80))
+  leg.map(x => vec3(x, 0.0, 0.0))
+    + arc(apart / 2.0, 180)
+    + leg.reversed().map(x => vec3(x, apart, 0.0))
+}
+
 test "a straight path, or a bend that's wider than the cut, has nothing marked" {
   points = each([vec3(1.0, 2.0, 3.0), vec3(30.0, -20.0, 11.0)], arc(13.0, 300))
   layout = plan_for(points, radius: 12.0)
@@ -46,11 +54,8 @@ test "a tight bend is marked from its center outward" {
 }
 
 test "both legs of a hairpin are marked where they overlap, though they're straight there" {
-  leg = List.filled_by(12, i => F64(5 * i - 60))
-  points =
-    leg.map(x => vec3(x, 0.0, 0.0)) + arc(9.0, 180) + leg.reversed().map(x => vec3(x, 18.0, 0.0))
-  on_legs =
-    pixels_of(plan_for(points, radius: 12.0), :lengthwise).filter(p => -59.0 < p.point.x < -20.0)
+  layout = plan_for(hairpin(18.0), radius: 12.0)
+  on_legs = pixels_of(layout, :lengthwise).filter(p => -59.0 < p.point.x < -20.0)
   expect on_legs.size > 1900
   for pixel in on_legs { expect pixel.is_marked == (5.5 < pixel.point.y < 12.5) }
 }
@@ -196,14 +201,6 @@ test "wherever the lengthwise picture comes back to the same place, it's marked"
   expect pairs > 0
 }
 
-// Two straight legs along x, which are `apart` from each other in y.
-fn hairpin(apart: F64) -> List<Vec3<F64>> {
-  leg = List.filled_by(16, i => F64(5 * i - 80))
-  leg.map(x => vec3(x, 0.0, 0.0))
-    + arc(apart / 2.0, 180)
-    + leg.reversed().map(x => vec3(x, apart, 0.0))
-}
-
 test "the first section is marked where the last one shows its material again" {
   // The legs end level with each other, so the two sections are a fraction of a pixel apart.
   layout = plan_for(hairpin(11.6), radius: 10.0)
@@ -233,22 +230,21 @@ test "sections that overlap only at their corners are marked there" {
 
 type PitchPower = Int where -4 <= it <= 4
 
+// A path through six points in a flat box that's 60 pixels wide, with any roll.
+fn tangle(edit rng: random.Rng, power: PitchPower, reach_below: Int) -> Plan {
+  pitch = (2.0).powi(power)
+  points =
+    List.filled_by(6, _ => vec3(rng.float(), rng.float(), 0.3 * rng.float()).scale(60.0 * pitch))
+  roll = 360.0 * rng.float()
+  plan_for(points, F64(rng.below(reach_below)) * pitch, pitch, roll)
+}
+
 test "on a tangled path, skipping slabs loses no mark" (seed: u64, power: PitchPower) {
   var rng = random.new(seed)
-  pitch = (2.0).powi(power)
-  points = List.filled_by(6, _ => vec3(rng.float(), rng.float(), 0.3 * rng.float()))
-  traced = track.trace(
-    points.map(point => point.scale(60.0 * pitch)),
-    pitch,
-    360.0 * rng.float(),
-  ) catch :turns_back {
-    return
-  }
-
-  layout = Plan.new(traced, pitch, F64(rng.below(6)) * pitch)
+  layout = tangle(edit rng, power, reach_below: 6) catch :turns_back { return }
   for station in 0..layout.station_count() by 5 {
-    own = traced.stations[station]
-    slabs = List.filled_by(traced.frames.size + 1, i => i - 1)
+    own = layout.track.stations[station]
+    slabs = List.filled_by(layout.track.frames.size + 1, i => i - 1)
     all = Suspects { station, slabs: slabs.filter(slab => slab != own and slab + 1 != own) }
     for index in [0, layout.reach, 2 * layout.reach] {
       row = layout.row(:section(station), index)
@@ -259,17 +255,7 @@ test "on a tangled path, skipping slabs loses no mark" (seed: u64, power: PitchP
 
 test "nor does narrowing them to a core, in a cut of any width" (seed: u64, power: PitchPower) {
   var rng = random.new(seed)
-  pitch = (2.0).powi(power)
-  points = List.filled_by(6, _ => vec3(rng.float(), rng.float(), 0.3 * rng.float()))
-  traced = track.trace(
-    points.map(point => point.scale(60.0 * pitch)),
-    pitch,
-    360.0 * rng.float(),
-  ) catch :turns_back {
-    return
-  }
-
-  layout = Plan.new(traced, pitch, F64(rng.below(40)) * pitch)
+  layout = tangle(edit rng, power, reach_below: 40) catch :turns_back { return }
   reach = rng.below(min(layout.reach, 5) + 1)
   (first, last) = (layout.reach - reach, layout.reach + reach)
   for station in 0..layout.station_count() by 3 {
