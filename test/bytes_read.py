@@ -3,21 +3,14 @@
 import math
 import os
 import random
-import subprocess
 import sys
 import tempfile
+
+from helpers import run, write_points, write_scan
 
 if not os.path.exists("/proc/self/io"):
     open(os.environ["SKIP_FILE"], "w").write("this system doesn't count the bytes that are read")
     sys.exit()
-
-
-def make_scan(width, height, depth):
-    """The file is one hole, and takes no room."""
-    with open("scan", "wb") as scan:
-        scan.write(f"NRRD0004\ntype: uint16\ndimension: 3\nsizes: {width} {height} {depth}\n".encode())
-        scan.write(b"spacings: 0.1 0.1 0.1\nendian: little\nencoding: raw\n\n")
-        scan.truncate(scan.tell() + 2 * width * height * depth)
 
 
 def read_so_far():
@@ -26,16 +19,15 @@ def read_so_far():
 
 
 def bytes_read(points, options):
-    open("core", "w").write("\n".join(f"{x} {y} {z}" for x, y, z in points))
+    write_points(points)
     with tempfile.TemporaryDirectory(dir=".") as out:
         before = read_so_far()
-        command = [os.environ["PROGRAM"], "cut", "scan", "core", "-o", out, *options.split()]
-        subprocess.run(command, capture_output=True, check=True)
+        run(f"cut scan points -o {os.path.basename(out)} {options}")
         return read_so_far() - before
 
 
 # Along x, sections that are 6 mm apart already go through every brick, so closer ones need no more.
-make_scan(6000, 100, 100)
+write_scan("uint16", (6000, 100, 100))
 along_x = [(0, 50, 50), (5999, 50, 50)]
 close, apart = (bytes_read(along_x, f"--radius 4 --pixel 1 --every {gap}") for gap in (1, 6))
 assert close < 2 * apart, f"{close / apart:.1f} times as much was read"
@@ -44,7 +36,7 @@ assert close < 2 * apart, f"{close / apart:.1f} times as much was read"
 assert close < 25 * os.path.getsize("scan"), f"the scan was read {close / os.path.getsize('scan'):.0f} times over"
 
 # No brick is thinner than 1.6 mm, so the same goes for that distance however the tusk lies and bends.
-make_scan(700, 700, 700)
+write_scan("uint16", (700, 700, 700))
 draw = random.Random(1)
 for heading in [(1, 0, 0), (0, -1, 0), (0, 0, 1)] + [[draw.gauss(0, 1) for _ in range(3)] for _ in range(9)]:
     half = [250 * part / math.hypot(*heading) for part in heading]

@@ -2,28 +2,23 @@
 """Counts the sample's layers with the built program, as README.md does and at an ordinary size."""
 import csv
 import math
-import os
-import struct
-import subprocess
+
+from helpers import read_densities, run
 
 
-def run(arguments):
-    command = [os.environ["PROGRAM"], *arguments.split()]
-    return subprocess.run(command, capture_output=True, text=True, check=True, timeout=60).stdout
+def cut(out, options, points="demo/core.txt"):
+    """Cuts the sample, and returns the summary."""
+    return run(f"cut demo/tusk.nrrd {points} -o {out} {options}", timeout=60).stdout
 
 
-def cut(out, options):
-    return run(f"cut demo/tusk.nrrd demo/core.txt -o {out} {options}")
-
-
-run("sample -o demo")
+run("sample -o demo", timeout=60)
 summary = cut("counted", "--radius 50 --core 3 --layers 3000")
 assert summary.endswith("profile: 580 clear, 0 missing, 0 hatched\nlayers: 13, from 144 to 567 mm\n"), summary
 
 # A stray click, 10 mm from the point before it, adds two layers and leaves every column clear.
 points = open("demo/core.txt").read()
 open("stray.txt", "w").write(points.replace("120.9 254.1 89.0\n", "120.9 254.1 89.0\n120.9 254.1 99\n"))
-summary = run("cut demo/tusk.nrrd stray.txt -o stray --radius 50 --core 3 --layers 3000")
+summary = cut("stray", "--radius 50 --core 3 --layers 3000", points="stray.txt")
 assert "\nlayers: 15, " in summary and summary.endswith("\nsharp turns: 2, the first on line 6\n"), summary
 
 summary = cut("smoothed", "--radius 50 --core 3 --smooth 2 --layers 1500")
@@ -38,7 +33,7 @@ summary = cut("fine", "--radius 10 --pixel 0.115 --every 115 --core 2.3 --layers
 assert "profile: 5038 clear, 0 missing, 0 hatched\nlayers: 13, " in summary, summary
 columns = list(csv.DictReader(open("fine/profile.csv")))
 for number, column in enumerate(columns[::1000], 1):
-    floats = open(f"fine/section-0{number}.nrrd", "rb").read().split(b"\n\n", 1)[1]
-    section = struct.unpack(f"<{173 * 173}f", floats)
+    section = read_densities(f"fine/section-0{number}.nrrd")
+    assert len(section) == 173 * 173
     core = [value for i, value in enumerate(section) if (i % 173 - 86) ** 2 + (i // 173 - 86) ** 2 <= 400]
     assert int(column["density"]) == round(sum(core) / len(core)), column

@@ -1,11 +1,10 @@
 #!/usr/bin/env python3
 """Cuts a scan of noise with the built program, and decodes its pictures with Python's own zlib."""
-import math
-import os
 import random
 import struct
-import subprocess
 import zlib
+
+from helpers import read_densities, run, write_points, write_scan
 
 SIZE = 160
 MISSING = bytes([38, 70, 120])
@@ -30,11 +29,6 @@ def read_png(path):
     return [pixels[y * stride + 1 : (y + 1) * stride] for y in range(height)]
 
 
-def read_densities(path):
-    floats = open(path, "rb").read().split(b"\n\n", 1)[1]
-    return [None if math.isnan(value) else value for (value,) in struct.iter_unpack("<f", floats)]
-
-
 def check(name, expected):
     """Checks that both of a picture's files hold these rows of densities."""
     assert read_densities(f"out/{name}.nrrd") == [value for row in expected for value in row], name
@@ -54,10 +48,9 @@ def stored(x, y, z):
     return voxels[(z * SIZE + y) * SIZE + x] if inside else None
 
 
-header = f"NRRD0004\ntype: uint8\ndimension: 3\nsizes: {SIZE} {SIZE} {SIZE}\nspacings: 0.1 0.1 0.1\n"
-open("scan", "wb").write(f"{header}encoding: raw\n\n".encode() + voxels)
-open("core", "w").write("80 70 -5\n80 70 31\n80 70 170\n")
-subprocess.run([os.environ["PROGRAM"], *"cut scan core -o out -r 10 --every 5".split()], check=True)
+write_scan("uint8", (SIZE, SIZE, SIZE), voxels)
+write_points([(80, 70, -5), (80, 70, 31), (80, 70, 170)])
+run("cut scan points -o out -r 10 --every 5")
 
 check("lengthwise", [[stored(80, y, z) for z in range(-5, 171)] for y in range(-30, 171)])
 for number, z in [(2, 45), (3, 95), (4, 145)]:
