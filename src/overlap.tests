@@ -55,8 +55,8 @@ test "a tight bend is marked from its center outward" {
 
 test "both legs of a hairpin are marked where they overlap, though they're straight there" {
   layout = plan_for(hairpin(18.0), radius: 12.0)
-  on_legs = pixels_of(layout, :lengthwise).filter(p => -59.0 < p.point.x < -20.0)
-  expect on_legs.size > 1900
+  on_legs = pixels_of(layout, :lengthwise).filter(p => -79.0 < p.point.x < -20.0)
+  expect on_legs.size > 2900
   for pixel in on_legs { expect pixel.is_marked == (5.5 < pixel.point.y < 12.5) }
 }
 
