@@ -28,8 +28,7 @@ pub type Brick = List<Level> where it.size == brick_size
 // The coordinates of a brick's first voxel.
 pub data Corner { x: Int, y: Int, z: Int }
 
-// Where the brick is along x, counted in bricks.
-fn Corner.place(self) -> Int { @x >> x_bits }
+fn Corner.x_in_bricks(self) -> Int { @x >> x_bits }
 
 fn Corner.along_x(self, bricks: Int) -> Corner { Corner { ..self, x: @x + (bricks << x_bits) } }
 
@@ -127,8 +126,8 @@ pub inline fn Bricks.with_brick<T: Plain, E>(
   use: fn([Level]) -> T,
   shelf: Shelf? = none,
 ) -> T {
-  index =
-    @loaded.find_index(corner) else @load(corner, shelf else Shelf.of_one(corner.place()), read)
+  index = @loaded.find_index(corner)
+    else @load(corner, shelf else Shelf.of_one(corner.x_in_bricks()), read)
   use(@loaded.value(index))
 }
 
@@ -139,13 +138,13 @@ fn Bricks.load<E>(
   shelf: Shelf,
   read: fn(Int, edit [u8]) fails E,
 ) -> Int {
-  require shelf.first <= corner.place() <= shelf.last,
+  require shelf.first <= corner.x_in_bricks() <= shelf.last,
     shelf.last - shelf.first < @loaded.max_entries
   claim if succeeds {
     0 <= result < @loaded.entries.size and @loaded.entries[result].key == corner
   }
 
-  first = corner.along_x(shelf.first - corner.place())
+  first = corner.along_x(shelf.first - corner.x_in_bricks())
   var bricks = List<Brick>()
   for taken in 0..=shelf.last - shelf.first {
     invariant every file: List<u8> {

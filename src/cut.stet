@@ -95,7 +95,7 @@ pub fn sections_at_once(scan: Scan, plan: Plan) -> Size {
   (scan.most_pixels(max_batch_length, plan.pitch) / pixels_per_section).clamp(1, max_batch)
 }
 
-// Each picture has to have as many rows as the others. A processor takes the same band of them all.
+// `rows` has a list for each picture, all of one length. A processor takes the same band of each.
 fn sample_rows<E: Copy>(
   scan: Scan,
   plan: Plan,
@@ -112,14 +112,14 @@ fn sample_rows<E: Copy>(
 
   claim every file: List<u8> {
     if succeeds and reads_agree_with(file) {
-      every v in 0..rows.size { has_rows(result[v].samples, rows[v], size, scan, file) }
+      every p in 0..rows.size { has_rows(result[p].samples, rows[p], size, scan, file) }
     }
   }
 
   height = rows[0].size
   band_rows = max(height.ceil_div(processors.count()), scan.most_pixels(min_band, plan.pitch))
   parts = List.filled_by(height.ceil_div(band_rows), b => {
-    List.filled_by(rows.size, v => rows[v][b * band_rows..min((b + 1) * band_rows, height)])
+    List.filled_by(rows.size, p => rows[p][b * band_rows..min((b + 1) * band_rows, height)])
   })
 
   prove every b in 0..parts.size { is_band(parts[b], rows, b, band_rows) }
@@ -129,22 +129,22 @@ fn sample_rows<E: Copy>(
     if reads_agree_with(file) {
       every b in 0..bands.size {
         bands[b].size == rows.size
-          and every v in 0..rows.size { has_rows(bands[b][v], parts[b][v], size, scan, file) }
+          and every p in 0..rows.size { has_rows(bands[b][p], parts[b][p], size, scan, file) }
       }
     }
   }
 
-  cuts = List.filled_by(rows.size, v => {
-    Cut { width: plan.row_size(), height, samples: bands.flat_map(band => band[v]) }
+  cuts = List.filled_by(rows.size, p => {
+    Cut { width: plan.row_size(), height, samples: bands.flat_map(band => band[p]) }
   })
 
   prove every file: List<u8> {
-    every v in 0..rows.size {
-      if reads_agree_with(file) { has_rows(cuts[v].samples, rows[v], size, scan, file) }
+    every p in 0..rows.size {
+      if reads_agree_with(file) { has_rows(cuts[p].samples, rows[p], size, scan, file) }
     }
   } by {
     if reads_agree_with(file) {
-      bands_join_up(bands, parts, rows, v, band_rows, size, scan, file)
+      bands_join_up(bands, parts, rows, p, band_rows, size, scan, file)
     }
   }
 
@@ -262,9 +262,9 @@ spec fn has_rows(samples: [Sample], rows: [Row], width: Count, scan: Scan, file:
 
 // Whether `part` is the band `b` of each picture's rows.
 spec fn is_band(part: [[Row]], rows: [List<Row>], b: Size, band_rows: Size) -> Bool {
-  part.size == rows.size and every v in 0..rows.size {
-    rows[v].slice(b * band_rows, min((b + 1) * band_rows, rows[v].size)) is some(own)
-      and identical(part[v], own)
+  part.size == rows.size and every p in 0..rows.size {
+    rows[p].slice(b * band_rows, min((b + 1) * band_rows, rows[p].size)) is some(own)
+      and identical(part[p], own)
   }
 }
 
@@ -272,42 +272,42 @@ proof fn bands_join_up(
   bands: [List<List<Sample>>],
   parts: [List<[Row]>],
   rows: [List<Row>],
-  v: Size,
+  p: Size,
   band_rows: Size,
   width: Count,
   scan: Scan,
   file: [u8],
 ) {
-  require v < rows.size, band_rows > 0, bands.size == parts.size == rows[v].size.ceil_div(band_rows)
+  require p < rows.size, band_rows > 0, bands.size == parts.size == rows[p].size.ceil_div(band_rows)
   require every b in 0..parts.size { is_band(parts[b], rows, b, band_rows) }
   require every b in 0..parts.size {
-    v < bands[b].size and has_rows(bands[b][v], parts[b][v], width, scan, file)
+    p < bands[b].size and has_rows(bands[b][p], parts[b][p], width, scan, file)
   }
 
-  spec joined = bands.flat_map(band => band[v])
+  spec joined = bands.flat_map(band => band[p])
 
-  require joined.size == rows[v].size * width
+  require joined.size == rows[p].size * width
 
-  claim has_rows(joined, rows[v], width, scan, file)
+  claim has_rows(joined, rows[p], width, scan, file)
 
-  prove every r in 0..rows[v].size {
+  prove every r in 0..rows[p].size {
     every i in 0..width {
-      is_pixel_of(joined[r * width + i], rows[v][r], i, scan, file)
+      is_pixel_of(joined[r * width + i], rows[p][r], i, scan, file)
     }
   } by {
     (b, within) = (r / band_rows, r % band_rows)
-    joined_at(bands, v, band_rows * width, b, within * width + i)
+    joined_at(bands, p, band_rows * width, b, within * width + i)
   }
 }
 
 // Where a band's sample is once the bands are joined, if those before it all have the same size.
-proof fn joined_at(bands: [List<List<Sample>>], v: Size, band_size: Int, b: Int, at: Int) {
-  require every band in bands { v < band.size }
-  require 0 <= b < bands.size, 0 <= at < bands[b][v].size
-  require every earlier in 0..b { bands[earlier][v].size == band_size }
-  claim bands.flat_map(band => band[v]).get(b * band_size + at) == bands[b][v][at]
+proof fn joined_at(bands: [List<List<Sample>>], p: Size, band_size: Int, b: Int, at: Int) {
+  require every band in bands { p < band.size }
+  require 0 <= b < bands.size, 0 <= at < bands[b][p].size
+  require every earlier in 0..b { bands[earlier][p].size == band_size }
+  claim bands.flat_map(band => band[p]).get(b * band_size + at) == bands[b][p][at]
 
   prove bands == [bands[0]] + bands[1..]
 
-  if b > 0 { joined_at(bands[1..], v, band_size, b - 1, at) }
+  if b > 0 { joined_at(bands[1..], p, band_size, b - 1, at) }
 }
