@@ -69,7 +69,7 @@ pub spec fn Sample.is_from(self, line: Line, i: Count, scan: Scan, file: [u8]) -
 }
 
 // Sets the samples of `line` that are in `span`. `read` and `shelf` are as for `Bricks.with_brick`.
-pub fn sample_line<E>(
+pub inline fn sample_line<E>(
   line: Line,
   span: Span,
   edit bricks: Bricks,
