@@ -45,11 +45,12 @@
   column's distance. Its middle column is that same column.
 - A section looks forward along the path. At the first point, down is the scan's y axis, or its z axis
   if the path sets out mostly along y. `--roll` turns the cuts clockwise from there.
-- A pixel is hatched if a section at any other column would show its material too, whether or not that
-  section is saved, or if it's past the center of a bend. Both showings are hatched, and missing pixels
+- A pixel is hatched if a section anywhere else on the path would show its material too, whether or not
+  that section is saved, or if it's past the center of a bend. Both showings are hatched, and missing pixels
   never are. The path is swept from each column to the next, more finely where it turns by over three
-  degrees, and for half a pixel beyond each end. So material is left plain if the other sections come near
-  it without going through it, or if only a smaller wobble between two columns would reach it.
+  degrees, and for half a pixel beyond each end. Hatching only has to cover what sections at the columns
+  would show twice. So material is left plain if the other sections come near it without going through it,
+  or if only a smaller wobble between two columns would reach it.
 
 ### The profile
 - `--core` is compared with `--radius` as they're given, before either is rounded down to whole pixels.
@@ -64,8 +65,3 @@
 - `--out` can't be `.` or a link, even to an empty folder, and the folder that it's in has to exist.
 - A run that's killed, or interrupted by Ctrl-C, may leave a hidden folder, .partial-tree-of-NAME, beside
   `--out`. The next run with the same `--out` removes it.
-- If the scan's size or its time of modification changes during a run, the run fails and saves nothing.
-- The limits are 1,048,576 voxels along a side of the scan, 1,048,576 pixels along the path, 8,191 pixels
-  of radius and 2^28 pixels in a picture, not counting its margins or its graph. A pixel can span 4,096
-  voxels at most, and a cut has to stay within about 2^28 voxels of the scan. The file of points can have
-  64 MiB.

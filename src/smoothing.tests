@@ -32,7 +32,7 @@ test "a dip outside a stretch makes no layer in it" {
   expect smooth(parse(text), reach)[..6] == parse(flat)
 }
 
-test "near an end, one measured dip can become two, as NOTES.md says" {
+test "near an end, one measured dip can become two, as README.md warns" {
   smoothed = smooth(parse("100 0 0 0 0 50 50 50 50 50"), 3)
   expect smoothed == parse("25 20 25 29 21 29 36 42 50 50")
   expect layers.find(smoothed, 5).map(layer => layer.column) == [1, 4]

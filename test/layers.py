@@ -13,7 +13,13 @@ def cut(out, options, points="demo/core.txt"):
 
 run("sample -o demo", timeout=60)
 summary = cut("counted", "--radius 50 --core 3 --layers 3000")
-assert summary.endswith("profile: 580 clear, 0 missing, 0 hatched\nlayers: 13, from 144 to 567 mm\n"), summary
+assert summary == """\
+579 mm of path, with 12 cross-sections
+lengthwise: 580 by 101 pixels, 945 missing, 0 hatched
+densities: 2034 is black and 30984 is white
+profile: 580 clear, 0 missing, 0 hatched
+layers: 13, from 144 to 567 mm
+""", summary
 
 # A stray click, 10 mm from the point before it, adds two layers and leaves every column clear.
 points = open("demo/core.txt").read()
