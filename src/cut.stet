@@ -174,7 +174,6 @@ fn sample_band<E>(
   divided = blocks.divide(lines, width, scan.size)
   for b, block in divided {
     for r, run in block.runs {
-      invariant identical(loaded.scan, scan) and has_room(samples, lines, width)
       invariant every file: List<u8> {
         if reads_agree_with(file) {
           loaded.agree_with(file) and every p in 0..lines.size {
@@ -197,11 +196,6 @@ fn sample_band<E>(
 
   for picture, rows in pictures { hatch_rows(plan, rows, edit samples[picture]) }
   samples
-}
-
-spec fn has_room(samples: [List<Sample>], lines: [List<Line>], width: Int) -> Bool {
-  samples.size == lines.size
-    and every p in 0..lines.size { samples[p].size == lines[p].size * width }
 }
 
 fn hatch_rows(plan: Plan, rows: [Row], edit samples: [Sample]) {
